@@ -1,15 +1,4 @@
-// Counts from January 2026, which is month 1.
-pub fn month(number: Int) -> YearMonth {
-  YearMonth { year: 2026, month: 1 }.plus_months(number - 1) else panic("there's no such month")
-}
-
-pub fn period(from: Int, through: Int) -> Period {
-  Period { from: month(from), through: month(through) }
-}
-
-pub fn rate(from: Int, through: Int, kroner: Int) -> Rate {
-  Rate { from: month(from), through: month(through), kroner }
-}
+import ./samples { month, period, rate }
 
 expect covering([]).is_empty()
 expect covering([15, 12, 13, 12].map(month)) == [period(12, 13), period(15, 15)]

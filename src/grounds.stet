@@ -1,0 +1,54 @@
+// What a decision relied on, as a caseworker records it and as links between single months.
+import json { Json }
+import sql { Row }
+import time { YearMonth }
+
+// One month of one decision.
+pub data AwardMonth is Row { decision_id: Int, month: YearMonth }
+
+// `target` relied on `source`. Ids rise as decisions are recorded, so links can't form a circle.
+pub data Link { source: AwardMonth, target: AwardMonth }
+  where source.decision_id < target.decision_id
+
+pub type Lag = Int where it >= 0
+
+// Some months of an earlier decision. Each was relied on for the month that's `lag` months later.
+pub data Ground is Json { decision_id: Int, from: YearMonth, through: YearMonth, lag: Lag = 0 }
+
+pub Ground is Row {
+  decision_id as "ground_id"
+  from as "first_month"
+  through as "last_month"
+}
+
+spec fn Ground.describes(self, dependent_id: Int, link: Link) -> Bool {
+  link.source.decision_id == @decision_id
+    and link.target.decision_id == dependent_id
+    and @from <= link.source.month <= @through
+    and link.source.month.months_until(link.target.month) == @lag
+}
+
+// Returns a link for each of the ground's months. Returns none if the ground isn't earlier than the
+// decision that relies on it, or if the lag leads past the end of the calendar.
+pub fn Ground.links_to(self, dependent_id: Int) -> List<Link>? {
+  claim if result is some(links) {
+    every link: Link { links.has(link) == @describes(dependent_id, link) }
+  }
+
+  if @decision_id >= dependent_id { return none }
+  var links = List<Link>()
+  for offset in 0..@from.months_until(@through) + 1 {
+    invariant every link: Link {
+      links.has(link)
+        == (@describes(dependent_id, link) and @from.months_until(link.source.month) < offset)
+    }
+
+    month = try @from.plus_months(offset)
+    links.push(Link {
+      source: AwardMonth { decision_id: @decision_id, month },
+      target: AwardMonth { decision_id: dependent_id, month: try month.plus_months(@lag) },
+    })
+  }
+
+  links
+}

@@ -1,0 +1,29 @@
+// Short ways for tests to write months, and the values that are made of them.
+import time { YearMonth }
+import ./grounds { AwardMonth, Ground, Lag, Link }
+import ./periods { Period, Rate }
+
+// Counts from January 2026, which is month 1.
+pub fn month(number: Int) -> YearMonth {
+  YearMonth { year: 2026, month: 1 }.plus_months(number - 1) else panic("there's no such month")
+}
+
+pub fn period(from: Int, through: Int) -> Period {
+  Period { from: month(from), through: month(through) }
+}
+
+pub fn rate(from: Int, through: Int, kroner: Int) -> Rate {
+  Rate { from: month(from), through: month(through), kroner }
+}
+
+pub fn ground(decision_id: Int, from: Int, through: Int, lag: Lag = 0) -> Ground {
+  Ground { decision_id, from: month(from), through: month(through), lag }
+}
+
+pub fn award_month(decision_id: Int, number: Int) -> AwardMonth {
+  AwardMonth { decision_id, month: month(number) }
+}
+
+pub fn link(source: (Int, Int), target: (Int, Int)) -> Link {
+  Link { source: award_month(source.0, source.1), target: award_month(target.0, target.1) }
+}
