@@ -36,6 +36,10 @@ pub fn sign_in(request: http.SignInRequest, admin_token: keys.Key) -> auth.SignI
   })
 }
 
+pub fn account_id(caller: SignedIn<Text>) -> Int {
+  caller.id.to_int() else panic("sign_in names each caller by their account's id")
+}
+
 // ## Tables
 // The agency's staff work together, so everyone who is signed in reaches every case.
 
@@ -59,3 +63,21 @@ pub Cases is row_ids.Table {
 }
 
 pub fn cases() -> sql.Writable<Cases, sql.Everyone> { Cases.rows() }
+
+pub type Decisions {}
+Decisions is tables.Shared { name = "decision" }
+
+pub Decisions is row_ids.Table {
+  Key = Int
+  fn column() -> row_ids.Column { Decisions.whole().ids_in("id") }
+}
+
+pub fn decisions() -> sql.Writable<Decisions, sql.Everyone> { Decisions.rows() }
+
+pub type Awards {}
+Awards is tables.Shared { name = "award" }
+pub fn awards() -> sql.Writable<Awards, sql.Everyone> { Awards.rows() }
+
+pub type Grounds {}
+Grounds is tables.Shared { name = "ground" }
+pub fn grounds() -> sql.Writable<Grounds, sql.Everyone> { Grounds.rows() }

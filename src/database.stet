@@ -26,5 +26,32 @@ pub Migrations is db.Schema {
       "create_casefile",
       "create table casefile (id bigserial primary key, title text not null)",
     ),
+    db.step(
+      "create_decision",
+      """
+        alter table casefile add room_used bigint not null default 0;
+        create table decision (
+          id bigserial primary key,
+          case_id bigint not null references casefile,
+          title text not null,
+          recorded_by bigint not null references account,
+          recorded_at timestamptz not null default now());
+        create index decision_by_case on decision (case_id, id);
+        create table award (
+          decision_id bigint not null references decision,
+          month text not null,
+          kroner bigint not null,
+          primary key (decision_id, month));
+        create table ground (
+          id bigserial primary key,
+          dependent_id bigint not null references decision,
+          ground_id bigint not null references decision,
+          first_month text not null,
+          last_month text not null,
+          lag bigint not null check (lag >= 0),
+          constraint ground_is_earlier check (ground_id < dependent_id));
+        create index ground_by_dependent on ground (dependent_id)
+        """,
+    ),
   ]
 }

@@ -12,10 +12,12 @@ import ./access { Role }
 import ./accounts
 import ./cases
 import ./database
+import ./decisions
 
 fn add_routes(edit router: http.Router<Text>) {
   accounts.add_routes(edit router)
   cases.add_routes(edit router)
+  decisions.add_routes(edit router)
   router.health("/healthz", () => true)
 }
 
@@ -29,7 +31,7 @@ pub fn main() {
     fail config.invalid("ADMIN_TOKEN", "it's under 16 bytes, so it could be guessed")
   }
 
-  http_config = http.Config { max_body: 65_536, staff_role: Int(Role.admin) }
+  http_config = http.Config { max_body: 256 << 10, staff_role: Int(Role.admin) }
 
   // Check the settings first, since a migration can't be undone.
   http_config.validate(host)

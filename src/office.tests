@@ -2,10 +2,12 @@
 import json
 import keys { FakeKeys }
 import server/db { Schema }
-import server/scenarios { TestClient, as_user }
+import server/scenarios { Reply, TestClient, as_user }
 import server/test_db
 import ./database
+import ./grounds { Ground }
 import ./main
+import ./periods { Rate }
 
 const admin_token: Str = "the admin's token for tests"
 
@@ -26,4 +28,28 @@ pub fn hire(name: Str, role: Str) -> TestClient {
   body = json.object().put("name", name).put("role", role).finish()
   id = admin().post("/accounts", body).int_at("id")
   with_token(name, admin().post("/accounts/{id}/token", "").text_at("token"))
+}
+
+// A caseworker and a reviewer, at work on one case.
+pub data Desk { caseworker: TestClient, reviewer: TestClient, case_id: Int }
+
+fn open_case(caseworker: TestClient) -> Int {
+  caseworker.post("/cases", `{"title":"Familien Nordmann"}`).int_at("id")
+}
+
+pub fn Desk.new() -> Desk {
+  caseworker = hire("kari", "caseworker")
+  Desk { caseworker, reviewer: hire("ola", "reviewer"), case_id: open_case(caseworker) }
+}
+
+pub fn Desk.with_new_case(self) -> Desk { Desk { ..self, case_id: open_case(@caseworker) } }
+
+pub fn Desk.try_record(self, award: [Rate], relied_on: [Ground] = []) -> Reply {
+  body = json.object().put("title", "Vedtak").put("award", award).put("grounds", relied_on).finish()
+  @caseworker.post("/cases/{@case_id}/decisions", body)
+}
+
+// Returns the new decision's id.
+pub fn Desk.record(self, award: [Rate], relied_on: [Ground] = []) -> Int {
+  @try_record(award, relied_on).int_at("id")
 }

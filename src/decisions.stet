@@ -1,0 +1,128 @@
+// Caseworkers record decisions, each with its award and the grounds that it relied on.
+import error
+import format
+import json { Json }
+import sql { Row }
+import time { YearMonth }
+import server/db { Page, Tx }
+import server/http { Created, SignedIn }
+import server/row
+import server/row_ids { Id }
+import server/verbs { Verbs }
+import ./access { Decisions }
+import ./cases { Paging, Title }
+import ./grounds { AwardMonth, Ground }
+import ./periods { Rate }
+
+pub fn add_routes(edit router: http.Router<Text>) {
+  router.change("POST /cases/:case_id/decisions", record_decision)
+  router.query("GET /cases/:case_id/decisions", list_decisions)
+  router.query("GET /decisions/:id", show_decision)
+}
+
+pub data Decision is Json, Row {
+  id: Id<Decisions>,
+  case_id: Int,
+  title: Text,
+  recorded_by: Int,
+  recorded_at: Moment,
+}
+
+data FullDecision is Json {
+  decision: format.Flat<Decision>,
+  award: List<Rate>,
+  grounds: List<Ground>,
+}
+
+type GroundList = List<Ground> where it.size <= 200
+data NewDecision is Json { title: Title, award: List<Rate>, grounds: GroundList = [] }
+
+data AwardRow is Row { decision_id: Int, month: YearMonth, kroner: Int }
+data GroundRow is Row { dependent_id: Int, ground: Ground }
+
+fn record_decision(
+  caller: SignedIn<Text>,
+  edit tx: Tx,
+  case_id: Int,
+  new: NewDecision,
+) -> Created<FullDecision> {
+  cases.check_exists(edit tx, case_id)
+  award = periods.by_month(new.award)
+  id = row.required(tx.execute_one<Int>("""
+    insert into {access.decisions()} (case_id, title, recorded_by)
+    values ({case_id}, {new.title}, {access.account_id(caller)}) returning id
+    """))
+
+  link_count = check_grounds(edit tx, case_id, id, award, new.grounds)
+  cases.use_room(edit tx, case_id, award.size + link_count)
+  _ = tx.insert_all(
+    access.awards(),
+    award.map((month, kroner) => AwardRow { decision_id: id, month, kroner }),
+  )
+  _ = tx.insert_all(
+    access.grounds(),
+    new.grounds.map(ground => GroundRow { dependent_id: id, ground }),
+  )
+  Created(show_decision(caller, edit tx, id))
+}
+
+// Fails with 400 unless each link leads from a month of an earlier decision in the case to a month
+// of `award`. Returns how many links there are.
+fn check_grounds(
+  edit tx: Tx,
+  case_id: Int,
+  id: Int,
+  award: Map<YearMonth, Int>,
+  relied_on: [Ground],
+) -> Int {
+  decided = Set.of(tx.all<AwardMonth>("""
+    select decision_id, month from {access.awards()}
+    join {access.decisions()} on decision.id = decision_id
+    where case_id = {case_id} and decision_id = any({relied_on.map(ground => ground.decision_id)})
+    """))
+
+  var link_count = 0
+  for index, ground in relied_on {
+    error.check(
+      ground.from <= ground.through,
+      "grounds[{index}] ends before it begins",
+      code: "bad_period",
+    )
+    error.check(
+      ground.from.through(ground.through)
+        .all(month => decided.has(AwardMonth { decision_id: ground.decision_id, month })),
+      "grounds[{index}] has to name months of an earlier decision in this case",
+      code: "unknown_ground",
+    )
+
+    links = ground.links_to(id) else fail outside_award(index)
+    if not links.all(link => award.has(link.target.month)) { fail outside_award(index) }
+    link_count += links.size
+  }
+
+  link_count
+}
+
+fn outside_award(index: Int) -> error.Error {
+  error.bad_request(
+    "grounds[{index}] leads to a month that isn't in the award",
+    code: "outside_award",
+  )
+}
+
+fn list_decisions(_: SignedIn<Text>, edit tx: Tx, case_id: Int, paging: Paging) -> Page<Decision> {
+  cases.check_exists(edit tx, case_id)
+  tx.page<Decision>(access.decisions().where("case_id = {case_id}"), "id", paging.page())
+}
+
+fn show_decision(_: SignedIn<Text>, edit tx: Tx, id: Int) -> FullDecision {
+  decision = error.found(tx.find<Decision>(access.decisions(), id))
+  award = tx.all<AwardRow>("select * from {access.awards()} where decision_id = {id}")
+  FullDecision {
+    decision: format.Flat(decision),
+    award: periods.as_rates(Map.of(award, each => (each.month, each.kroner))),
+    grounds: tx.all<Ground>(
+      "select * from {access.grounds()} where dependent_id = {id} order by id"
+    ),
+  }
+}
