@@ -1,5 +1,6 @@
 // Short ways for tests to write months, and the values that are made of them.
 import time { YearMonth }
+import ./casefile { Casefile }
 import ./grounds { AwardMonth, Ground, Lag, Link }
 import ./periods { Period, Rate }
 
@@ -26,4 +27,25 @@ pub fn award_month(decision_id: Int, number: Int) -> AwardMonth {
 
 pub fn link(source: (Int, Int), target: (Int, Int)) -> Link {
   Link { source: award_month(source.0, source.1), target: award_month(target.0, target.1) }
+}
+
+// Four decisions of 100 kroner for months 1 to 3. The second and third rely on the first, and the
+// fourth relies on both of them.
+pub fn diamond(reopened: [(Int, Int)]) -> Casefile {
+  var kroner = Map<AwardMonth, Int>()
+  for id in 1..=4 {
+    for number in 1..=3 { kroner[award_month(id, number)] = 100 }
+  }
+
+  Casefile(
+    kroner,
+    [
+      link((3, 2), (4, 3)),
+      link((2, 1), (4, 1)),
+      link((1, 1), (3, 2)),
+      link((1, 1), (2, 1)),
+      link((1, 2), (2, 2)),
+    ],
+    Set.of(reopened.map(((id, number)) => award_month(id, number))),
+  )
 }
