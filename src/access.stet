@@ -1,5 +1,6 @@
 // Who is calling, and the tables that a statement may name.
 
+import error
 import json { Json }
 import keys
 import sql { Row }
@@ -7,6 +8,7 @@ import server/auth
 import server/http { MaybeStaff, SignedIn, Staff }
 import server/row_ids { Id }
 import server/tables
+import server/verbs
 
 // ## Callers
 
@@ -38,6 +40,19 @@ pub fn sign_in(request: http.SignInRequest, admin_token: keys.Key) -> auth.SignI
 
 pub fn account_id(caller: SignedIn<Text>) -> Int {
   caller.id.to_int() else panic("sign_in names each caller by their account's id")
+}
+
+// Only a reviewer may rule. That leaves out the admin, whose token needn't be any one person's.
+pub check Reviewer { pub id: Int }
+
+pub Reviewer is verbs.Caller<Text> {
+  checks = ["reviewer"]
+  fn admit(take by: SignedIn<Text>, _given: (), edit _tx: verbs.NoDatabase) -> Reviewer {
+    claim succeeds == (by.role == Int(Role.reviewer))
+
+    if by.role != Int(Role.reviewer) { fail error.forbidden("only a reviewer may do that") }
+    Reviewer { id: account_id(by) }
+  }
 }
 
 // ## Tables
@@ -81,3 +96,21 @@ pub fn awards() -> sql.Writable<Awards, sql.Everyone> { Awards.rows() }
 pub type Grounds {}
 Grounds is tables.Shared { name = "ground" }
 pub fn grounds() -> sql.Writable<Grounds, sql.Everyone> { Grounds.rows() }
+
+pub type Rulings {}
+Rulings is tables.Shared { name = "ruling" }
+
+pub Rulings is row_ids.Table {
+  Key = Int
+  fn column() -> row_ids.Column { Rulings.whole().ids_in("id") }
+}
+
+pub fn rulings() -> sql.Writable<Rulings, sql.Everyone> { Rulings.rows() }
+
+pub type AwardChanges {}
+AwardChanges is tables.Shared { name = "award_change" }
+pub fn award_changes() -> sql.Writable<AwardChanges, sql.Everyone> { AwardChanges.rows() }
+
+pub type Reopenings {}
+Reopenings is tables.Shared { name = "reopening" }
+pub fn reopenings() -> sql.Writable<Reopenings, sql.Everyone> { Reopenings.rows() }

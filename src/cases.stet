@@ -2,6 +2,7 @@
 import error
 import json { Json }
 import sql { Row }
+import time { YearMonth }
 import server/db { Page, Tx }
 import server/http { Created, SignedIn }
 import server/owned
@@ -9,6 +10,8 @@ import server/row
 import server/row_ids { Id }
 import server/verbs { Verbs }
 import ./access { Cases }
+import ./casefile { Casefile }
+import ./grounds { AwardMonth, Ground }
 
 pub fn add_routes(edit router: http.Router<Text>) {
   router.change("POST /cases", open_case)
@@ -53,4 +56,34 @@ pub fn use_room(edit tx: Tx, id: Int, count: Int) {
   if used > room_per_case {
     fail error.conflict("a case can hold up to {room_per_case} months and links", code: "case_full")
   }
+}
+
+pub data AwardRow is Row { decision_id: Int, month: YearMonth, kroner: Int }
+pub data GroundRow is Row { dependent_id: Int, ground: Ground }
+
+// Reads all that the rules need to know about a case.
+pub fn load(edit tx: Tx, id: Int) -> Casefile {
+  awards = tx.all<AwardRow>("""
+    select award.* from {access.awards()} join {access.decisions()} on decision.id = decision_id
+    where case_id = {id}
+    """)
+  relied_on = tx.all<GroundRow>("""
+    select ground.* from {access.grounds()} join {access.decisions()} on decision.id = dependent_id
+    where case_id = {id}
+    """)
+  reopened = tx.all<AwardMonth>("""
+    select distinct decision_id, month
+    from {access.reopenings()} join {access.decisions()} on decision.id = decision_id
+    where case_id = {id} and settled_by is null
+    """)
+
+  kroner = Map.of(
+    awards,
+    each => (AwardMonth { decision_id: each.decision_id, month: each.month }, each.kroner),
+  )
+  links = relied_on.flat_map(each => {
+    each.ground.links_to(each.dependent_id) else panic("a ground is checked before it's saved")
+  })
+
+  Casefile(kroner, links, Set.of(reopened))
 }

@@ -53,5 +53,37 @@ pub Migrations is db.Schema {
         create index ground_by_dependent on ground (dependent_id)
         """,
     ),
+    db.step(
+      "create_ruling",
+      """
+        create table ruling (
+          id bigserial primary key,
+          decision_id bigint not null references decision,
+          kind text not null,
+          reason text not null,
+          reviewer_id bigint not null references account,
+          recorded_at timestamptz not null default now(),
+          unique (decision_id, id));
+        create table award_change (
+          ruling_id bigint not null,
+          decision_id bigint not null,
+          month text not null,
+          before bigint not null,
+          after bigint not null check (after <> before),
+          primary key (ruling_id, month),
+          foreign key (decision_id, ruling_id) references ruling (decision_id, id),
+          foreign key (decision_id, month) references award);
+        create table reopening (
+          ruling_id bigint not null references ruling,
+          decision_id bigint not null,
+          month text not null,
+          settled_by bigint,
+          primary key (ruling_id, decision_id, month),
+          foreign key (decision_id, month) references award,
+          foreign key (decision_id, settled_by) references ruling (decision_id, id));
+        create index reopening_by_decision on reopening (decision_id, settled_by);
+        alter table award add ruling_id bigint references ruling
+        """,
+    ),
   ]
 }

@@ -10,7 +10,7 @@ import server/row
 import server/row_ids { Id }
 import server/verbs { Verbs }
 import ./access { Decisions }
-import ./cases { Paging, Title }
+import ./cases { AwardRow, GroundRow, Paging, Title }
 import ./grounds { AwardMonth, Ground }
 import ./periods { Rate }
 
@@ -28,6 +28,11 @@ pub data Decision is Json, Row {
   recorded_at: Moment,
 }
 
+// Fails with 404 if there's no such decision.
+pub fn find(edit tx: Tx, id: Int) -> Decision {
+  error.found(tx.find<Decision>(access.decisions(), id))
+}
+
 data FullDecision is Json {
   decision: format.Flat<Decision>,
   award: List<Rate>,
@@ -36,9 +41,6 @@ data FullDecision is Json {
 
 type GroundList = List<Ground> where it.size <= 200
 data NewDecision is Json { title: Title, award: List<Rate>, grounds: GroundList = [] }
-
-data AwardRow is Row { decision_id: Int, month: YearMonth, kroner: Int }
-data GroundRow is Row { dependent_id: Int, ground: Ground }
 
 fn record_decision(
   caller: SignedIn<Text>,
@@ -116,7 +118,7 @@ fn list_decisions(_: SignedIn<Text>, edit tx: Tx, case_id: Int, paging: Paging) 
 }
 
 fn show_decision(_: SignedIn<Text>, edit tx: Tx, id: Int) -> FullDecision {
-  decision = error.found(tx.find<Decision>(access.decisions(), id))
+  decision = find(edit tx, id)
   award = tx.all<AwardRow>("select * from {access.awards()} where decision_id = {id}")
   FullDecision {
     decision: format.Flat(decision),

@@ -1,9 +1,10 @@
 // What a ruling does to its case, and when it's refused.
+import sql
 import time { YearMonth }
 import ./casefile { Casefile }
 import ./grounds { AwardMonth }
 
-pub data Change { before: Int, after: Int }
+pub data Change is sql.Row { before: Int, after: Int }
 
 pub data Effect {
   // The months of the decision that's ruled on whose amounts change.

@@ -13,11 +13,13 @@ import ./accounts
 import ./cases
 import ./database
 import ./decisions
+import ./rulings
 
 fn add_routes(edit router: http.Router<Text>) {
   accounts.add_routes(edit router)
   cases.add_routes(edit router)
   decisions.add_routes(edit router)
+  rulings.add_routes(edit router)
   router.health("/healthz", () => true)
 }
 

@@ -53,3 +53,12 @@ pub fn Desk.try_record(self, award: [Rate], relied_on: [Ground] = []) -> Reply {
 pub fn Desk.record(self, award: [Rate], relied_on: [Ground] = []) -> Int {
   @try_record(award, relied_on).int_at("id")
 }
+
+pub fn Desk.award(self, id: Int) -> List<Rate> {
+  json.decode<List<Rate>>(@caseworker.get("/decisions/{id}").json_at("award"))
+}
+
+pub fn Desk.appeal(self, id: Int, award: [Rate]) -> Reply {
+  body = json.object().put("reason", "Medhold i Trygderetten").put("award", award).finish()
+  @reviewer.post("/decisions/{id}/appeals", body)
+}

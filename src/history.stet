@@ -1,0 +1,54 @@
+// The record of each ruling: who made it, why, and what it did.
+import error
+import format
+import json { Json }
+import sql { Row }
+import time { YearMonth }
+import server/db { Tx }
+import server/row_ids { Id }
+import ./access { Rulings }
+import ./grounds { AwardMonth }
+import ./periods { Period, Rate }
+
+pub type Kind = overturned | confirmed | amended
+pub Kind is Json
+pub Kind is Row
+
+pub data Ruling is Json, Row {
+  id: Id<Rulings>,
+  decision_id: Int,
+  kind: Kind,
+  reason: Text,
+  reviewer_id: Int,
+  recorded_at: Moment,
+}
+
+pub data Reopened is Json { decision_id: Int, months: List<Period> }
+
+// `before` and `after` have only the months that changed.
+pub data FullRuling is Json {
+  ruling: format.Flat<Ruling>,
+  before: List<Rate>,
+  after: List<Rate>,
+  reopened: List<Reopened>,
+}
+
+data ChangedMonth is Row { month: YearMonth, before: Int, after: Int }
+
+// Fails with 404 if there's no such ruling.
+pub fn load_ruling(edit tx: Tx, id: Int) -> FullRuling {
+  ruling = error.found(tx.find<Ruling>(access.rulings(), id))
+  changes = tx.all<ChangedMonth>("select * from {access.award_changes()} where ruling_id = {id}")
+  reopened = tx.all<AwardMonth>(
+    "select * from {access.reopenings()} where ruling_id = {id} order by decision_id"
+  )
+
+  FullRuling {
+    ruling: format.Flat(ruling),
+    before: periods.as_rates(Map.of(changes, change => (change.month, change.before))),
+    after: periods.as_rates(Map.of(changes, change => (change.month, change.after))),
+    reopened: reopened.group_by(each => each.decision_id).map((decision_id, group) => {
+      Reopened { decision_id, months: periods.covering(group.map(each => each.month)) }
+    }),
+  }
+}
