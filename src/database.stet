@@ -1,5 +1,6 @@
 // The tables, and the rules that the database keeps.
 import server/db
+import server/db_rules
 import server/idempotency_sql
 
 pub type Migrations {}
@@ -85,5 +86,29 @@ pub Migrations is db.Schema {
         alter table award add ruling_id bigint references ruling
         """,
     ),
+
+    // No award is altered without a reviewer's ruling, and the record of that stays as it is.
+    db_rules.on_update(
+      "award_follows_a_ruling",
+      "award",
+      """
+        new.decision_id = old.decision_id and new.month = old.month
+        and new.ruling_id > coalesce(old.ruling_id, 0)
+        and exists (
+          select 1 from award_change
+          where ruling_id = new.ruling_id and decision_id = new.decision_id and month = new.month
+            and before = old.kroner and after = new.kroner)
+        """,
+    ),
+    db_rules.on_insert(
+      "ruling_is_by_a_reviewer",
+      "ruling",
+      "exists (select 1 from account where id = new.reviewer_id and role = 'reviewer')",
+    ),
+    db_rules.on_delete("award_is_kept", "award", "false"),
+    db_rules.on_update("ruling_is_final", "ruling", "false"),
+    db_rules.on_delete("ruling_is_kept", "ruling", "false"),
+    db_rules.on_update("award_change_is_final", "award_change", "false"),
+    db_rules.on_delete("award_change_is_kept", "award_change", "false"),
   ]
 }
