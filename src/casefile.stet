@@ -32,6 +32,12 @@ pub spec fn Casefile.is_unsettled(self, month: AwardMonth) -> Bool {
   @reopened.has(month) or any link in @links { link.target == month and @is_unsettled(link.source) }
 }
 
+pub spec fn Casefile.is_ready_for_review(self, decision_id: Int) -> Bool {
+  (any month in @reopened { month.decision_id == decision_id }) and every link in @links {
+    if link.target.decision_id == decision_id { not @is_unsettled(link.source) }
+  }
+}
+
 // Returns the links along which a change may still come.
 pub fn Casefile.unsettled_links(self) -> List<Link> {
   claim every link: Link {
