@@ -35,8 +35,20 @@ fn open_case(_: SignedIn<Text>, edit tx: Tx, new: NewCase) -> Created<Case> {
   )
 }
 
-fn list_cases(_: SignedIn<Text>, paging: Paging) -> Page<Case> {
-  db.page<Case>(access.cases(), "id", paging.page())
+data Filter is http.Query { under_review: Bool? = none }
+
+fn list_cases(_: SignedIn<Text>, filter: Filter, paging: Paging) -> Page<Case> {
+  var rows = access.cases()
+  if filter.under_review is some(wanted) {
+    rows = rows.where("""
+      {wanted} = exists (
+        select 1 from {access.decisions()}
+        join {access.reopenings()} on reopening.decision_id = decision.id
+        where decision.case_id = casefile.id and reopening.settled_by is null)
+      """)
+  }
+
+  db.page<Case>(rows, "id", paging.page())
 }
 
 // Fails with 404 if there's no such case.

@@ -14,12 +14,14 @@ import ./cases
 import ./database
 import ./decisions
 import ./rulings
+import ./worklist
 
 fn add_routes(edit router: http.Router<Text>) {
   accounts.add_routes(edit router)
   cases.add_routes(edit router)
   decisions.add_routes(edit router)
   rulings.add_routes(edit router)
+  worklist.add_routes(edit router)
   router.health("/healthz", () => true)
 }
 

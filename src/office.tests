@@ -8,6 +8,7 @@ import ./database
 import ./grounds { Ground }
 import ./main
 import ./periods { Rate }
+import ./worklist { Entry }
 
 const admin_token: Str = "the admin's token for tests"
 
@@ -61,4 +62,8 @@ pub fn Desk.award(self, id: Int) -> List<Rate> {
 pub fn Desk.appeal(self, id: Int, award: [Rate]) -> Reply {
   body = json.object().put("reason", "Medhold i Trygderetten").put("award", award).finish()
   @reviewer.post("/decisions/{id}/appeals", body)
+}
+
+pub fn Desk.queue(self) -> List<Entry> {
+  json.decode<List<Entry>>(@reviewer.get("/cases/{@case_id}/queue").json_at("items"))
 }

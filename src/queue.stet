@@ -3,17 +3,17 @@
 import ./casefile { Casefile }
 import ./grounds { AwardMonth, Link }
 
-data Item {
+pub data Item {
   decision_id: Int,
   reopened: List<AwardMonth>,
   // The links to this decision from months that are still unsettled.
   waiting: List<Link>,
 }
 
-fn Item.is_ready(self) -> Bool { @waiting.is_empty() }
+pub fn Item.is_ready(self) -> Bool { @waiting.is_empty() }
 
 // Returns the decisions that have unsettled months, each after all that it relied on.
-fn items(case: Casefile) -> List<Item> {
+pub fn items(case: Casefile) -> List<Item> {
   claim every later in 0..result.size {
     every earlier in 0..later { result[earlier].decision_id < result[later].decision_id }
   }
