@@ -13,7 +13,12 @@ pub data Effect {
   reopened: Set<AwardMonth>,
 }
 
-pub type Refusal = unknown_month | nothing_changed
+pub type Refusal =
+  | unknown_month
+  | nothing_changed
+  | grounds_unsettled
+  | not_reopened
+  | month_not_reopened
 
 spec fn is_changed(
   case: Casefile,
@@ -72,4 +77,49 @@ pub fn of_new_amounts(case: Casefile, decision_id: Int, amounts: Map<YearMonth, 
     link => link.source.decision_id == decision_id and changes.has(link.source.month)
   )
   Effect { changes, reopened: Set.of(affected.map(link => link.target)) }
+}
+
+pub type Verdict = confirmed | amended(Map<YearMonth, Int>)
+
+spec fn Verdict.fits(self, case: Casefile, decision_id: Int) -> Bool {
+  match self {
+    :confirmed => true
+    :amended(amounts) => is_new_award(case, decision_id, amounts) and every month, _ in amounts {
+      if is_changed(case, decision_id, amounts, month) {
+        case.reopened.has(AwardMonth { decision_id, month })
+      }
+    }
+  }
+}
+
+// The effect of reviewing a decision's reopened months, which all become settled.
+pub fn of_review(case: Casefile, decision_id: Int, verdict: Verdict) -> Effect {
+  claim succeeds == (case.is_ready_for_review(decision_id) and verdict.fits(case, decision_id))
+  claim if succeeds { result.reopens_exactly(case, decision_id) }
+  claim if succeeds {
+    match verdict {
+      :confirmed => result.changes.is_empty() and result.reopened.is_empty()
+      :amended(amounts) => result.changes_exactly(case, decision_id, amounts)
+    }
+  }
+
+  // Nobody's settled month is disturbed by a review, so work that's finished stays finished.
+  claim if succeeds {
+    (every month in result.reopened {
+      case.is_unsettled(month) and month.decision_id > decision_id
+    }) and every month, _ in result.changes { case.is_unsettled(AwardMonth { decision_id, month }) }
+  }
+
+  if case.unsettled_links().any(link => link.target.decision_id == decision_id) {
+    fail Refusal.grounds_unsettled
+  }
+
+  if not case.reopened.any(month => month.decision_id == decision_id) { fail Refusal.not_reopened }
+  :amended(amounts) = verdict else return Effect { changes: Map(), reopened: Set() }
+  effect = of_new_amounts(case, decision_id, amounts)
+  if not effect.changes.all((month, _) => case.reopened.has(AwardMonth { decision_id, month })) {
+    fail Refusal.month_not_reopened
+  }
+
+  effect
 }

@@ -15,3 +15,22 @@ test "new amounts have to differ, and be for the decision's own months" {
   expect of_new_amounts(diamond([]), 1, by_month([rate(1, 3, 100)])) fails :nothing_changed
   expect of_new_amounts(diamond([]), 1, by_month([rate(3, 4, 150)])) fails :unknown_month
 }
+
+test "a confirmed decision passes nothing on, and an amended one only what changed" {
+  case = diamond([(2, 1), (2, 2)])
+  expect of_review(case, 2, :confirmed) == Effect { changes: Map(), reopened: Set() }
+  expect of_review(case, 2, :amended(by_month([rate(2, 2, 50)]))).reopened.is_empty()
+  expect of_review(case, 2, :amended(by_month([rate(1, 1, 50)]))).reopened
+    == Set.of([award_month(4, 1)])
+}
+
+test "a review waits for its grounds, however far up the reopened month is" {
+  expect of_review(diamond([each((1, 1), (3, 2)), (4, 2)]), 4, :confirmed) fails :grounds_unsettled
+}
+
+test "a review is of reopened months, though it may repeat the amounts of others" {
+  case = diamond([(2, 1)])
+  expect of_review(case, 3, :confirmed) fails :not_reopened
+  expect of_review(case, 2, :amended(by_month([rate(1, 2, 50)]))) fails :month_not_reopened
+  expect of_review(case, 2, :amended(by_month([rate(1, 1, 50), rate(2, 3, 100)]))).changes.size == 1
+}

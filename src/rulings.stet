@@ -40,6 +40,11 @@ fn record_appeal(reviewer: Reviewer, edit tx: Tx, id: Int, new: NewAppeal) -> Cr
 
 fn as_error(refusal: Refusal) -> error.Error {
   match refusal {
+    :grounds_unsettled =>
+      error.conflict("a ground has to be reviewed first", code: "grounds_unsettled")
+    :not_reopened => error.conflict("the decision has no reopened months", code: "not_reopened")
+    :month_not_reopened =>
+      error.conflict("only reopened months can be amended", code: "month_not_reopened")
     :unknown_month =>
       error.bad_request("a month isn't in the decision's award", code: "unknown_month")
     :nothing_changed =>
