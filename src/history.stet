@@ -28,23 +28,32 @@ pub data Reopened is Json { decision_id: Int, months: List<Period> }
 // `before` and `after` have only the months that changed.
 pub data FullRuling is Json {
   ruling: format.Flat<Ruling>,
+  settled: List<Period>,
+  follows: List<Int>,  // The rulings that had reopened the settled months.
   before: List<Rate>,
   after: List<Rate>,
   reopened: List<Reopened>,
 }
 
 data ChangedMonth is Row { month: YearMonth, before: Int, after: Int }
+data SettledMonth is Row { month: YearMonth, ruling_id: Int }
 
 // Fails with 404 if there's no such ruling.
 pub fn load_ruling(edit tx: Tx, id: Int) -> FullRuling {
   ruling = error.found(tx.find<Ruling>(access.rulings(), id))
   changes = tx.all<ChangedMonth>("select * from {access.award_changes()} where ruling_id = {id}")
+  settled = tx.all<SettledMonth>("""
+    select * from {access.reopenings()}
+    where decision_id = {ruling.decision_id} and settled_by = {id}
+    """)
   reopened = tx.all<AwardMonth>(
     "select * from {access.reopenings()} where ruling_id = {id} order by decision_id"
   )
 
   FullRuling {
     ruling: format.Flat(ruling),
+    settled: periods.covering(settled.map(each => each.month)),
+    follows: Set.of(settled.map(each => each.ruling_id)).keys().sorted(),
     before: periods.as_rates(Map.of(changes, change => (change.month, change.before))),
     after: periods.as_rates(Map.of(changes, change => (change.month, change.after))),
     reopened: reopened.group_by(each => each.decision_id).map((decision_id, group) => {

@@ -8,6 +8,7 @@ import ./database
 import ./grounds { Ground }
 import ./main
 import ./periods { Rate }
+import ./samples { ground, rate }
 import ./worklist { Entry }
 
 const admin_token: Str = "the admin's token for tests"
@@ -66,4 +67,20 @@ pub fn Desk.appeal(self, id: Int, award: [Rate]) -> Reply {
 
 pub fn Desk.queue(self) -> List<Entry> {
   json.decode<List<Entry>>(@reviewer.get("/cases/{@case_id}/queue").json_at("items"))
+}
+
+pub fn Desk.review(self, id: Int, outcome: Str, award: [Rate]) -> Reply {
+  body = json.object().put("outcome", outcome).put("reason", "Ny vurdering").put("award", award)
+  @reviewer.post("/decisions/{id}/reviews", body.finish())
+}
+
+pub fn Desk.confirm(self, id: Int) -> Reply { @review(id, "confirmed", []) }
+pub fn Desk.amend(self, id: Int, award: [Rate]) -> Reply { @review(id, "amended", award) }
+
+// Records a pension, a supplement that follows it a month later, and a deduction that follows the
+// supplement two months after that.
+pub fn Desk.record_chain(self) -> (Int, Int, Int) {
+  pension = @record([rate(1, 12, 20_000)])
+  supplement = @record([rate(2, 13, 900)], [ground(pension, 1, 12, lag: 1)])
+  (pension, supplement, @record([rate(4, 15, -200)], [ground(supplement, 2, 13, lag: 2)]))
 }

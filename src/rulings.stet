@@ -10,13 +10,14 @@ import server/verbs { Verbs }
 import ./access { Reviewer }
 import ./cases
 import ./decisions { Decision }
-import ./effects { Change, Effect, Refusal }
+import ./effects { Change, Effect, Refusal, Verdict }
 import ./grounds { AwardMonth }
 import ./history { FullRuling, Kind }
 import ./periods { Rate }
 
 pub fn add_routes(edit router: http.Router<Text>) {
   router.change("POST /decisions/:id/appeals", record_appeal)
+  router.change("POST /decisions/:id/reviews", record_review)
 }
 
 type Reason = Text
@@ -36,6 +37,31 @@ fn record_appeal(reviewer: Reviewer, edit tx: Tx, id: Int, new: NewAppeal) -> Cr
   }
 
   Created(history.load_ruling(edit tx, save(edit tx, ruling, effect)))
+}
+
+type Outcome = confirmed | amended
+data NewReview is Json { outcome: Outcome, reason: Reason, award: List<Rate> = [] }
+
+fn NewReview.verdict(self) -> Verdict {
+  if @outcome is :amended { return :amended(periods.by_month(@award)) }
+  error.check(@award.is_empty(), "a confirmed decision keeps its award", code: "unexpected_award")
+  :confirmed
+}
+
+fn record_review(reviewer: Reviewer, edit tx: Tx, id: Int, new: NewReview) -> Created<FullRuling> {
+  decision = decisions.find(edit tx, id)
+  verdict = new.verdict()
+  case = cases.load(edit tx, decision.case_id)
+  effect = effects.of_review(case, id, verdict) catch refusal { fail as_error(refusal) }
+  kind: Kind = if verdict is :confirmed { :confirmed } else { :amended }
+  ruling = NewRuling { decision_id: id, kind, reason: new.reason, reviewer_id: reviewer.id }
+  ruling_id = save(edit tx, ruling, effect)
+  tx.execute("""
+    update {access.reopenings()} set settled_by = {ruling_id}
+    where decision_id = {id} and settled_by is null
+    """)
+
+  Created(history.load_ruling(edit tx, ruling_id))
 }
 
 fn as_error(refusal: Refusal) -> error.Error {

@@ -42,3 +42,83 @@ test "an appeal needs a reviewer, and a new amount for one of the decision's mon
     expect desk.award(pension) == [rate(1, 3, 100)]
   })
 }
+
+test "confirming a decision clears the branch below it" {
+  with_server(() => {
+    desk = Desk()
+    (pension, supplement, deduction) = desk.record_chain()
+    _ = desk.appeal(pension, [rate(3, 5, 22_000)])
+    expect desk.confirm(deduction).text_at("code") == "grounds_unsettled"
+
+    ruling = desk.confirm(supplement)
+    expect ruling.text_at("kind") == "confirmed"
+    expect ruling.json_at("settled") == json.encode([period(4, 6)])
+    expect desk.queue().is_empty() and desk.award(supplement) == [rate(2, 13, 900)]
+    expect desk.reviewer.get("/cases?under_review=true").int_at("items.size") == 0
+    expect desk.confirm(deduction).text_at("code") == "not_reopened"
+  })
+}
+
+test "amending a decision continues the branch, for the amended months alone" {
+  with_server(() => {
+    desk = Desk()
+    (pension, supplement, deduction) = desk.record_chain()
+    _ = desk.appeal(pension, [rate(3, 5, 22_000)])
+
+    ruling = desk.amend(supplement, [rate(5, 5, 700)])
+    expect ruling.text_at("kind") == "amended" and ruling.json_at("follows") == "[1]"
+    expect desk.award(supplement) == [rate(2, 4, 900), rate(5, 5, 700), rate(6, 13, 900)]
+    expect desk.queue() is [next]
+      and next.decision_id == deduction
+      and next.status == :ready
+      and next.reopened == [period(7, 7)]
+      and next.reopened_by == [2]
+    expect desk.award(deduction) == [rate(4, 15, -200)]
+
+    expect desk.amend(deduction, [rate(7, 7, -100)]).json_at("follows") == "[2]"
+    expect desk.queue().is_empty()
+  })
+}
+
+test "a decision that's recorded during a review is reopened by it too" {
+  with_server(() => {
+    desk = Desk()
+    (pension, supplement, _) = desk.record_chain()
+    _ = desk.appeal(pension, [rate(3, 3, 22_000)])
+    newest = desk.record([rate(4, 4, 50)], [ground(supplement, 4, 4)])
+    expect desk.queue() is [_, _, last] and last.decision_id == newest and last.status == :waiting
+
+    _ = desk.amend(supplement, [rate(4, 4, 700)])
+    expect desk.queue() is [_, last] and last.reopened == [period(4, 4)]
+  })
+}
+
+test "an appeal doesn't wait for the queue, and settles nothing in it" {
+  with_server(() => {
+    desk = Desk()
+    (pension, supplement, deduction) = desk.record_chain()
+    _ = desk.appeal(pension, [rate(3, 3, 22_000)])
+    expect desk.appeal(deduction, [rate(6, 6, 0)]).status() == 201
+    expect desk.appeal(supplement, [rate(4, 4, 950)]).status() == 201
+    expect desk.queue().map(entry => entry.reopened) == [[period(4, 4)], [period(6, 6)]]
+  })
+}
+
+test "a review that's refused leaves the case as it was" {
+  with_server(() => {
+    desk = Desk()
+    (pension, supplement, _) = desk.record_chain()
+    _ = desk.appeal(pension, [rate(3, 5, 22_000)])
+    before = desk.queue()
+
+    for other in [desk.caseworker, admin()] {
+      expect Desk { ..desk, reviewer: other }.confirm(supplement).status() == 403
+    }
+
+    expect desk.amend(supplement, [rate(6, 7, 700)]).text_at("code") == "month_not_reopened"
+    expect desk.amend(supplement, [rate(4, 6, 900)]).text_at("code") == "nothing_changed"
+    expect desk.amend(supplement, []).text_at("code") == "empty_award"
+    expect desk.review(supplement, "confirmed", [rate(4, 4, 1)]).status() == 400
+    expect desk.queue() == before and desk.award(supplement) == [rate(2, 13, 900)]
+  })
+}
