@@ -110,5 +110,7 @@ pub Migrations is db.Schema {
     db_rules.on_delete("ruling_is_kept", "ruling", "false"),
     db_rules.on_update("award_change_is_final", "award_change", "false"),
     db_rules.on_delete("award_change_is_kept", "award_change", "false"),
+
+    db.step("add_decision_version", "alter table decision add version bigint not null default 1"),
   ]
 }

@@ -24,6 +24,7 @@ pub data Decision is Json, Row {
   id: Id<Decisions>,
   case_id: Int,
   title: Text,
+  version: Int,  // It rises with each ruling on the decision, and each one that reopens it.
   recorded_by: Int,
   recorded_at: Moment,
 }

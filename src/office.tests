@@ -69,13 +69,18 @@ pub fn Desk.queue(self) -> List<Entry> {
   json.decode<List<Entry>>(@reviewer.get("/cases/{@case_id}/queue").json_at("items"))
 }
 
-pub fn Desk.review(self, id: Int, outcome: Str, award: [Rate]) -> Reply {
-  body = json.object().put("outcome", outcome).put("reason", "Ny vurdering").put("award", award)
-  @reviewer.post("/decisions/{id}/reviews", body.finish())
+pub fn Desk.version(self, id: Int) -> Int { @reviewer.get("/decisions/{id}").int_at("version") }
+
+pub fn Desk.review(self, id: Int, version: Int, outcome: Str, award: [Rate] = []) -> Reply {
+  body = json.object().put("version", version).put("outcome", outcome).put("award", award)
+  @reviewer.post("/decisions/{id}/reviews", body.put("reason", "Ny vurdering").finish())
 }
 
-pub fn Desk.confirm(self, id: Int) -> Reply { @review(id, "confirmed", []) }
-pub fn Desk.amend(self, id: Int, award: [Rate]) -> Reply { @review(id, "amended", award) }
+pub fn Desk.confirm(self, id: Int) -> Reply { @review(id, @version(id), "confirmed") }
+
+pub fn Desk.amend(self, id: Int, award: [Rate]) -> Reply {
+  @review(id, @version(id), "amended", award)
+}
 
 // Records a pension, a supplement that follows it a month later, and a deduction that follows the
 // supplement two months after that.

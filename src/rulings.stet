@@ -40,7 +40,7 @@ fn record_appeal(reviewer: Reviewer, edit tx: Tx, id: Int, new: NewAppeal) -> Cr
 }
 
 type Outcome = confirmed | amended
-data NewReview is Json { outcome: Outcome, reason: Reason, award: List<Rate> = [] }
+data NewReview is Json { version: Int, outcome: Outcome, reason: Reason, award: List<Rate> = [] }
 
 fn NewReview.verdict(self) -> Verdict {
   if @outcome is :amended { return :amended(periods.by_month(@award)) }
@@ -51,6 +51,10 @@ fn NewReview.verdict(self) -> Verdict {
 fn record_review(reviewer: Reviewer, edit tx: Tx, id: Int, new: NewReview) -> Created<FullRuling> {
   decision = decisions.find(edit tx, id)
   verdict = new.verdict()
+  if new.version != decision.version {
+    fail error.conflict("the decision or its grounds have changed since then", code: "stale")
+  }
+
   case = cases.load(edit tx, decision.case_id)
   effect = effects.of_review(case, id, verdict) catch refusal { fail as_error(refusal) }
   kind: Kind = if verdict is :confirmed { :confirmed } else { :amended }
@@ -105,5 +109,8 @@ fn save(edit tx: Tx, ruling: NewRuling, effect: Effect) -> Int {
     access.reopenings(),
     effect.reopened.map(reopened => ReopeningRow { ruling_id, reopened }),
   )
+
+  touched = Set.of(effect.reopened.map(month => month.decision_id) + [decision_id])
+  tx.execute("update {access.decisions()} set version = version + 1 where id = any({touched})")
   ruling_id
 }

@@ -1,7 +1,8 @@
 import keys
+import tasks
 import server/scenarios
 import ./history { Reopened }
-import ./office { Desk, admin, test_keys, with_server }
+import ./office { Desk, admin, hire, test_keys, with_server }
 import ./samples { ground, period, rate }
 
 with scenarios
@@ -118,7 +119,77 @@ test "a review that's refused leaves the case as it was" {
     expect desk.amend(supplement, [rate(6, 7, 700)]).text_at("code") == "month_not_reopened"
     expect desk.amend(supplement, [rate(4, 6, 900)]).text_at("code") == "nothing_changed"
     expect desk.amend(supplement, []).text_at("code") == "empty_award"
-    expect desk.review(supplement, "confirmed", [rate(4, 4, 1)]).status() == 400
+    expect desk.review(supplement, 2, "confirmed", [rate(4, 4, 1)]).status() == 400
     expect desk.queue() == before and desk.award(supplement) == [rate(2, 13, 900)]
+  })
+}
+
+test "a review is refused if an appeal has come since the reviewer read the queue" {
+  with_server(() => {
+    desk = Desk()
+    (pension, supplement, _) = desk.record_chain()
+    _ = desk.appeal(pension, [rate(3, 3, 22_000)])
+
+    // The same month again, another month, and the decision itself.
+    for (id, number) in [(pension, 3), (pension, 4), (supplement, 9)] {
+      seen = desk.queue()[0].version
+      expect desk.appeal(id, [rate(number, number, 0)]).status() == 201
+      expect desk.review(supplement, seen, "confirmed").text_at("code") == "stale"
+    }
+
+    ruling = desk.review(supplement, desk.queue()[0].version, "confirmed")
+    expect ruling.json_at("follows") == "[1,2,3]"
+  })
+}
+
+test "when two reviewers rule on a decision at once, only one ruling counts" {
+  with_server(() => {
+    desk = Desk()
+    (pension, supplement, _) = desk.record_chain()
+    _ = desk.appeal(pension, [rate(1, 12, 22_000)])
+    desks = [desk, Desk { ..desk, reviewer: hire("ingrid", "reviewer") }]
+    seen = desk.version(supplement)
+
+    statuses = tasks.map_index(
+      2,
+      i => desks[i].review(supplement, seen, "amended", [rate(2, 13, i)]).status(),
+    )
+    expect statuses.has(201) and statuses.has(409)
+    expect desk.award(supplement) == [rate(2, 13, if statuses[0] == 201 { 0 } else { 1 })]
+  })
+}
+
+test "an appeal that races with a review is never lost" {
+  with_server(() => {
+    desk = Desk()
+    (pension, supplement, _) = desk.record_chain()
+    _ = desk.appeal(pension, [rate(3, 3, 22_000)])
+    seen = desk.version(supplement)
+
+    appeals_turn = each(0, 1)
+    _ = tasks.map_index(2, turn => {
+      if turn == appeals_turn { return desk.appeal(pension, [rate(3, 3, 0)]).status() }
+      desk.review(supplement, seen, "confirmed").status()
+    })
+
+    expect desk.queue() is [first, _] and first.reopened == [period(4, 4)]
+  })
+}
+
+test "a retried review is saved once and whole, whatever fails" {
+  set_time_limit(5m)
+  with_server(() => {
+    desk = Desk()
+    (pension, supplement, deduction) = desk.record_chain()
+    _ = desk.appeal(pension, [rate(1, 12, 22_000)])
+    retrying = Desk { ..desk, reviewer: desk.reviewer.with_header("idempotency-key", "k") }
+    seen = desk.version(supplement)
+
+    _ = simulate(() => retrying.review(supplement, seen, "amended", [rate(2, 13, 700)]))
+    expect retrying.review(supplement, seen, "amended", [rate(2, 13, 700)]).status() == 201
+    expect desk.version(supplement) == seen + 1 and desk.award(supplement) == [rate(2, 13, 700)]
+    expect desk.queue() is [only]
+      and only.decision_id == deduction
+      and only.reopened == [period(4, 15)]
   })
 }

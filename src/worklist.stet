@@ -19,6 +19,7 @@ pub type Status = ready | waiting
 pub data Entry is Json {
   decision_id: Int,
   title: Text,
+  version: Int,
   status: Status,
   reopened: List<Period>,
   reopened_by: List<Int>,  // Rulings.
@@ -27,14 +28,14 @@ pub data Entry is Json {
 }
 
 data Worklist is Json { items: List<Entry> }
-data Details is Row { id: Int, title: Text, reopened_by: List<Int> }
+data Details is Row { id: Int, title: Text, version: Int, reopened_by: List<Int> }
 
 fn show_queue(_: SignedIn<Text>, edit tx: Tx, case_id: Int) -> Worklist {
   cases.check_exists(edit tx, case_id)
   case = cases.load(edit tx, case_id)
   items = queue.items(case)
   details = tx.all<Details>("""
-    select id, title, array(
+    select id, title, version, array(
       select distinct reopening.ruling_id from {access.reopenings()}
       where reopening.decision_id = decision.id and reopening.settled_by is null order by 1
     ) as reopened_by
@@ -50,6 +51,7 @@ fn as_entry(case: Casefile, item: Item, details: Details) -> Entry {
   Entry {
     decision_id: item.decision_id,
     title: details.title,
+    version: details.version,
     status: if item.is_ready() { :ready } else { :waiting },
     reopened: periods.covering(item.reopened.map(each => each.month)),
     reopened_by: details.reopened_by,

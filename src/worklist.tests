@@ -20,6 +20,7 @@ test "an appeal queues the decisions below it, with each lag added" {
       Entry {
         decision_id: supplement,
         title: "Vedtak",
+        version: 2,
         status: :ready,
         reopened: [period(11, 12)],
         reopened_by: [appeal_id],
@@ -29,6 +30,7 @@ test "an appeal queues the decisions below it, with each lag added" {
       Entry {
         decision_id: deduction,
         title: "Vedtak",
+        version: 1,
         status: :waiting,
         reopened: [],
         reopened_by: [],
