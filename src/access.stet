@@ -59,15 +59,13 @@ pub Reviewer is verbs.Caller<Text> {
 // The agency's staff work together, so everyone who is signed in reaches every case.
 
 pub type Accounts {}
+Accounts is tables.Shared { name = "account" }
+pub fn accounts(_admin: Staff<Text>) -> sql.Writable<Accounts, sql.Everyone> { Accounts.rows() }
 
-Accounts is tables.OfMember {
-  name = "account"
-  member_column = "id"
-}
+// Everyone may see who their colleagues are, since a ruling names its reviewer by id.
+pub data Colleague is Json, Row { id: Int, name: Text, role: Role }
 
-pub fn accounts(admin: Staff<Text>) -> sql.Writable<Accounts, sql.Everyone> {
-  Accounts.whole().for_staff(admin)
-}
+pub fn colleagues() -> sql.Rows<Colleague> { "select id, name, role from {Accounts.rows()}" }
 
 pub type Cases {}
 Cases is tables.Shared { name = "casefile" }

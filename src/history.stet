@@ -4,11 +4,19 @@ import format
 import json { Json }
 import sql { Row }
 import time { YearMonth }
-import server/db { Tx }
+import server/db { Page, Tx }
+import server/http { SignedIn }
 import server/row_ids { Id }
+import server/verbs { Verbs }
 import ./access { Rulings }
+import ./cases { Paging }
 import ./grounds { AwardMonth }
 import ./periods { Period, Rate }
+
+pub fn add_routes(edit router: http.Router<Text>) {
+  router.query("GET /cases/:case_id/rulings", list_rulings)
+  router.query("GET /rulings/:id", show_ruling)
+}
 
 pub type Kind = overturned | confirmed | amended
 pub Kind is Json
@@ -60,4 +68,15 @@ pub fn load_ruling(edit tx: Tx, id: Int) -> FullRuling {
       Reopened { decision_id, months: periods.covering(group.map(each => each.month)) }
     }),
   }
+}
+
+fn show_ruling(_: SignedIn<Text>, edit tx: Tx, id: Int) -> FullRuling { load_ruling(edit tx, id) }
+
+fn list_rulings(_: SignedIn<Text>, edit tx: Tx, case_id: Int, paging: Paging) -> Page<Ruling> {
+  cases.check_exists(edit tx, case_id)
+  in_case = access.rulings().where(
+    "decision_id in (select decision.id from {access.decisions()} where decision.case_id = {case_id})"
+  )
+
+  tx.page<Ruling>(in_case, "id", paging.page())
 }

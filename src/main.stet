@@ -13,6 +13,7 @@ import ./accounts
 import ./cases
 import ./database
 import ./decisions
+import ./history
 import ./rulings
 import ./worklist
 
@@ -22,6 +23,7 @@ fn add_routes(edit router: http.Router<Text>) {
   decisions.add_routes(edit router)
   rulings.add_routes(edit router)
   worklist.add_routes(edit router)
+  history.add_routes(edit router)
   router.health("/healthz", () => true)
 }
 
