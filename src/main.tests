@@ -1,6 +1,9 @@
 // Tests of the server as a whole. Each feature's own tests are beside its module.
 import random
+import server/access_test { Customer }
+import server/request_search
 import server/scenarios { anonymous }
+import server/test_db
 import ./model { Model, ModelDecision, Reliance, month_count }
 import ./office { Desk, admin, hire, test_keys, with_server }
 import ./periods { Period }
@@ -18,6 +21,32 @@ test "only the admin hands out tokens, and a new token ends the last one" {
     expect admin().post("/accounts/2/token", "").status() == 201
     expect kari.get("/cases").status() == 401
   })
+}
+
+// Leaves a case with one review done and another ready.
+fn set_up_office(name: Str) -> Customer {
+  (caseworker, reviewer) = (hire("{name} caseworker", "caseworker"), hire(name, "reviewer"))
+  desk = Desk { caseworker, reviewer, case_id: 0 }.with_new_case()
+  (pension, supplement, _) = desk.record_chain()
+  _ = desk.appeal(pension, [rate(3, 5, 22_000)])
+  _ = desk.amend(supplement, [rate(5, 5, 700)])
+  Customer {
+    people: [reviewer, caseworker],
+    staff: [admin()],
+    staff_only: ["POST /accounts/*"],
+    refused: [(caseworker, "POST /decisions/*")],
+    never_changes: [([caseworker], "select * from ruling")],
+  }
+}
+
+test "every route needs a token, and the role that it's for" {
+  set_time_limit(5m)
+  access_test.run(with_server, set_up_office, [:shared("/*")], read_rows: test_db.rows)
+}
+
+test "no request gets a 500" (seed: request_search.Seed) {
+  set_time_limit(5m)
+  request_search.run(with_server, seed, set_up_office)
 }
 
 // ## The server against the model

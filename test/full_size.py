@@ -1,0 +1,145 @@
+#!/usr/bin/env python3
+"""Runs two copies of the built server on one database: full cases, and reviewers who race."""
+import json
+import os
+import subprocess
+import time
+import urllib.error
+import urllib.request
+from concurrent.futures import ThreadPoolExecutor
+
+ADMIN = "an-admin-token-for-this-script"
+PORTS = [int(os.environ["PORT"]), int(os.environ["PORT"]) + 1]
+slowest = {}
+
+
+def send(token, path, body=None, copy=0):
+    request = urllib.request.Request(
+        f"http://127.0.0.1:{PORTS[copy]}{path}",
+        data=None if body is None else json.dumps(body).encode(),
+        headers={"Authorization": f"Bearer {token}", "Content-Type": "application/json"},
+    )
+    began = time.monotonic()
+    try:
+        response = urllib.request.urlopen(request, timeout=60)
+    except urllib.error.HTTPError as refusal:
+        response = refusal
+    with response:
+        reply = json.load(response)
+    route = "/".join("N" if part.isdigit() else part for part in path.split("/"))
+    slowest[route] = max(slowest.get(route, 0), time.monotonic() - began)
+    return response.status, reply
+
+
+def call(token, path, body=None, copy=0):
+    status, reply = send(token, path, body, copy)
+    assert status == (200 if body is None else 201), (path, status, reply)
+    return reply
+
+
+def period(first, last):
+    return {
+        name: f"{2000 + number // 12}-{number % 12 + 1:02}"
+        for name, number in [("from", first), ("through", last)]
+    }
+
+
+def award(months, kroner):
+    """No two neighboring months are equal, which makes the longest requests and replies."""
+    return [{**period(month, month), "kroner": kroner + month % 2} for month in range(months)]
+
+
+class Case:
+    def __init__(self, token, months):
+        self.token, self.months = token, months
+        self.path = f"/cases/{call(token, '/cases', {'title': 'Sak'})['id']}"
+
+    def record(self, ground_ids):
+        grounds = [{"decision_id": id, **period(0, self.months - 1)} for id in ground_ids]
+        body = {"title": "Ø" * 200, "award": award(self.months, 0), "grounds": grounds}
+        return call(self.token, f"{self.path}/decisions", body)["id"]
+
+    def appeal(self, id, kroner, copy=0):
+        body = {"reason": "Å" * 4000, "award": award(self.months, kroner)}
+        return call(self.token, f"/decisions/{id}/appeals", body, copy)
+
+    def queue(self):
+        return call(self.token, f"{self.path}/queue")["items"]
+
+    def amend(self, entry, kroner, copy=0):
+        body = {"version": entry["version"], "outcome": "amended", "reason": "Ny vurdering"}
+        body["award"] = award(self.months, kroner)
+        return send(self.token, f"/decisions/{entry['decision_id']}/reviews", body, copy)
+
+
+def check_full_case(token, months, dependents, is_chain):
+    case = Case(token, months)
+    ids = [case.record([])]
+    for _ in range(dependents):
+        ids.append(case.record([ids[-1] if is_chain else ids[0]]))
+    appeal = case.appeal(ids[0], 100)
+    assert len(appeal["reopened"]) == (1 if is_chain else dependents)
+    assert call(token, f"/rulings/{appeal['id']}") == appeal
+    queue = case.queue()
+    assert [entry["decision_id"] for entry in queue] == ids[1:]
+    assert case.amend(queue[0], 100)[0] == 201
+    assert call(token, f"/decisions/{ids[1]}")["award"] == award(months, 100)
+    assert case.queue()[0]["reopened"] == [period(0, months - 1)]
+
+
+def check_race(token):
+    """Eight reviewers empty one queue. Each decision is reviewed once, after its grounds."""
+    case = Case(token, 6)
+    root = case.record([])
+    grounds, layer = {}, [root]
+    for _ in range(5):
+        below = [case.record(layer) for _ in range(4)]
+        grounds.update({id: layer for id in below})
+        layer = below
+    case.appeal(root, 100)
+
+    def work(worker):
+        while queue := case.queue():
+            ready = [entry for entry in queue if entry["status"] == "ready"]
+            status, reply = case.amend(ready[worker % len(ready)], 100 + worker, worker % 2)
+            assert status == 201 or reply.get("code") == "stale", (status, reply)
+
+    with ThreadPoolExecutor(8) as pool:
+        list(pool.map(work, range(8)))
+    rulings = call(token, f"{case.path}/rulings?limit=100")["items"]
+    order = [ruling["decision_id"] for ruling in rulings]
+    assert sorted(order) == [root, *grounds], order
+    assert all(order.index(ground) < order.index(id) for id in grounds for ground in grounds[id])
+
+
+def wait_until_up(port):
+    for _ in range(300):
+        try:
+            return urllib.request.urlopen(f"http://127.0.0.1:{port}/healthz", timeout=5).close()
+        except OSError:
+            time.sleep(0.1)
+    raise TimeoutError("the server didn't start")
+
+
+def main():
+    settings = [{**os.environ, "PORT": str(port), "ADMIN_TOKEN": ADMIN} for port in PORTS]
+    servers = [subprocess.Popen([os.environ["PROGRAM"]], env=env) for env in settings]
+    try:
+        for port in PORTS:
+            wait_until_up(port)
+        account = call(ADMIN, "/accounts", {"name": "ola", "role": "reviewer"})
+        token = call(ADMIN, f"/accounts/{account['id']}/token", {})["token"]
+        check_race(token)
+        for is_chain in [False, True]:
+            check_full_case(token, months=1200, dependents=20, is_chain=is_chain)
+            check_full_case(token, months=25, dependents=999, is_chain=is_chain)
+        for route, seconds in slowest.items():
+            print(f"{seconds:6.3f} s at most for {route}")
+    finally:
+        for server in servers:
+            server.terminate()
+            server.wait()
+
+
+if __name__ == "__main__":
+    main()
