@@ -28,9 +28,16 @@ spec fn Ground.describes(self, dependent_id: Int, link: Link) -> Bool {
     and link.source.month.months_until(link.target.month) == @lag
 }
 
+const calendar_end = YearMonth { year: 9999, month: 12 }
+
+spec fn Ground.fits_calendar(self) -> Bool {
+  @from > @through or @lag <= @through.months_until(calendar_end)
+}
+
 // Returns a link for each of the ground's months. Returns none if the ground isn't earlier than the
 // decision that relies on it, or if the lag leads past the end of the calendar.
 pub fn Ground.links_to(self, dependent_id: Int) -> List<Link>? {
+  claim (result is not none) == (@decision_id < dependent_id and @fits_calendar())
   claim if result is some(links) {
     every link: Link { links.has(link) == @describes(dependent_id, link) }
   }
@@ -38,6 +45,7 @@ pub fn Ground.links_to(self, dependent_id: Int) -> List<Link>? {
   if @decision_id >= dependent_id { return none }
   var links = List<Link>()
   for offset in 0..@from.months_until(@through) + 1 {
+    invariant offset == 0 or offset - 1 + @lag <= @from.months_until(calendar_end)
     invariant every link: Link {
       links.has(link)
         == (@describes(dependent_id, link) and @from.months_until(link.source.month) < offset)
