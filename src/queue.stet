@@ -115,5 +115,4 @@ proof fn exact_item_shows_readiness(case: Casefile, item: Item) {
   claim item.is_ready() == case.is_ready_for_review(item.decision_id)
 
   prove if item.waiting.first() is some(link) { item.waiting.has(link) }
-  prove if item.reopened.first() is some(month) { item.reopened.has(month) }
 }

@@ -9,7 +9,7 @@ import server/row
 import server/verbs { Verbs }
 import ./access { Reviewer }
 import ./cases
-import ./decisions { Decision }
+import ./decisions
 import ./effects { Change, Effect, Refusal, Verdict }
 import ./grounds { AwardMonth }
 import ./history { FullRuling, Kind }
