@@ -21,3 +21,16 @@
 6. No reopened month is forgotten: it stays in the queue until it's reviewed, and the first decision
    in the queue can always be reviewed.
 7. A reviewer never settles a change that came after they read the decision.
+
+## Other rules
+- A decision waits only for the months that it relied on, and not for a ground's other months.
+- Any ready decision may be reviewed, and not only the first in the queue.
+- A review settles all of its decision's reopened months. Those that it doesn't amend are confirmed.
+- A month that's given the amount it already has isn't changed. An appeal or an amendment that
+  changes no month is refused, so a lost appeal isn't recorded.
+- A reopened month stays reopened even if a second appeal puts its ground back as it was.
+- A ruling can't add months to a decision, so record the months of a refused claim as 0 kroner.
+- A lag can't be negative, and each linked month has to be in its decision's award, at both ends.
+- A reviewer may review a decision that they recorded, or whose appeal they recorded.
+- An award has up to 1,200 months, and a decision up to 200 grounds. A case holds up to 50,000
+  months of awards and of grounds together. A title has up to 200 characters, and a reason 4,000.
