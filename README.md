@@ -61,7 +61,8 @@ rules and the limits.
 ## What's proved, and what isn't
 **Proved,** of the functions that decide, for any case that they're given:
 - A review is accepted only if the decision has reopened months, and no month that it relied on is
-  reopened or at risk. It's then always accepted, if it confirms, or amends only reopened months.
+  reopened or at risk. It's then accepted exactly if it confirms, or if it names only the decision's
+  months and changes some reopened ones and no others.
 - A ruling changes exactly the months that it gives a different amount, and reopens exactly the
   months linked to those. A ground's links are exactly its months, with its lag.
 - A confirmation changes and reopens nothing. No review disturbs a month that was settled.
