@@ -1,13 +1,11 @@
 // Tests of the server as a whole. Each feature's own tests are beside its module.
-import random
 import server/access_test { Customer }
 import server/request_search
 import server/scenarios { anonymous }
 import server/test_db
-import ./model { Model, ModelDecision, Reliance, month_count }
+import ./comparison { Comparison }
 import ./office { Desk, admin, hire, test_keys, with_server }
-import ./periods { Period }
-import ./samples { ground, month, rate }
+import ./samples { rate }
 
 with scenarios
 with Keys, KeyChecks = test_keys()
@@ -49,90 +47,34 @@ test "no request gets a 500" (seed: request_search.Seed) {
   request_search.run(with_server, seed, set_up_office)
 }
 
-// ## The server against the model
-// The model's first decision has the id 1 on the server, and so on.
-
-fn random_period(edit rng: random.Rng, end: Int) -> (Int, Int) {
-  (one, other) = (rng.below(end), rng.below(end))
-  (min(one, other), max(one, other))
-}
-
-fn record_in_both(desk: Desk, edit expected: Model, edit rng: random.Rng) {
-  earlier = expected.decisions.size
-  var relies = List<Reliance>()
-  for _ in 0..min(earlier * 2, 4) {
-    lag = rng.below(2)
-    (from, through) = random_period(edit rng, month_count - lag)
-    relies.push(Reliance { on: rng.below(earlier), from, through, lag })
-  }
-
-  relied_on = relies.map(each => ground(each.on + 1, each.from, each.through, each.lag))
-  expect desk.record([rate(0, month_count - 1, 0)], relied_on) == earlier + 1
-  expected.decisions.push(ModelDecision { relies })
-}
-
-fn act_in_both(desk: Desk, edit expected: Model, edit rng: random.Rng) {
-  decision = rng.below(expected.decisions.size)
-  is_reopened = expected.decisions[decision].is_reopened
-  kroner = rng.below(3)
-
-  // Reopened months are likelier, so that many amendments are accepted.
-  var months = List<Int>()
-  while months.is_empty() {
-    months = months_where(number => rng.below(8) < if is_reopened[number] { 6 } else { 1 })
-  }
-
-  award = months.map(number => rate(number, number, kroner))
-  (reply, is_accepted) = match rng.below(12) {
-    0 => return record_in_both(desk, edit expected, edit rng)
-    1..=4 => (desk.appeal(decision + 1, award), expected.overturn(decision, months, kroner))
-    5..=9 => (desk.amend(decision + 1, award), expected.review(decision, months, kroner))
-    else => (desk.confirm(decision + 1), expected.review(decision, [], kroner))
-  }
-
-  expect reply.status() == if is_accepted { 201 } else { 409 }
-}
-
-fn months_where(is_wanted: fn(Int) -> Bool) -> List<Int> {
-  List.filled_by(month_count, number => number).filter(number => is_wanted(number))
-}
-
-fn months_in(shown: [Period]) -> List<Int> {
-  shown
-    .flat_map(period => period.from.through(period.through))
-    .map(each => month(0).months_until(each))
-}
-
-fn expect_same(desk: Desk, expected: Model) {
-  var entries = desk.queue()
-  for index, decision in expected.decisions {
-    award = desk.award(index + 1)
-    expect award.flat_map(each => each.from.through(each.through).map(_ => each.kroner))
-      == decision.kroner
-
-    unsettled = months_where(number => expected.may_change(index, number))
-    if unsettled.is_empty() { continue }
-    entry = entries.remove(0)
-    waits_for = unsettled.flat_map(number => expected.waits_for(index, number))
-    expect entry.decision_id == index + 1
-    expect months_in(entry.reopened) == unsettled.filter(number => decision.is_reopened[number])
-    expect months_in(entry.at_risk) == unsettled.filter(number => not decision.is_reopened[number])
-    expect Set.of(entry.waiting_for) == Set.of(waits_for.map(earlier => earlier + 1))
-    expect (entry.status == :ready) == waits_for.is_empty()
-  }
-
-  expect entries.is_empty()
+fn compare_with_model(seed: u64, steps: Int) -> Comparison {
+  var comparison = Comparison(seed)
+  for _ in 0..steps { comparison.take_step() }
+  comparison.compare_decisions()
+  comparison
 }
 
 test "the server agrees with a plain model, through appeals that overlap" (seed: u64) {
   set_time_limit(10m)
+  with_server(() => _ = compare_with_model(seed, steps: 30))
+}
+
+// This also shows that the random work isn't just refused.
+test "a long run against the model meets every kind of ruling and refusal" {
+  set_time_limit(5m)
   with_server(() => {
-    desk = Desk()
-    var expected = Model {}, rng = random.new(seed)
-    for _ in 0..4 { record_in_both(desk, edit expected, edit rng) }
-    for _ in 0..25 {
-      act_in_both(desk, edit expected, edit rng)
-      expect_same(desk, expected)
-    }
+    expect compare_with_model(seed: 1, steps: 200).outcomes.keys().sorted() == [
+      "amended",
+      "confirmed",
+      "grounds_unsettled",
+      "month_not_reopened",
+      "not_reopened",
+      "nothing_changed",
+      "outside_award",
+      "overturned",
+      "stale",
+      "unknown_ground",
+      "unknown_month",
+    ]
   })
 }

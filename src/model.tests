@@ -1,61 +1,122 @@
-// A slow, plain model of one case, written from SPEC.md. It calls none of the server's code.
-// Decisions and months are counted from 0.
+// A slow, plain model of the agency, written from SPEC.md and NOTES.md. It calls none of the
+// server's code. A month is a number, and a ruling's id counts from 1.
 
-pub const month_count = 5
+pub type Amounts = Map<Int, Int>  // The kroner for each month.
 
 pub data Reliance { on: Int, from: Int, through: Int, lag: Size }
 
 pub data ModelDecision {
+  case_id: Int,
+  kroner: Amounts,
   relies: List<Reliance>,
-  kroner: [Int; month_count] = [0; month_count],
-  is_reopened: [Bool; month_count] = [false; month_count],
+  reopened_by: Map<Int, List<Int>> = Map(),  // For each reopened month, the rulings that did it.
+  version: Int = 1,
+  has_unread_news: Bool = false,
 }
 
-pub data Model { decisions: List<ModelDecision> = [] }
+pub data ModelRuling {
+  before: Amounts = Map(),
+  after: Amounts = Map(),
+  reopened: Set<(Int, Int)> = Set(),  // Decisions and months.
+  settled: Map<Int, List<Int>> = Map(),
+}
+
+// The code of every rule that a request breaks. The server may give any one of them.
+pub data Refused { codes: List<Text> }
+
+pub data Model { decisions: Map<Int, ModelDecision> = Map(), ruling_count: Int = 0 }
+
+fn refuse_if_any(faults: [(Bool, Str)]) {
+  var codes = List<Text>()
+  for (is_broken, code) in faults {
+    if is_broken { codes.push(code) }
+  }
+
+  if not codes.is_empty() { fail Refused { codes } }
+}
+
+pub fn Reliance.months(self) -> List<Int> { List.filled_by(@through - @from + 1, n => @from + n) }
 
 fn Reliance.feeds(self, month: Int) -> Bool { @from <= month - @lag <= @through }
 
 // The earlier decisions whose review could still affect this month.
-pub fn Model.waits_for(self, decision: Int, month: Int) -> List<Int> {
-  @decisions[decision].relies
+pub fn Model.waits_for(self, id: Int, month: Int) -> List<Int> {
+  @decisions[id].relies
     .filter(reliance => reliance.feeds(month) and @may_change(reliance.on, month - reliance.lag))
     .map(reliance => reliance.on)
 }
 
-pub fn Model.may_change(self, decision: Int, month: Int) -> Bool {
-  @decisions[decision].is_reopened[month] or not @waits_for(decision, month).is_empty()
+pub fn Model.may_change(self, id: Int, month: Int) -> Bool {
+  @decisions[id].reopened_by.has(month) or not @waits_for(id, month).is_empty()
 }
 
-// Gives these months a new amount. Returns false if that changes nothing.
-pub fn Model.overturn(edit self, decision: Int, months: [Int], kroner: Int) -> Bool {
-  changed = months.filter(month => @decisions[decision].kroner[month] != kroner)
-  for month in changed {
-    @decisions[decision].kroner[month] = kroner
-    for edit later in @decisions {
+pub fn Model.check_new(self, new: ModelDecision) {
+  for reliance in new.relies {
+    earlier = @decisions[reliance.on]
+    refuse_if_any([
+      (earlier.case_id != new.case_id, "unknown_ground"),
+      (reliance.months().any(month => not earlier.kroner.has(month)), "unknown_ground"),
+      (reliance.months().any(month => not new.kroner.has(month + reliance.lag)), "outside_award"),
+    ])
+  }
+}
+
+pub fn Model.mark_as_read(edit self, id: Int) { @decisions[id].has_unread_news = false }
+
+fn ModelDecision.months_changed_by(self, amounts: Amounts) -> List<Int> {
+  amounts.keys().filter(month => @kroner.get(month) != amounts.get(month))
+}
+
+pub fn Model.overturn(edit self, id: Int, amounts: Amounts) -> ModelRuling {
+  decision = @decisions[id]
+  refuse_if_any([
+    (amounts.keys().any(month => not decision.kroner.has(month)), "unknown_month"),
+    (decision.months_changed_by(amounts).is_empty(), "nothing_changed"),
+  ])
+
+  @rule(id, amounts)
+}
+
+// Amends these months, or confirms the decision if there are none.
+pub fn Model.review(edit self, id: Int, amounts: Amounts) -> ModelRuling {
+  decision = @decisions[id]
+  changed = decision.months_changed_by(amounts)
+  refuse_if_any([
+    (decision.has_unread_news, "stale"),
+    (decision.reopened_by.is_empty(), "not_reopened"),
+    (decision.kroner.any((month, _) => not @waits_for(id, month).is_empty()), "grounds_unsettled"),
+    (changed.any(month => not decision.kroner.has(month)), "unknown_month"),
+    (changed.any(month => not decision.reopened_by.has(month)), "month_not_reopened"),
+    (changed.is_empty() and not amounts.is_empty(), "nothing_changed"),
+  ])
+
+  settled = replace(edit @decisions[id].reopened_by, Map())
+  ModelRuling { ..@rule(id, amounts), settled }
+}
+
+fn Model.rule(edit self, id: Int, amounts: Amounts) -> ModelRuling {
+  @ruling_count += 1
+  var ruling = ModelRuling {}
+  for month in @decisions[id].months_changed_by(amounts) {
+    ruling.before[month] = replace(edit @decisions[id].kroner[month], amounts[month])
+    ruling.after[month] = amounts[month]
+    for later_id, later in @decisions {
       for reliance in later.relies {
-        if reliance.on == decision and reliance.from <= month <= reliance.through {
-          later.is_reopened[month + reliance.lag] = true
+        if reliance.on == id and reliance.months().has(month) {
+          ruling.reopened.add((later_id, month + reliance.lag))
         }
       }
     }
   }
 
-  not changed.is_empty()
-}
-
-// Amends these months, or confirms the decision if there are none. Returns false if it's refused.
-pub fn Model.review(edit self, decision: Int, months: [Int], kroner: Int) -> Bool {
-  before = @decisions[decision]
-  if not before.is_reopened.has(true) { return false }
-  for month in 0..month_count {
-    if not @waits_for(decision, month).is_empty() { return false }
+  for (later_id, month) in ruling.reopened {
+    @decisions[later_id].reopened_by.get_or_insert(month, []).push(@ruling_count)
   }
 
-  if months.any(month => before.kroner[month] != kroner and not before.is_reopened[month]) {
-    return false
+  for touched in Set.of(ruling.reopened.map(each => each.0) + [id]) {
+    @decisions[touched].version += 1
+    @decisions[touched].has_unread_news = true
   }
 
-  if not months.is_empty() and not @overturn(decision, months, kroner) { return false }
-  @decisions[decision].is_reopened = [false; month_count]
-  true
+  ruling
 }

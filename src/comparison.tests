@@ -1,0 +1,205 @@
+// Does the same random work on the server and on the model, and compares what they show.
+import json
+import random { Rng }
+import server/scenarios { Reply }
+import ./history { Reopened }
+import ./model { Amounts, Model, ModelDecision, ModelRuling, Reliance }
+import ./office { Desk }
+import ./periods { Period, Rate }
+import ./samples { ground, month, rate }
+
+pub type Comparison {
+  desks: List<Desk>,  // One for each case.
+  rng: Rng,
+  model: Model = Model {},
+  versions_read: Map<Int, Int> = Map(),
+  pub readonly outcomes: Set<Text> = Set(),  // Each kind of ruling and of refusal that has come up.
+}
+
+// Starts with two cases, whose decisions' ids are mixed.
+pub fn Comparison.new(seed: u64) -> Comparison {
+  desk = Desk()
+  var comparison = Comparison { desks: [desk, desk.with_new_case()], rng: random.new(seed) }
+  while comparison.model.decisions.size < 8 { comparison.record() }
+  comparison
+}
+
+pub fn Comparison.take_step(edit self) {
+  match @rng.below(10) {
+    0 => @record()
+    1..=3 => @appeal()
+    else => @review()
+  }
+
+  for desk in @desks { @compare_queue(desk) }
+  under_review = @desks[0].reviewer.get("/cases?under_review=true")
+  expect List.filled_by(
+    under_review.int_at("items.size"),
+    at => under_review.int_at("items.{at}.id"),
+  )
+    == sorted_once(
+      @ids(each => not each.reopened_by.is_empty()).map(id => @model.decisions[id].case_id)
+    )
+}
+
+pub fn Comparison.compare_decisions(self) {
+  for id, _ in @model.decisions { @compare_decision(id) }
+}
+
+// ## Choosing what to do
+
+fn Comparison.ids(self, is_wanted: fn(ModelDecision) -> Bool) -> List<Int> {
+  @model.decisions.keys().filter(id => is_wanted(@model.decisions[id]))
+}
+
+// Chooses from `usual` nine times in ten, so that most requests are accepted.
+fn Comparison.choose(edit self, usual: [Int], others: [Int]) -> Int {
+  choices = if usual.is_empty() or @rng.chance(0.1) { others } else { usual }
+  choices[@rng.below(choices.size)]
+}
+
+// Its months may run over a gap in the earlier award, or past its end.
+fn Comparison.some_reliance(edit self, earlier: [Int]) -> Reliance {
+  on = @choose(earlier, @model.decisions.keys())
+  months = @model.decisions[on].kroner.keys()
+  from = months[@rng.below(months.size)]
+  var through = from
+  while @rng.chance(if months.has(through + 1) { 0.8 } else { 0.05 }) { through += 1 }
+  lags: List<Size> = [0, 0, 0, 1, 1, 2, 5, 12, 13]
+  Reliance { on, from, through, lag: lags[@rng.below(lags.size)] }
+}
+
+// There are only three amounts, so a month often gets the one that it has, or one that it had.
+fn Comparison.some_amounts(edit self, months: [Int]) -> Amounts {
+  Map.of(months, number => (number, @rng.between(-1, 1)))
+}
+
+fn Comparison.new_amounts(edit self, id: Int, usual: [Int]) -> Amounts {
+  months = @model.decisions[id].kroner.keys()
+  others = months + months.map(number => number + 1)
+  @some_amounts(usual.filter(_ => @rng.chance(0.7)) + [@choose(usual, others)])
+}
+
+// ## Doing it on both
+
+fn Comparison.record(edit self) {
+  desk = @desks[@rng.below(@desks.size)]
+  earlier = @ids(each => each.case_id == desk.case_id)
+  relies = List.filled_by(min(earlier.size * 2, @rng.between(1, 3)), _ => @some_reliance(earlier))
+
+  // The months around a new year, and nearly all of those that the grounds lead to.
+  first = @rng.between(8, 14)
+  linked = relies.flat_map(each => each.months().map(number => number + each.lag))
+  months = List.filled_by(@rng.between(1, 5), n => first + n) + linked.filter(_ => @rng.chance(0.9))
+  new = ModelDecision { case_id: desk.case_id, kroner: @some_amounts(months), relies }
+
+  relied_on = relies.map(each => ground(each.on, each.from, each.through, each.lag))
+  reply = desk.try_record(as_award(new.kroner), relied_on)
+  @model.check_new(new) catch refused { return @compare_refusal(reply, refused.codes) }
+  @model.decisions[reply.int_at("id")] = new
+  @versions_read[reply.int_at("id")] = reply.int_at("version")
+  @compare_decision(reply.int_at("id"))
+}
+
+fn Comparison.appeal(edit self) {
+  relied_on = @model.decisions.values().flat_map(each => each.relies.map(reliance => reliance.on))
+  id = @choose(relied_on, @model.decisions.keys())
+  amounts = @new_amounts(id, @model.decisions[id].kroner.keys())
+  reply = @desks[0].appeal(id, as_award(amounts))
+  ruling = @model.overturn(id, amounts) catch refused {
+    return @compare_refusal(reply, refused.codes)
+  }
+
+  @compare_ruling(reply, id, "overturned", ruling)
+}
+
+// The reviewer quotes the version that they last read, which now and then was some time ago.
+fn Comparison.review(edit self) {
+  id = @choose(@ids(each => not each.reopened_by.is_empty()), @model.decisions.keys())
+  if @rng.chance(0.8) {
+    @versions_read[id] = @desks[0].version(id)
+    @model.mark_as_read(id)
+  }
+
+  reopened = @model.decisions[id].reopened_by.keys()
+  amounts: Amounts = if @rng.chance(0.3) { Map() } else { @new_amounts(id, reopened) }
+  outcome = if amounts.is_empty() { "confirmed" } else { "amended" }
+  reply = @desks[0].review(id, @versions_read[id], outcome, as_award(amounts))
+  ruling = @model.review(id, amounts) catch refused {
+    return @compare_refusal(reply, refused.codes)
+  }
+
+  @compare_ruling(reply, id, outcome, ruling)
+}
+
+// ## Comparing
+
+fn Comparison.compare_refusal(edit self, reply: Reply, codes: [Text]) {
+  code = reply.text_at("code")
+  is_malformed = code is "unknown_ground" | "outside_award" | "unknown_month"
+  expect codes.has(code) and reply.status() == if is_malformed { 400 } else { 409 }
+  @outcomes.add(code)
+}
+
+fn Comparison.compare_ruling(edit self, reply: Reply, id: Int, kind: Str, ruling: ModelRuling) {
+  expect reply.status() == 201 and reply.int_at("id") == @model.ruling_count
+  expect reply.int_at("decision_id") == id and reply.text_at("kind") == kind
+  expect amounts_in(json.decode<List<Rate>>(reply.json_at("before"))) == ruling.before
+  expect amounts_in(json.decode<List<Rate>>(reply.json_at("after"))) == ruling.after
+  expect months_in(json.decode<List<Period>>(reply.json_at("settled")))
+    == ruling.settled.keys().sorted()
+  expect reply.json_at("follows") == json.encode(rulings_in(ruling.settled))
+
+  reopened = json.decode<List<Reopened>>(reply.json_at("reopened"))
+  expect reopened.flat_map(each => months_in(each.months).map(number => (each.decision_id, number)))
+    == ruling.reopened.keys().sorted()
+  @compare_decision(id)
+  @outcomes.add(kind)
+}
+
+fn Comparison.compare_decision(self, id: Int) {
+  shown = @desks[0].reviewer.get("/decisions/{id}")
+  expect amounts_in(json.decode<List<Rate>>(shown.json_at("award"))) == @model.decisions[id].kroner
+  expect shown.int_at("version") == @model.decisions[id].version
+}
+
+fn Comparison.compare_queue(self, desk: Desk) {
+  var entries = desk.queue()
+  for id in @ids(each => each.case_id == desk.case_id) {
+    decision = @model.decisions[id]
+    unsettled = decision.kroner.keys().filter(number => @model.may_change(id, number)).sorted()
+    if unsettled.is_empty() { continue }
+    entry = entries.remove(0)
+    waits_for = sorted_once(unsettled.flat_map(number => @model.waits_for(id, number)))
+    expect entry.decision_id == id and entry.version == decision.version
+    expect months_in(entry.reopened) == decision.reopened_by.keys().sorted()
+    expect entry.reopened_by == rulings_in(decision.reopened_by)
+    expect months_in(entry.at_risk) == unsettled.filter(each => not decision.reopened_by.has(each))
+    expect entry.waiting_for == waits_for
+    expect (entry.status == :ready) == waits_for.is_empty()
+  }
+
+  expect entries.is_empty()
+}
+
+fn sorted_once(ids: [Int]) -> List<Int> { Set.of(ids).keys().sorted() }
+
+fn rulings_in(reopened_by: Map<Int, List<Int>>) -> List<Int> {
+  sorted_once(reopened_by.values().flat_map(rulings => rulings))
+}
+
+fn as_award(amounts: Amounts) -> List<Rate> {
+  amounts.map((number, kroner) => rate(number, number, kroner))
+}
+
+fn months_in(shown: [Period]) -> List<Int> {
+  shown
+    .flat_map(period => period.from.through(period.through))
+    .map(each => month(0).months_until(each))
+}
+
+fn amounts_in(award: [Rate]) -> Amounts {
+  Map.of_pairs(award.flat_map(each => {
+    months_in([Period { from: each.from, through: each.through }]).map(n => (n, each.kroner))
+  }))
+}
