@@ -112,5 +112,37 @@ pub Migrations is db.Schema {
     db_rules.on_delete("award_change_is_kept", "award_change", "false"),
 
     db.step("add_decision_version", "alter table decision add version bigint not null default 1"),
+
+    // An award's months are final, and so are a ruling's changes. `now()` is when the transaction
+    // began, so a row whose `recorded_at` equals it was added by this one.
+    db_rules.on_update(
+      "decision_stays_as_recorded",
+      "decision",
+      "new.id = old.id and new.case_id = old.case_id and new.recorded_at = old.recorded_at",
+    ),
+    db_rules.on_insert(
+      "award_comes_with_its_decision",
+      "award",
+      """
+        new.ruling_id is null
+        and exists (select 1 from decision where id = new.decision_id and recorded_at = now())
+        """,
+    ),
+    db_rules.on_insert(
+      "change_comes_with_its_ruling",
+      "award_change",
+      "exists (select 1 from ruling where id = new.ruling_id and recorded_at = now())",
+    ),
+    // The update that this asks for has to meet award_follows_a_ruling, which checks the amounts.
+    db_rules.on_insert(
+      "changes_reach_the_award",
+      "ruling",
+      """
+        not exists (
+          select month from award_change where ruling_id = new.id
+          except
+          select month from award where decision_id = new.decision_id and ruling_id = new.id)
+        """,
+    ),
   ]
 }

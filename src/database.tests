@@ -1,13 +1,20 @@
 // These go around the routes, to show that the database itself refuses a bad write.
 import keys
+import sql
+import server/row
 import server/scenarios
 import server/test_db
 import ./access
 import ./office { Desk, test_keys, with_server }
-import ./samples { rate }
+import ./samples { month, rate }
 
 with scenarios
 with Keys, keys.KeyChecks = test_keys()
+
+// The ids that `Desk.record_chain` gives in an empty database.
+const pension = 1
+const supplement = 2
+const deduction = 3
 
 fn expect_refusal(rule: Str, write: fn(edit db.Tx)) {
   db.transaction(tx => write(edit tx)) catch e {
@@ -21,7 +28,7 @@ fn expect_refusal(rule: Str, write: fn(edit db.Tx)) {
 test "the database alters no award without a reviewer's ruling, and keeps the record" {
   with_server(() => {
     desk = Desk()
-    pension = desk.record([rate(1, 2, 100)])
+    expect desk.record([rate(1, 2, 100)]) == pension
     _ = desk.appeal(pension, [rate(1, 1, 150)])
     _ = desk.appeal(pension, [rate(1, 1, 100)])
 
@@ -56,5 +63,123 @@ test "the database alters no award without a reviewer's ruling, and keeps the re
     }
 
     expect desk.award(pension) == [rate(1, 2, 100)]
+  })
+}
+
+fn expect_refusal_of(rule: Str, statement: sql.Statement) {
+  with db.Pool = db.new_pool(), db.Db = test_db.of_scene() {
+    expect_refusal(rule, tx => tx.execute(statement))
+  }
+}
+
+// A test spoils one part of a ruling that's otherwise whole, and then saves the whole one.
+data ByHand {
+  decision_id: Int,
+  kind: Text,
+  changed: List<Int> = [],          // Months, each of which is recorded as rising by a krone.
+  awarded: List<Int> = [],          // The months that do rise.
+  reopened: List<(Int, Int)> = [],  // Decisions and months.
+  settled: List<Int> = [],
+  new_versions: List<Int>,  // Decisions.
+  under_old_ruling: Int? = none,
+}
+
+fn ByHand.write(self, edit tx: db.Tx) {
+  id = @under_old_ruling else row.required(tx.execute_one<Int>("""
+    insert into {access.rulings()} (decision_id, kind, reason, reviewer_id)
+    values ({@decision_id}, {@kind}, 'x', 3) returning id
+    """))
+
+  for number in @changed {
+    before = row.required(tx.one<Int>("""
+      select kroner from {access.awards()}
+      where decision_id = {@decision_id} and month = {month(number)}
+      """))
+    tx.execute("""
+      insert into {access.award_changes()} (ruling_id, decision_id, month, before, after)
+      values ({id}, {@decision_id}, {month(number)}, {before}, {before + 1})
+      """)
+  }
+
+  for (later_id, number) in @reopened {
+    tx.execute("""
+      insert into {access.reopenings()} (ruling_id, decision_id, month)
+      values ({id}, {later_id}, {month(number)})
+      """)
+  }
+
+  tx.execute("""
+    update {access.awards()} set kroner = kroner + 1, ruling_id = {id}
+    where decision_id = {@decision_id} and month = any({@awarded.map(month)})
+    """)
+  tx.execute("""
+    update {access.reopenings()} set settled_by = {id}
+    where decision_id = {@decision_id} and month = any({@settled.map(month)}) and settled_by is null
+    """)
+  tx.execute(
+    "update {access.decisions()} set version = version + 1 where id = any({@new_versions})"
+  )
+}
+
+fn ByHand.expect_refusal(self, rule: Str) {
+  with db.Pool = db.new_pool(), db.Db = test_db.of_scene() {
+    expect_refusal(rule, tx => @write(edit tx))
+  }
+}
+
+fn ByHand.save(self) {
+  with db.Pool = db.new_pool(), db.Db = test_db.of_scene() { db.transaction(tx => @write(edit tx)) }
+}
+
+// Ruling 1 changes the pension's months 3 and 4, which reopens the supplement's months 4 and 5.
+fn after_an_appeal(scene: fn(Desk)) {
+  with_server(() => {
+    desk = Desk()
+    expect desk.record_chain() == (pension, supplement, deduction)
+    expect desk.appeal(pension, [rate(3, 4, 22_000)]).int_at("id") == 1
+    scene(desk)
+  })
+}
+
+// It reopens months on both sides of a new year.
+fn second_appeal() -> ByHand {
+  ByHand {
+    decision_id: pension,
+    kind: "overturned",
+    changed: [11, 12],
+    awarded: [11, 12],
+    reopened: [(supplement, 12), (supplement, 13)],
+    new_versions: [pension, supplement],
+  }
+}
+
+test "the database adds no month to an old decision" {
+  after_an_appeal(desk => {
+    expect_refusal_of(
+      "award_comes_with_its_decision",
+      """
+        insert into {access.awards()} (decision_id, month, kroner) values ({pension}, '2027-01', 5)
+        """,
+    )
+    expect_refusal_of(
+      "decision_stays_as_recorded",
+      "update {access.decisions()} set recorded_at = now()",
+    )
+    expect desk.award(pension).last() == rate(5, 12, 20_000)
+  })
+}
+
+test "the database adds no change to an old ruling, and no change misses its award" {
+  after_an_appeal(desk => {
+    ByHand {
+      ..second_appeal(),
+      reopened: [],
+      new_versions: [],
+      under_old_ruling: 1,
+    }.expect_refusal("change_comes_with_its_ruling")
+
+    ByHand { ..second_appeal(), awarded: [11] }.expect_refusal("changes_reach_the_award")
+    second_appeal().save()
+    expect desk.award(pension).last() == rate(11, 12, 20_001)
   })
 }
