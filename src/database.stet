@@ -2,6 +2,7 @@
 import server/db
 import server/db_rules
 import server/idempotency_sql
+import ./triggers
 
 pub type Migrations {}
 
@@ -144,5 +145,16 @@ pub Migrations is db.Schema {
           select month from award where decision_id = new.decision_id and ruling_id = new.id)
         """,
     ),
+
+    // A decision's grounds are final too.
+    db_rules.on_insert(
+      "ground_comes_with_its_decision",
+      "ground",
+      "exists (select 1 from decision where id = new.dependent_id and recorded_at = now())",
+    ),
+    db_rules.on_update("ground_is_final", "ground", "false"),
+    db_rules.on_delete("ground_is_kept", "ground", "false"),
+    db.step("create_month_number", triggers.month_number),
+    db.step("ground_links_months_in_its_case", triggers.ground_links_months_in_its_case),
   ]
 }

@@ -5,8 +5,10 @@ import server/row
 import server/scenarios
 import server/test_db
 import ./access
+import ./cases { AwardRow, GroundRow }
+import ./grounds { Ground }
 import ./office { Desk, test_keys, with_server }
-import ./samples { month, rate }
+import ./samples { ground, month, rate }
 
 with scenarios
 with Keys, keys.KeyChecks = test_keys()
@@ -18,7 +20,7 @@ const deduction = 3
 
 fn expect_refusal(rule: Str, write: fn(edit db.Tx)) {
   db.transaction(tx => write(edit tx)) catch e {
-    expect e.operator_message().contains(rule)
+    expect e.status == 500 and e.operator_message().contains(rule)
     return
   }
 
@@ -181,5 +183,57 @@ test "the database adds no change to an old ruling, and no change misses its awa
     ByHand { ..second_appeal(), awarded: [11] }.expect_refusal("changes_reach_the_award")
     second_appeal().save()
     expect desk.award(pension).last() == rate(11, 12, 20_001)
+  })
+}
+
+test "the database keeps a decision's grounds, and its case, as they were recorded" {
+  after_an_appeal(desk => {
+    other_case = desk.with_new_case().case_id
+    expect_refusal_of("ground_is_kept", "delete from {access.grounds()}")
+    expect_refusal_of("ground_is_final", "update {access.grounds()} set lag = 0")
+    expect_refusal_of(
+      "decision_stays_as_recorded",
+      "update {access.decisions()} set case_id = {other_case} where id = {deduction}",
+    )
+    expect_refusal_of(
+      "ground_comes_with_its_decision",
+      """
+        insert into {access.grounds()} (dependent_id, ground_id, first_month, last_month, lag)
+        values ({deduction}, {pension}, '2026-04', '2026-04', 0)
+        """,
+    )
+  })
+}
+
+// Adds a decision for months 12 to 14 to the first case.
+fn record_by_hand(edit tx: db.Tx, ground: Ground) {
+  id = row.required(tx.execute_one<Int>("""
+    insert into {access.decisions()} (case_id, title, recorded_by) values (1, 'x', 2) returning id
+    """))
+  award = [12, 13, 14].map(number => AwardRow { decision_id: id, month: month(number), kroner: 5 })
+  _ = tx.insert_all(access.awards(), award)
+  tx.insert(access.grounds(), GroundRow { dependent_id: id, ground })
+}
+
+test "the database takes a ground only if it links months that exist, within one case" {
+  with_server(() => {
+    desk = Desk()
+    with_gap = desk.record([rate(1, 3, 100), rate(5, 6, 100)])
+    elsewhere = desk.with_new_case().record([rate(1, 3, 100)])
+    with db.Pool = db.new_pool(), db.Db = test_db.of_scene() {
+      for bad in [
+        ground(elsewhere, 1, 3, lag: 11),
+        ground(with_gap, 3, 5, lag: 9),
+        ground(with_gap, 3, 2, lag: 10),
+        ground(with_gap, 1, 3, lag: 10),
+        ground(with_gap, 1, 3, lag: 12),
+      ] {
+        expect_refusal("ground_links_months_in_its_case", tx => record_by_hand(edit tx, bad))
+      }
+
+      db.transaction(tx => record_by_hand(edit tx, ground(with_gap, 1, 3, lag: 11)))
+    }
+
+    expect desk.reviewer.get("/cases/1/decisions").int_at("items.size") == 2
   })
 }
