@@ -156,5 +156,55 @@ pub Migrations is db.Schema {
     db_rules.on_delete("ground_is_kept", "ground", "false"),
     db.step("create_month_number", triggers.month_number),
     db.step("ground_links_months_in_its_case", triggers.ground_links_months_in_its_case),
+
+    // A reopened month stays until a review settles it. A foreign key says that the review is of
+    // the month's own decision.
+    db_rules.on_insert(
+      "reopening_comes_with_its_ruling",
+      "reopening",
+      """
+        new.settled_by is null
+        and exists (select 1 from ruling where id = new.ruling_id and recorded_at = now())
+        """,
+    ),
+    db_rules.on_delete("reopening_is_kept", "reopening", "false"),
+    db_rules.on_update(
+      "reopening_is_only_settled",
+      "reopening",
+      """
+        new.ruling_id = old.ruling_id and new.decision_id = old.decision_id and new.month = old.month
+        and old.settled_by is null
+        """,
+    ),
+    db_rules.on_update(
+      "only_a_new_review_settles",
+      "reopening",
+      """
+        exists (
+          select 1 from ruling
+          where id = new.settled_by and kind in ('confirmed', 'amended') and recorded_at = now())
+        """,
+    ),
+    // A review settles all of its decision's reopened months, and alters no others. If there are
+    // none this is null, which is refused. Both tables are tied by `decision_id`, since without one
+    // key for the whole rule, the writes to all cases would take turns.
+    db_rules.on_insert(
+      "review_is_of_the_reopened_months",
+      "ruling",
+      """
+        new.kind = 'overturned' or (
+          select bool_and(settled_by is not null)
+            and array_agg(month) @> array(
+              select month from award_change
+              where decision_id = new.decision_id and ruling_id = new.id)
+          from reopening
+          where decision_id = new.decision_id and (settled_by is null or settled_by = new.id))
+        """,
+    ),
+    db_rules.on_insert(
+      "only_a_confirmation_changes_nothing",
+      "ruling",
+      "(new.kind = 'confirmed') = not exists (select 1 from award_change where ruling_id = new.id)",
+    ),
   ]
 }

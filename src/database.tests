@@ -8,7 +8,7 @@ import ./access
 import ./cases { AwardRow, GroundRow }
 import ./grounds { Ground }
 import ./office { Desk, test_keys, with_server }
-import ./samples { ground, month, rate }
+import ./samples { ground, month, period, rate }
 
 with scenarios
 with Keys, keys.KeyChecks = test_keys()
@@ -235,5 +235,80 @@ test "the database takes a ground only if it links months that exist, within one
     }
 
     expect desk.reviewer.get("/cases/1/decisions").int_at("items.size") == 2
+  })
+}
+
+fn confirmation() -> ByHand {
+  ByHand { decision_id: supplement, kind: "confirmed", settled: [4, 5], new_versions: [supplement] }
+}
+
+fn amendment() -> ByHand {
+  ByHand {
+    ..confirmation(),
+    kind: "amended",
+    changed: [4],
+    awarded: [4],
+    reopened: [(deduction, 6)],
+    new_versions: [supplement, deduction],
+  }
+}
+
+test "the database keeps a reopened month until a new review settles it" {
+  after_an_appeal(desk => {
+    before = desk.queue()
+    expect_refusal_of(
+      "reopening_is_kept",
+      "delete from {access.reopenings()} where month = '2026-05'",
+    )
+    expect_refusal_of(
+      "reopening_is_only_settled",
+      "update {access.reopenings()} set month = '2026-09' where month = '2026-05'",
+    )
+    ByHand { ..amendment(), kind: "overturned" }.expect_refusal("only_a_new_review_settles")
+    expect desk.queue() == before
+
+    confirmation().save()
+    expect_refusal_of(
+      "reopening_is_only_settled",
+      "update {access.reopenings()} set settled_by = null",
+    )
+    old_review = desk.reviewer.get("/cases/1/rulings").int_at("items.1.id")
+    _ = desk.appeal(pension, [rate(3, 4, 0)])
+    ByHand { ..confirmation(), new_versions: [], under_old_ruling: old_review }.expect_refusal(
+      "only_a_new_review_settles"
+    )
+    ByHand {
+      ..confirmation(),
+      settled: [],
+      reopened: [(deduction, 6)],
+      under_old_ruling: old_review,
+      new_versions: [deduction],
+    }.expect_refusal("reopening_comes_with_its_ruling")
+
+    expect desk.queue() is [first, _] and first.reopened == [period(4, 5)]
+  })
+}
+
+test "the database takes a review only of reopened months, and of all of them" {
+  after_an_appeal(desk => {
+    rule = "review_is_of_the_reopened_months"
+    ByHand { ..confirmation(), settled: [4] }.expect_refusal(rule)
+    ByHand { ..confirmation(), decision_id: pension, new_versions: [pension] }.expect_refusal(rule)
+    ByHand { ..amendment(), changed: [6], awarded: [6], reopened: [(deduction, 8)] }.expect_refusal(
+      rule
+    )
+
+    amendment().save()
+    ByHand { ..amendment(), settled: [] }.expect_refusal(rule)  // Its months were settled before.
+    expect desk.queue() is [only] and only.reopened == [period(6, 6)]
+  })
+}
+
+test "the database takes no confirmation that changes an amount, and no other ruling that doesn't" {
+  after_an_appeal(_ => {
+    rule = "only_a_confirmation_changes_nothing"
+    ByHand { ..amendment(), kind: "confirmed" }.expect_refusal(rule)
+    ByHand { ..confirmation(), kind: "amended" }.expect_refusal(rule)
+    ByHand { ..confirmation(), kind: "overturned", settled: [] }.expect_refusal(rule)
   })
 }
