@@ -206,5 +206,11 @@ pub Migrations is db.Schema {
       "ruling",
       "(new.kind = 'confirmed') = not exists (select 1 from award_change where ruling_id = new.id)",
     ),
+
+    db.step(
+      "index_ground_by_ground",
+      "create index concurrently if not exists ground_by_ground on ground (ground_id)",
+    ),
+    db.step("ruling_reopens_the_linked_months", triggers.ruling_reopens_the_linked_months),
   ]
 }

@@ -312,3 +312,40 @@ test "the database takes no confirmation that changes an amount, and no other ru
     ByHand { ..confirmation(), kind: "overturned", settled: [] }.expect_refusal(rule)
   })
 }
+
+test "the database takes a ruling only if it reopens exactly the linked months" {
+  after_an_appeal(desk => {
+    rule = "ruling_reopens_the_linked_months"
+    ByHand { ..second_appeal(), reopened: [], new_versions: [pension] }.expect_refusal(rule)
+    wrong: List<List<Int>> = [[12], [11, 12], [11, 12, 13]]
+    for months in wrong {
+      ByHand {
+        ..second_appeal(),
+        reopened: months.map(number => (supplement, number)),
+      }.expect_refusal(rule)
+    }
+
+    ByHand {
+      ..second_appeal(),
+      reopened: [(deduction, 12), (deduction, 13)],
+      new_versions: [pension, deduction],
+    }.expect_refusal(rule)
+
+    ByHand { ..amendment(), kind: "confirmed", changed: [], awarded: [] }.expect_refusal(rule)
+    second_appeal().save()
+    expect desk.queue() is [first, _] and first.reopened == [period(4, 5), period(12, 13)]
+  })
+}
+
+test "the first and the last months of the calendar are linked like any others" {
+  with_server(() => {
+    desk = Desk()
+    (first, last) = (1 - 2026 * 12, (10_000 - 2026) * 12)
+    oldest = desk.record([rate(first, first + 1, 100)])
+    newest =
+      desk.record([rate(last - 1, last, 5)], [ground(oldest, first, first + 1, lag: 119_998)])
+    expect desk.appeal(oldest, [rate(first, first + 1, 0)]).text_at("after.0.from") == "0000-01"
+    expect desk.queue() is [only] and only.reopened == [period(last - 1, last)]
+    expect desk.amend(newest, [rate(last, last, 0)]).text_at("after.0.from") == "9999-12"
+  })
+}

@@ -37,3 +37,24 @@ pub const ground_links_months_in_its_case: Sql = """
   create constraint trigger ground_links_months_in_its_case after insert on ground
   initially deferred for each row execute function ground_links_months_in_its_case()
   """
+
+// `offset 0` has each ground look up its own months, so that it isn't compared with every change.
+pub const ruling_reopens_the_linked_months: Sql = """
+  create function ruling_reopens_the_linked_months() returns trigger language plpgsql
+  set enable_seqscan = off set jit = off set plan_cache_mode = force_generic_plan as $$
+  begin
+    if array(
+      select (decision_id, month_number(month)) from reopening where ruling_id = new.id
+      order by decision_id, month_number(month)
+    ) = array(
+      select (dependent_id, later) from ground, lateral (
+        select month_number(month) + lag as later from award_change
+        where ruling_id = new.id and month between first_month and last_month offset 0) changed
+      where ground_id = new.decision_id
+      group by dependent_id, later order by dependent_id, later)
+    then return null; end if;
+    raise sqlstate '23R01' using constraint = tg_name;
+  end $$;
+  create constraint trigger ruling_reopens_the_linked_months after insert on ruling
+  initially deferred for each row execute function ruling_reopens_the_linked_months()
+  """
