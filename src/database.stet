@@ -212,5 +212,6 @@ pub Migrations is db.Schema {
       "create index concurrently if not exists ground_by_ground on ground (ground_id)",
     ),
     db.step("ruling_reopens_the_linked_months", triggers.ruling_reopens_the_linked_months),
+    db.step("review_waits_for_its_grounds", triggers.review_waits_for_its_grounds),
   ]
 }

@@ -349,3 +349,28 @@ test "the first and the last months of the calendar are linked like any others" 
     expect desk.amend(newest, [rate(last, last, 0)]).text_at("after.0.from") == "9999-12"
   })
 }
+
+test "the database takes a review only once the months that it relied on are settled" {
+  after_an_appeal(desk => {
+    // Each of these is reopened by an appeal against the deduction's month 15.
+    below = [6, 8].map(number => {
+      relied_on = [ground(deduction, number, number, lag: 1), ground(deduction, 15, 15)]
+      desk.record([rate(7, 15, 50)], relied_on)
+    })
+
+    direct = desk.record([rate(5, 15, 50)], [ground(supplement, 5, 5), ground(deduction, 15, 15)])
+    _ = desk.appeal(deduction, [rate(15, 15, 0)])
+    reviews = (below + [direct]).map(id => {
+      ByHand { decision_id: id, kind: "confirmed", settled: [15], new_versions: [id] }
+    })
+
+    // The deduction's month 6 relied on a reopened month of the supplement, and its month 8 didn't.
+    reviews[0].expect_refusal("review_waits_for_its_grounds")
+    reviews[2].expect_refusal("review_waits_for_its_grounds")
+    reviews[1].save()
+    confirmation().save()
+    reviews[0].save()
+    reviews[2].save()
+    expect desk.queue().is_empty()
+  })
+}

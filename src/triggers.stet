@@ -58,3 +58,29 @@ pub const ruling_reopens_the_linked_months: Sql = """
   create constraint trigger ruling_reopens_the_linked_months after insert on ruling
   initially deferred for each row execute function ruling_reopens_the_linked_months()
   """
+
+// No month that the decision relied on, through any chain of grounds, is still reopened.
+pub const review_waits_for_its_grounds: Sql = """
+  create function review_waits_for_its_grounds() returns trigger language plpgsql
+  set enable_seqscan = off set jit = off set plan_cache_mode = force_generic_plan as $$
+  begin
+    if not exists (
+      with recursive relied_on (decision_id, number) as (
+        select ground_id, generate_series(month_number(first_month), month_number(last_month))
+        from ground where dependent_id = new.decision_id
+        union
+        select ground_id, number - lag from relied_on, lateral (
+          select * from ground where dependent_id = relied_on.decision_id offset 0) its
+        where number - lag between month_number(first_month) and month_number(last_month))
+      select decision_id, number from relied_on
+      intersect
+      select decision_id, month_number(month) from reopening
+      where decision_id = any(array(select distinct decision_id from relied_on))
+        and settled_by is null)
+    then return null; end if;
+    raise sqlstate '23R01' using constraint = tg_name;
+  end $$;
+  create constraint trigger review_waits_for_its_grounds after insert on ruling
+  initially deferred for each row when (new.kind <> 'overturned')
+  execute function review_waits_for_its_grounds()
+  """
