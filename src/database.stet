@@ -213,5 +213,16 @@ pub Migrations is db.Schema {
     ),
     db.step("ruling_reopens_the_linked_months", triggers.ruling_reopens_the_linked_months),
     db.step("review_waits_for_its_grounds", triggers.review_waits_for_its_grounds),
+
+    // So a reviewer who quotes the current version has seen every ruling that bears on the review.
+    db_rules.always(
+      "version_counts_the_rulings",
+      "decision",
+      """
+        version = 1
+          + (select count(*) from ruling where decision_id = decision.id)
+          + (select count(distinct ruling_id) from reopening where decision_id = decision.id)
+        """,
+    ),
   ]
 }

@@ -374,3 +374,15 @@ test "the database takes a review only once the months that it relied on are set
     expect desk.queue().is_empty()
   })
 }
+
+test "the database has a version rise with each ruling on its decision, and each that reopens it" {
+  after_an_appeal(desk => {
+    rule = "version_counts_the_rulings"
+    ByHand { ..second_appeal(), new_versions: [pension] }.expect_refusal(rule)
+    ByHand { ..second_appeal(), new_versions: [supplement] }.expect_refusal(rule)
+    ByHand { ..confirmation(), new_versions: [] }.expect_refusal(rule)
+    expect_refusal_of(rule, "update {access.decisions()} set version = 1")
+    second_appeal().save()
+    expect [pension, supplement, deduction].map(id => desk.version(id)) == [3, 3, 1]
+  })
+}
