@@ -114,59 +114,14 @@ pub Migrations is db.Schema {
 
     db.step("add_decision_version", "alter table decision add version bigint not null default 1"),
 
-    // An award's months are final, and so are a ruling's changes. `now()` is when the transaction
-    // began, so a row whose `recorded_at` equals it was added by this one.
+    // Grounds and reopened months stay as they were recorded, though such a month is settled once.
     db_rules.on_update(
       "decision_stays_as_recorded",
       "decision",
       "new.id = old.id and new.case_id = old.case_id and new.recorded_at = old.recorded_at",
     ),
-    db_rules.on_insert(
-      "award_comes_with_its_decision",
-      "award",
-      """
-        new.ruling_id is null
-        and exists (select 1 from decision where id = new.decision_id and recorded_at = now())
-        """,
-    ),
-    db_rules.on_insert(
-      "change_comes_with_its_ruling",
-      "award_change",
-      "exists (select 1 from ruling where id = new.ruling_id and recorded_at = now())",
-    ),
-    // The update that this asks for has to meet award_follows_a_ruling, which checks the amounts.
-    db_rules.on_insert(
-      "changes_reach_the_award",
-      "ruling",
-      """
-        not exists (
-          select month from award_change where ruling_id = new.id
-          except
-          select month from award where decision_id = new.decision_id and ruling_id = new.id)
-        """,
-    ),
-
-    // A decision's grounds are final too.
-    db_rules.on_insert(
-      "ground_comes_with_its_decision",
-      "ground",
-      "exists (select 1 from decision where id = new.dependent_id and recorded_at = now())",
-    ),
     db_rules.on_update("ground_is_final", "ground", "false"),
     db_rules.on_delete("ground_is_kept", "ground", "false"),
-    db.step("create_month_number", triggers.month_number),
-    db.step("ground_links_months_in_its_case", triggers.ground_links_months_in_its_case),
-
-    // A reopened month stays until a review settles it. A foreign key says that the review is of
-    // the month's own decision.
-    db_rules.on_insert(
-      "reopening_comes_with_its_ruling",
-      "reopening",
-      """
-        new.settled_by is null
-        and exists (select 1 from ruling where id = new.ruling_id and recorded_at = now())
-        """,
-    ),
     db_rules.on_delete("reopening_is_kept", "reopening", "false"),
     db_rules.on_update(
       "reopening_is_only_settled",
@@ -176,53 +131,14 @@ pub Migrations is db.Schema {
         and old.settled_by is null
         """,
     ),
-    db_rules.on_update(
-      "only_a_new_review_settles",
-      "reopening",
-      """
-        exists (
-          select 1 from ruling
-          where id = new.settled_by and kind in ('confirmed', 'amended') and recorded_at = now())
-        """,
-    ),
-    // A review settles all of its decision's reopened months, and alters no others. If there are
-    // none this is null, which is refused. Both tables are tied by `decision_id`, since without one
-    // key for the whole rule, the writes to all cases would take turns.
-    db_rules.on_insert(
-      "review_is_of_the_reopened_months",
-      "ruling",
-      """
-        new.kind = 'overturned' or (
-          select bool_and(settled_by is not null)
-            and array_agg(month) @> array(
-              select month from award_change
-              where decision_id = new.decision_id and ruling_id = new.id)
-          from reopening
-          where decision_id = new.decision_id and (settled_by is null or settled_by = new.id))
-        """,
-    ),
-    db_rules.on_insert(
-      "only_a_confirmation_changes_nothing",
-      "ruling",
-      "(new.kind = 'confirmed') = not exists (select 1 from award_change where ruling_id = new.id)",
-    ),
 
     db.step(
       "index_ground_by_ground",
       "create index concurrently if not exists ground_by_ground on ground (ground_id)",
     ),
-    db.step("ruling_reopens_the_linked_months", triggers.ruling_reopens_the_linked_months),
-    db.step("review_waits_for_its_grounds", triggers.review_waits_for_its_grounds),
-
-    // So a reviewer who quotes the current version has seen every ruling that bears on the review.
-    db_rules.always(
-      "version_counts_the_rulings",
-      "decision",
-      """
-        version = 1
-          + (select count(*) from ruling where decision_id = decision.id)
-          + (select count(distinct ruling_id) from reopening where decision_id = decision.id)
-        """,
-    ),
+    db.step("create_trigger_helpers", triggers.helpers),
+    db.step("verify_that_parents_are_new", triggers.parents_are_new),
+    db.step("verify_each_ground", triggers.each_ground),
+    db.step("verify_each_ruling", triggers.each_ruling),
   ]
 }

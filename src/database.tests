@@ -86,22 +86,18 @@ data ByHand {
   under_old_ruling: Int? = none,
 }
 
-fn ByHand.write(self, edit tx: db.Tx) {
+// Returns the ruling's id.
+fn ByHand.write(self, edit tx: db.Tx) -> Int {
   id = @under_old_ruling else row.required(tx.execute_one<Int>("""
     insert into {access.rulings()} (decision_id, kind, reason, reviewer_id)
     values ({@decision_id}, {@kind}, 'x', 3) returning id
     """))
 
-  for number in @changed {
-    before = row.required(tx.one<Int>("""
-      select kroner from {access.awards()}
-      where decision_id = {@decision_id} and month = {month(number)}
-      """))
-    tx.execute("""
-      insert into {access.award_changes()} (ruling_id, decision_id, month, before, after)
-      values ({id}, {@decision_id}, {month(number)}, {before}, {before + 1})
-      """)
-  }
+  tx.execute("""
+    insert into {access.award_changes()} (ruling_id, decision_id, month, before, after)
+    select {id}, award.decision_id, award.month, award.kroner, award.kroner + 1 from {access.awards()}
+    where award.decision_id = {@decision_id} and award.month = any({@changed.map(month)})
+    """)
 
   for (later_id, number) in @reopened {
     tx.execute("""
@@ -121,16 +117,19 @@ fn ByHand.write(self, edit tx: db.Tx) {
   tx.execute(
     "update {access.decisions()} set version = version + 1 where id = any({@new_versions})"
   )
+  id
 }
 
 fn ByHand.expect_refusal(self, rule: Str) {
   with db.Pool = db.new_pool(), db.Db = test_db.of_scene() {
-    expect_refusal(rule, tx => @write(edit tx))
+    expect_refusal(rule, tx => _ = @write(edit tx))
   }
 }
 
 fn ByHand.save(self) {
-  with db.Pool = db.new_pool(), db.Db = test_db.of_scene() { db.transaction(tx => @write(edit tx)) }
+  with db.Pool = db.new_pool(), db.Db = test_db.of_scene() {
+    db.transaction(tx => _ = @write(edit tx))
+  }
 }
 
 // Ruling 1 changes the pension's months 3 and 4, which reopens the supplement's months 4 and 5.
@@ -260,32 +259,43 @@ test "the database keeps a reopened month until a new review settles it" {
       "reopening_is_kept",
       "delete from {access.reopenings()} where month = '2026-05'",
     )
-    expect_refusal_of(
-      "reopening_is_only_settled",
-      "update {access.reopenings()} set month = '2026-09' where month = '2026-05'",
-    )
     ByHand { ..amendment(), kind: "overturned" }.expect_refusal("only_a_new_review_settles")
     expect desk.queue() == before
 
     confirmation().save()
     expect_refusal_of(
-      "reopening_is_only_settled",
+      "only_a_new_review_settles",
       "update {access.reopenings()} set settled_by = null",
     )
     old_review = desk.reviewer.get("/cases/1/rulings").int_at("items.1.id")
     _ = desk.appeal(pension, [rate(3, 4, 0)])
-    ByHand { ..confirmation(), new_versions: [], under_old_ruling: old_review }.expect_refusal(
-      "only_a_new_review_settles"
+    earlier = ByHand { ..confirmation(), new_versions: [], under_old_ruling: old_review }
+    earlier.expect_refusal("only_a_new_review_settles")
+    ByHand { ..earlier, settled: [], reopened: [(deduction, 6)] }.expect_refusal(
+      "reopening_comes_with_its_ruling"
     )
-    ByHand {
-      ..confirmation(),
-      settled: [],
-      reopened: [(deduction, 6)],
-      under_old_ruling: old_review,
-      new_versions: [deduction],
-    }.expect_refusal("reopening_comes_with_its_ruling")
-
     expect desk.queue() is [first, _] and first.reopened == [period(4, 5)]
+  })
+}
+
+test "the database lets no review move a reopened month, or take over one that's settled" {
+  after_an_appeal(desk => {
+    _ = desk.confirm(supplement)
+    _ = desk.appeal(pension, [rate(3, 4, 0)])
+    with db.Pool = db.new_pool(), db.Db = test_db.of_scene() {
+      expect_refusal("reopening_is_only_settled", tx => {
+        id = ByHand { ..confirmation(), settled: [4] }.write(edit tx)
+        tx.execute("""
+          update {access.reopenings()} set month = '2026-09', settled_by = {id}
+          where settled_by is null
+          """)
+      })
+
+      expect_refusal("reopening_is_only_settled", tx => {
+        id = confirmation().write(edit tx)
+        tx.execute("update {access.reopenings()} set settled_by = {id} where ruling_id = 1")
+      })
+    }
   })
 }
 
@@ -381,8 +391,22 @@ test "the database has a version rise with each ruling on its decision, and each
     ByHand { ..second_appeal(), new_versions: [pension] }.expect_refusal(rule)
     ByHand { ..second_appeal(), new_versions: [supplement] }.expect_refusal(rule)
     ByHand { ..confirmation(), new_versions: [] }.expect_refusal(rule)
-    expect_refusal_of(rule, "update {access.decisions()} set version = 1")
     second_appeal().save()
     expect [pension, supplement, deduction].map(id => desk.version(id)) == [3, 3, 1]
+  })
+}
+
+test "a stale review isn't saved even if its decision's version has been put back" {
+  after_an_appeal(desk => {
+    seen = desk.version(supplement)
+    _ = desk.appeal(pension, [rate(3, 3, 0)])
+    with db.Pool = db.new_pool(), db.Db = test_db.of_scene() {
+      db.transaction(tx => {
+        tx.execute("update {access.decisions()} set version = {seen} where id = {supplement}")
+      })
+    }
+
+    expect desk.review(supplement, seen, "confirmed").status() == 500
+    expect desk.queue() is [first, _] and first.reopened == [period(4, 5)]
   })
 }

@@ -1,28 +1,75 @@
-// The database's rules that span several decisions, as triggers that run just before a commit.
+// The database's rules that read other rows, as triggers.
 //
-// server/db_rules could state them, but it has no one key to lock for such a rule, so the writes to
-// all cases would take turns. These lock nothing, and rely on main's serializable transactions.
-// They raise the same code as db_rules, so a bug of ours gets 500, where a check's would give 400.
+// server/db_rules could state them, but it locks a key for each rule, which halved the rate of
+// writes. For a rule that spans decisions it has no key, so all cases would take turns. These lock
+// nothing, and rely on main's serializable transactions.
 //
 // Each is planned once, and by index, since a plan that's made while the tables are small would go
 // on scanning them. Like any migration, they can't be edited once they've run.
 
 import sql
 
-pub const month_number: Sql = """
+// `require` raises the same code as db_rules, so a bug of ours gets 500, where a check's gives 400.
+pub const helpers: Sql = """
   create function month_number(month text) returns bigint language sql immutable
-  return left(month, 4)::bigint * 12 + right(month, 2)::bigint
+  return left(month, 4)::bigint * 12 + right(month, 2)::bigint;
+
+  create function require(rule text, holds boolean) returns void language plpgsql as $$
+  begin
+    if holds is not true then raise sqlstate '23R01' using constraint = rule; end if;
+  end $$
+  """
+
+// Nothing is added to an old decision or an old ruling. `now()` is when the transaction began, so a
+// row whose `recorded_at` equals it was added by this one. These run after each statement.
+pub const parents_are_new: Sql = """
+  create function verify_that_parents_are_new() returns trigger language plpgsql
+  set enable_seqscan = off set jit = off set plan_cache_mode = force_generic_plan as $$
+  begin
+    case tg_name
+    when 'award_comes_with_its_decision' then
+      perform require(tg_name, ruling_id is null
+        and (select recorded_at = now() from decision where id = decision_id))
+      from (select distinct decision_id, ruling_id from written) parents;
+    when 'change_comes_with_its_ruling' then
+      perform require(tg_name, (select recorded_at = now() from ruling where id = ruling_id))
+      from (select distinct ruling_id from written) parents;
+    when 'reopening_comes_with_its_ruling' then
+      perform require(tg_name, settled_by is null
+        and (select recorded_at = now() from ruling where id = ruling_id))
+      from (select distinct ruling_id, settled_by from written) parents;
+    when 'only_a_new_review_settles' then
+      perform require(tg_name, (
+        select recorded_at = now() and kind in ('confirmed', 'amended')
+        from ruling where id = settled_by))
+      from (select distinct settled_by from written) parents;
+    end case;
+    return null;
+  end $$;
+
+  create trigger award_comes_with_its_decision after insert on award
+  referencing new table as written execute function verify_that_parents_are_new();
+  create trigger change_comes_with_its_ruling after insert on award_change
+  referencing new table as written execute function verify_that_parents_are_new();
+  create trigger reopening_comes_with_its_ruling after insert on reopening
+  referencing new table as written execute function verify_that_parents_are_new();
+  create trigger only_a_new_review_settles after update on reopening
+  referencing new table as written execute function verify_that_parents_are_new()
   """
 
 // A case is loaded by itself, so a link to another case or to a missing month would lose a change.
-pub const ground_links_months_in_its_case: Sql = """
-  create function ground_links_months_in_its_case() returns trigger language plpgsql
+// This runs just before the commit.
+pub const each_ground: Sql = """
+  create function verify_ground() returns trigger language plpgsql
   set enable_seqscan = off set jit = off set plan_cache_mode = force_generic_plan as $$
   declare
     first bigint := month_number(new.first_month);
     last bigint := month_number(new.last_month);
   begin
-    if first <= last
+    perform require('ground_comes_with_its_decision',
+      (select recorded_at = now() from decision where id = new.dependent_id));
+
+    perform require('ground_links_months_in_its_case', first <= last
       and (select case_id from decision where id = new.ground_id)
         = (select case_id from decision where id = new.dependent_id)
       and last - first + 1 = (
@@ -30,41 +77,59 @@ pub const ground_links_months_in_its_case: Sql = """
         where decision_id = new.ground_id and month between new.first_month and new.last_month)
       and last - first + 1 = (
         select count(*) from award
-        where decision_id = new.dependent_id and month_number(month) - new.lag between first and last)
-    then return null; end if;
-    raise sqlstate '23R01' using constraint = tg_name;
+        where decision_id = new.dependent_id
+          and month_number(month) - new.lag between first and last));
+    return null;
   end $$;
-  create constraint trigger ground_links_months_in_its_case after insert on ground
-  initially deferred for each row execute function ground_links_months_in_its_case()
+
+  create constraint trigger verify_ground after insert on ground
+  initially deferred for each row execute function verify_ground()
   """
 
-// `offset 0` has each ground look up its own months, so that it isn't compared with every change.
-pub const ruling_reopens_the_linked_months: Sql = """
-  create function ruling_reopens_the_linked_months() returns trigger language plpgsql
+// A ruling does all that it should, and no more. This runs just before the commit.
+pub const each_ruling: Sql = """
+  create function verify_ruling() returns trigger language plpgsql
   set enable_seqscan = off set jit = off set plan_cache_mode = force_generic_plan as $$
+  declare
+    changed text[] := array(select month from award_change where ruling_id = new.id order by month);
   begin
-    if array(
+    -- Each of those updates has to meet award_follows_a_ruling, which checks the amounts.
+    perform require('changes_reach_the_award', changed = array(
+      select month from award where decision_id = new.decision_id and ruling_id = new.id
+      order by month));
+
+    perform require('only_a_confirmation_changes_nothing',
+      (new.kind = 'confirmed') = (cardinality(changed) = 0));
+
+    -- `offset 0` has each ground look up its own months, and not read every change.
+    perform require('ruling_reopens_the_linked_months', array(
       select (decision_id, month_number(month)) from reopening where ruling_id = new.id
       order by decision_id, month_number(month)
     ) = array(
       select (dependent_id, later) from ground, lateral (
         select month_number(month) + lag as later from award_change
-        where ruling_id = new.id and month between first_month and last_month offset 0) changed
+        where ruling_id = new.id and month between first_month and last_month offset 0) linked
       where ground_id = new.decision_id
-      group by dependent_id, later order by dependent_id, later)
-    then return null; end if;
-    raise sqlstate '23R01' using constraint = tg_name;
-  end $$;
-  create constraint trigger ruling_reopens_the_linked_months after insert on ruling
-  initially deferred for each row execute function ruling_reopens_the_linked_months()
-  """
+      group by dependent_id, later order by dependent_id, later));
 
-// No month that the decision relied on, through any chain of grounds, is still reopened.
-pub const review_waits_for_its_grounds: Sql = """
-  create function review_waits_for_its_grounds() returns trigger language plpgsql
-  set enable_seqscan = off set jit = off set plan_cache_mode = force_generic_plan as $$
-  begin
-    if not exists (
+    -- So a reviewer who quotes the current version has seen every ruling that bears on the review.
+    perform require('version_counts_the_rulings', version = 1
+      + (select count(*) from ruling where decision_id = decision.id)
+      + (select count(distinct ruling_id) from reopening where decision_id = decision.id))
+    from decision where id = any(
+      new.decision_id || array(select distinct decision_id from reopening where ruling_id = new.id));
+
+    if new.kind = 'overturned' then return null; end if;
+
+    -- It settles all of its decision's reopened months, and alters no others. If there are none
+    -- this is null, which is refused.
+    perform require('review_is_of_the_reopened_months',
+      bool_and(settled_by is not null) and array_agg(month) @> changed)
+    from reopening
+    where decision_id = new.decision_id and (settled_by is null or settled_by = new.id);
+
+    -- No month that it relied on, through any chain of grounds, is still reopened.
+    perform require('review_waits_for_its_grounds', not exists (
       with recursive relied_on (decision_id, number) as (
         select ground_id, generate_series(month_number(first_month), month_number(last_month))
         from ground where dependent_id = new.decision_id
@@ -76,11 +141,10 @@ pub const review_waits_for_its_grounds: Sql = """
       intersect
       select decision_id, month_number(month) from reopening
       where decision_id = any(array(select distinct decision_id from relied_on))
-        and settled_by is null)
-    then return null; end if;
-    raise sqlstate '23R01' using constraint = tg_name;
+        and settled_by is null));
+    return null;
   end $$;
-  create constraint trigger review_waits_for_its_grounds after insert on ruling
-  initially deferred for each row when (new.kind <> 'overturned')
-  execute function review_waits_for_its_grounds()
+
+  create constraint trigger verify_ruling after insert on ruling
+  initially deferred for each row execute function verify_ruling()
   """
