@@ -92,6 +92,7 @@ pub const each_ruling: Sql = """
   set enable_seqscan = off set jit = off set plan_cache_mode = force_generic_plan as $$
   declare
     changed text[] := array(select month from award_change where ruling_id = new.id order by month);
+    has_earlier_work boolean;
   begin
     -- Each of those updates has to meet award_follows_a_ruling, which checks the amounts.
     perform require('changes_reach_the_award', changed = array(
@@ -127,6 +128,13 @@ pub const each_ruling: Sql = """
       bool_and(settled_by is not null) and array_agg(month) @> changed)
     from reopening
     where decision_id = new.decision_id and (settled_by is null or settled_by = new.id);
+
+    -- The last check is slow in a full case, and the first decision in a queue doesn't need it.
+    has_earlier_work := exists (
+      select 1 from reopening where settled_by is null and decision_id = any(array(
+        select id from decision where id < new.decision_id
+          and case_id = (select case_id from decision where id = new.decision_id))));
+    if not has_earlier_work then return null; end if;
 
     -- No month that it relied on, through any chain of grounds, is still reopened.
     perform require('review_waits_for_its_grounds', not exists (

@@ -54,8 +54,11 @@ class Case:
         self.token, self.months = token, months
         self.path = f"/cases/{call(token, '/cases', {'title': 'Sak'})['id']}"
 
-    def record(self, ground_ids):
-        grounds = [{"decision_id": id, **period(0, self.months - 1)} for id in ground_ids]
+    def record(self, ground_ids, pieces=1):
+        """Relies on every month of each of those decisions, in `pieces` grounds of equal length."""
+        length = self.months // pieces
+        periods = [period(first, first + length - 1) for first in range(0, self.months, length)]
+        grounds = [{"decision_id": id, **each} for id in ground_ids for each in periods]
         body = {"title": "Ø" * 200, "award": award(self.months, 0), "grounds": grounds}
         return call(self.token, f"{self.path}/decisions", body)["id"]
 
@@ -85,6 +88,20 @@ def check_full_case(token, months, dependents, is_chain):
     assert case.amend(queue[0], 100)[0] == 201
     assert call(token, f"/decisions/{ids[1]}")["award"] == award(months, 100)
     assert case.queue()[0]["reopened"] == [period(0, months - 1)]
+
+
+def check_deepest_review(token, months, length, pieces):
+    """Reviews the end of a full chain out of turn, so the database follows every ground back."""
+    case = Case(token, months)
+    chain = [case.record([])]
+    while len(chain) < length:
+        chain.append(case.record([chain[-1]], pieces))
+    ends = [case.record([chain[-1]], pieces) for _ in range(2)]
+    case.appeal(chain[-1], 100)
+    queue = case.queue()
+    assert [entry["decision_id"] for entry in queue] == ends
+    assert [case.amend(entry, 100)[0] for entry in reversed(queue)] == [201, 201]
+    assert case.queue() == []
 
 
 def check_race(token):
@@ -133,6 +150,8 @@ def main():
         for is_chain in [False, True]:
             check_full_case(token, months=1200, dependents=20, is_chain=is_chain)
             check_full_case(token, months=25, dependents=999, is_chain=is_chain)
+        check_deepest_review(token, months=1200, length=19, pieces=200)
+        check_deepest_review(token, months=25, length=998, pieces=1)
         for route, seconds in slowest.items():
             print(f"{seconds:6.3f} s at most for {route}")
     finally:
