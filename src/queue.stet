@@ -97,7 +97,7 @@ fn waiting_by_decision(case: Casefile) -> Map<Int, List<Link>> {
   case.unsettled_links().group_by(link => link.target.decision_id)
 }
 
-spec fn Item.is_exact(self, case: Casefile) -> Bool {
+pub spec fn Item.is_exact(self, case: Casefile) -> Bool {
   @reopened.size + @waiting.size > 0
     and (every month: AwardMonth {
       @reopened.has(month) == (month.decision_id == @decision_id and case.reopened.has(month))
