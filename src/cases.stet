@@ -11,7 +11,7 @@ import server/row_ids { Id }
 import server/verbs { Verbs }
 import ./access { Cases }
 import ./casefile { Casefile }
-import ./grounds { AwardMonth, Ground }
+import ./grounds { AwardMonth, Ground, Link }
 
 pub fn add_routes(edit router: http.Router<Text>) {
   router.change("POST /cases", open_case)
@@ -88,6 +88,25 @@ pub fn load(edit tx: Tx, id: Int) -> Casefile {
     from {access.reopenings()} join {access.decisions()} on decision.id = decision_id
     where case_id = {id} and settled_by is null
     """)
+
+  as_casefile(awards, relied_on, reopened)
+}
+
+fn as_casefile(awards: [AwardRow], relied_on: [GroundRow], reopened: [AwardMonth]) -> Casefile {
+  claim every each in awards {
+    result.kroner.has(AwardMonth { decision_id: each.decision_id, month: each.month })
+  }
+
+  claim every key, kroner in result.kroner {
+    awards.has(AwardRow { decision_id: key.decision_id, month: key.month, kroner })
+  }
+
+  claim every link: Link {
+    result.links.has(link)
+      == any each in relied_on { each.ground.describes(each.dependent_id, link) }
+  }
+
+  claim every month: AwardMonth { result.reopened.has(month) == reopened.has(month) }
 
   kroner = Map.of(
     awards,

@@ -21,7 +21,7 @@ pub Ground is Row {
   through as "last_month"
 }
 
-spec fn Ground.describes(self, dependent_id: Int, link: Link) -> Bool {
+pub spec fn Ground.describes(self, dependent_id: Int, link: Link) -> Bool {
   link.source.decision_id == @decision_id
     and link.target.decision_id == dependent_id
     and @from <= link.source.month <= @through
