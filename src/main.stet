@@ -17,6 +17,29 @@ import ./history
 import ./rulings
 import ./worklist
 
+// These claims cover every route, including any that's added later.
+// A ruling is saved only as the rules decided it, in the same request.
+claim before rulings.save(_, ruling, effect) inside db.change {
+  rulings.was_decided(ruling, effect)
+}
+
+// A decision's months are settled only by a review of it that has just been saved.
+claim before rulings.settle(_, decision_id, review_id) inside db.change {
+  any rulings.save(_, ruling, _) returned id {
+    id == review_id and ruling.decision_id == decision_id and ruling.kind is not :overturned
+  }
+}
+
+// Nothing else writes to the database.
+claim never uses Db.write except [
+  accounts.add_account,
+  accounts.replace_token,
+  cases.open_case,
+  decisions.record_decision,
+  rulings.save,
+  rulings.settle,
+]
+
 fn add_routes(edit router: http.Router<Text>) {
   accounts.add_routes(edit router)
   cases.add_routes(edit router)

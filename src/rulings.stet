@@ -8,6 +8,7 @@ import server/http { Created }
 import server/row
 import server/verbs { Verbs }
 import ./access { Reviewer }
+import ./casefile { Casefile }
 import ./cases
 import ./decisions
 import ./effects { Change, Effect, Refusal, Verdict }
@@ -26,6 +27,13 @@ type Reason = Text
 data NewAppeal is Json { reason: Reason, award: List<Rate> }
 
 fn record_appeal(reviewer: Reviewer, edit tx: Tx, id: Int, new: NewAppeal) -> Created<FullRuling> {
+  claim before save(_, saved, _) {
+    saved.decision_id == id and saved.reviewer_id == reviewer.id and saved.kind is :overturned
+  }
+
+  claim before effects.of_new_amounts(_, _, given) { periods.agree(new.award, given) }
+  claim if succeeds { save.calls.size == 1 and save never failed }
+
   case = cases.load(edit tx, decisions.find(edit tx, id).case_id)
   amounts = periods.by_month(new.award)
   effect = effects.of_new_amounts(case, id, amounts) catch refusal { fail as_error(refusal) }
@@ -42,6 +50,13 @@ fn record_appeal(reviewer: Reviewer, edit tx: Tx, id: Int, new: NewAppeal) -> Cr
 type Outcome = confirmed | amended
 data NewReview is Json { version: Int, outcome: Outcome, reason: Reason, award: List<Rate> = [] }
 
+spec fn NewReview.asks_for(self, verdict: Verdict) -> Bool {
+  match verdict {
+    :confirmed => @outcome is :confirmed and @award.is_empty()
+    :amended(amounts) => @outcome is :amended and periods.agree(@award, amounts)
+  }
+}
+
 fn NewReview.verdict(self) -> Verdict {
   if @outcome is :amended { return :amended(periods.by_month(@award)) }
   error.check(@award.is_empty(), "a confirmed decision keeps its award", code: "unexpected_award")
@@ -49,6 +64,13 @@ fn NewReview.verdict(self) -> Verdict {
 }
 
 fn record_review(reviewer: Reviewer, edit tx: Tx, id: Int, new: NewReview) -> Created<FullRuling> {
+  claim before save(_, saved, _) {
+    saved.decision_id == id and saved.reviewer_id == reviewer.id and saved.kind is not :overturned
+  }
+
+  claim before effects.of_review(_, _, given) { new.asks_for(given) }
+  claim if succeeds { save.calls.size == 1 and settle(decision_id: id) called }
+
   decision = decisions.find(edit tx, id)
   verdict = new.verdict()
   if new.version != decision.version {
@@ -60,11 +82,7 @@ fn record_review(reviewer: Reviewer, edit tx: Tx, id: Int, new: NewReview) -> Cr
   kind: Kind = if verdict is :confirmed { :confirmed } else { :amended }
   ruling = NewRuling { decision_id: id, kind, reason: new.reason, reviewer_id: reviewer.id }
   ruling_id = save(edit tx, ruling, effect)
-  tx.execute("""
-    update {access.reopenings()} set settled_by = {ruling_id}
-    where decision_id = {id} and settled_by is null
-    """)
-
+  settle(edit tx, id, ruling_id)
   Created(history.load_ruling(edit tx, ruling_id))
 }
 
@@ -82,9 +100,33 @@ fn as_error(refusal: Refusal) -> error.Error {
   }
 }
 
-data NewRuling { decision_id: Int, kind: Kind, reason: Text, reviewer_id: Int }
+pub data NewRuling { decision_id: Int, kind: Kind, reason: Text, reviewer_id: Int }
 data ChangeRow is Row { ruling_id: Int, decision_id: Int, month: YearMonth, change: Change }
 data ReopeningRow is Row { ruling_id: Int, reopened: AwardMonth }
+
+// The effect is what the rules gave for this ruling, on its own case as that was loaded.
+pub spec fn was_decided(ruling: NewRuling, effect: Effect) -> Bool {
+  if ruling.kind is :overturned {
+    any effects.of_new_amounts(case, id, _) returned decided {
+      id == ruling.decision_id and was_loaded_for(id, case) and identical(decided, effect)
+    }
+  } else {
+    any effects.of_review(case, id, verdict) returned decided {
+      id == ruling.decision_id
+        and was_loaded_for(id, case)
+        and identical(decided, effect)
+        and (verdict is :confirmed) == (ruling.kind is :confirmed)
+    }
+  }
+}
+
+spec fn was_loaded_for(decision_id: Int, case: Casefile) -> Bool {
+  any decisions.find(_, id) returned decision {
+    id == decision_id and any cases.load(_, case_id) returned loaded {
+      case_id == decision.case_id and identical(loaded, case)
+    }
+  }
+}
 
 // Saves a ruling together with all that it does, and returns its id.
 fn save(edit tx: Tx, ruling: NewRuling, effect: Effect) -> Int {
@@ -113,4 +155,11 @@ fn save(edit tx: Tx, ruling: NewRuling, effect: Effect) -> Int {
   touched = Set.of(effect.reopened.map(month => month.decision_id) + [decision_id])
   tx.execute("update {access.decisions()} set version = version + 1 where id = any({touched})")
   ruling_id
+}
+
+fn settle(edit tx: Tx, decision_id: Int, review_id: Int) {
+  tx.execute("""
+    update {access.reopenings()} set settled_by = {review_id}
+    where decision_id = {decision_id} and settled_by is null
+    """)
 }
