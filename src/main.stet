@@ -30,6 +30,9 @@ claim before rulings.settle(_, decision_id, review_id) inside db.change {
   }
 }
 
+// So no route can settle months without the test for a stale version.
+claim never uses rulings.settle except [rulings.record_review]
+
 // Nothing else writes to the database.
 claim never uses Db.write except [
   accounts.add_account,

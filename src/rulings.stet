@@ -68,6 +68,13 @@ fn record_review(reviewer: Reviewer, edit tx: Tx, id: Int, new: NewReview) -> Cr
     saved.decision_id == id and saved.reviewer_id == reviewer.id and saved.kind is not :overturned
   }
 
+  // The reviewer has read the decision as it now stands.
+  claim before save(_, _, _) {
+    any decisions.find(_, found_id) returned found {
+      found_id == id and found.version == new.version
+    }
+  }
+
   claim before effects.of_review(_, _, given) { new.asks_for(given) }
   claim if succeeds { save.calls.size == 1 and settle(decision_id: id) called }
 
@@ -130,6 +137,15 @@ spec fn was_loaded_for(decision_id: Int, case: Casefile) -> Bool {
 
 // Saves a ruling together with all that it does, and returns its id.
 fn save(edit tx: Tx, ruling: NewRuling, effect: Effect) -> Int {
+  // So a review that was prepared before this ruling is stale, if the ruling bears on it.
+  claim if succeeds { raise_versions.calls.size == 1 }
+  claim before raise_versions(_, ids) {
+    every id: Int {
+      ids.has(id)
+        == (id == ruling.decision_id or any month in effect.reopened { month.decision_id == id })
+    }
+  }
+
   decision_id = ruling.decision_id
   ruling_id = row.required(tx.execute_one<Int>("""
     insert into {access.rulings()} (decision_id, kind, reason, reviewer_id)
@@ -153,8 +169,12 @@ fn save(edit tx: Tx, ruling: NewRuling, effect: Effect) -> Int {
   )
 
   touched = Set.of(effect.reopened.map(month => month.decision_id) + [decision_id])
-  tx.execute("update {access.decisions()} set version = version + 1 where id = any({touched})")
+  raise_versions(edit tx, touched)
   ruling_id
+}
+
+fn raise_versions(edit tx: Tx, ids: Set<Int>) {
+  tx.execute("update {access.decisions()} set version = version + 1 where id = any({ids})")
 }
 
 fn settle(edit tx: Tx, decision_id: Int, review_id: Int) {
