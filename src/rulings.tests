@@ -167,11 +167,13 @@ test "an appeal that races with a review is never lost" {
     seen = desk.version(supplement)
 
     appeals_turn = each(0, 1)
-    _ = tasks.map_index(2, turn => {
+    statuses = tasks.map_index(2, turn => {
       if turn == appeals_turn { return desk.appeal(pension, [rate(3, 3, 0)]).status() }
       desk.review(supplement, seen, "confirmed").status()
     })
 
+    expect statuses[appeals_turn] == 201 and statuses[1 - appeals_turn] is 201 | 409
+    expect desk.queue()[0].reopened_by.size == if statuses.has(409) { 2 } else { 1 }
     expect desk.queue() is [first, _] and first.reopened == [period(4, 4)]
   })
 }

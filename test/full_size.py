@@ -129,6 +129,31 @@ def check_race(token):
     assert all(order.index(ground) < order.index(id) for id in grounds for ground in grounds[id])
 
 
+def check_appeals_during_reviews(token):
+    """Reviewers copy amounts down a chain while appeals keep coming. The last one reaches its end."""
+    case = Case(token, 6)
+    chain = [case.record([])]
+    for _ in range(4):
+        chain.append(case.record([chain[-1]]))
+
+    def kroner(id):
+        return call(token, f"/decisions/{id}")["award"][0]["kroner"]
+
+    def work(worker):
+        while not appeals.done() or case.queue():
+            for entry in case.queue()[:1]:
+                ground_id = chain[chain.index(entry["decision_id"]) - 1]
+                status, reply = case.amend(entry, kroner(ground_id), worker % 2)
+                was_overtaken = reply.get("code") in ["stale", "grounds_unsettled"]
+                assert status == 201 or was_overtaken, (status, reply)
+
+    with ThreadPoolExecutor(5) as pool:
+        appeals = pool.submit(lambda: [case.appeal(chain[0], n, n % 2) for n in range(1, 41)])
+        list(pool.map(work, range(4)))
+        appeals.result()
+    assert [kroner(id) for id in chain] == [40] * 5
+
+
 def wait_until_up(port):
     for _ in range(300):
         try:
@@ -147,6 +172,7 @@ def main():
         account = call(ADMIN, "/accounts", {"name": "ola", "role": "reviewer"})
         token = call(ADMIN, f"/accounts/{account['id']}/token", {})["token"]
         check_race(token)
+        check_appeals_during_reviews(token)
         for is_chain in [False, True]:
             check_full_case(token, months=1200, dependents=20, is_chain=is_chain)
             check_full_case(token, months=25, dependents=999, is_chain=is_chain)
