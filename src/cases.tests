@@ -13,3 +13,13 @@ test "a case that one caseworker opens is seen by another" {
     expect ola.get("/cases").json_at("items") == `[{"id":1,"title":"Familien Ås"}]`
   })
 }
+
+test "a title has up to 200 characters, however many bytes they take" {
+  with_server(() => {
+    kari = hire("kari", "caseworker")
+    for (length, status) in [(200, 201), (201, 400)] {
+      body = json.object().put("title", "Ø".repeat(length)).finish()
+      expect kari.post("/cases", body).status() == status
+    }
+  })
+}

@@ -62,3 +62,20 @@ test "a full case refuses another decision" {
     expect desk.try_record([rate(1, 1, 50)]).text_at("code") == "case_full"
   })
 }
+
+test "a decision has up to 200 grounds, and none has a negative lag" {
+  with_server(() => {
+    desk = Desk()
+    relied_on = ground(desk.record([rate(2, 2, 100)]), 2, 2)
+    expect desk.try_record([rate(2, 2, 50)], List.filled(200, relied_on)).status() == 201
+    expect desk.try_record([rate(2, 2, 50)], List.filled(201, relied_on)).status() == 400
+
+    for (lag, status) in [(-1, 400), (0, 201)] {
+      body = """
+        \{"title":"Bostøtte","award":{json.encode([rate(1, 2, 50)])},
+         "grounds":[\{"decision_id":1,"from":"2026-02","through":"2026-02","lag":{lag}}]}
+        """
+      expect desk.caseworker.post("/cases/1/decisions", body).status() == status
+    }
+  })
+}
