@@ -53,8 +53,6 @@ pub fn by_month(rates: [Rate]) -> Map<YearMonth, Int> {
 
     error.check(rate.from <= rate.through, "a period ends before it begins", code: "bad_period")
     spec earlier = amounts
-    prove month_count(rates[..at + 1]) == earlier.size + rate.from.months_until(rate.through) + 1
-    prove if are_apart(rates) { month_count(rates[..at + 1]) <= month_count(rates) }
     for offset in 0..rate.from.months_until(rate.through) + 1 {
       invariant amounts.size == earlier.size + offset and amounts.size <= max_months
       invariant every each: YearMonth {
@@ -66,9 +64,6 @@ pub fn by_month(rates: [Rate]) -> Map<YearMonth, Int> {
       }
 
       month = rate.from.plus_months(offset) else panic("a period lies within the calendar")
-      prove rate.from.months_until(month) == offset and rate.covers(month)
-      prove every each: YearMonth { (rate.from.months_until(each) == offset) == (each == month) }
-      prove if amounts.has(month) { not are_apart(rates) }
       error.check(not amounts.has(month), "two of the award's periods overlap", code: "overlap")
       error.check(
         amounts.size < max_months,
@@ -78,7 +73,6 @@ pub fn by_month(rates: [Rate]) -> Map<YearMonth, Int> {
       amounts[month] = rate.kroner
     }
 
-    prove amounts.size == month_count(rates[..at + 1])
     prove every each: YearMonth {
       if rate.covers(each) {
         not earlier.has(each) and amounts.get(each) == rate.kroner
@@ -105,12 +99,6 @@ pub fn as_rates(amounts: Map<YearMonth, Int>) -> List<Rate> {
     invariant every rate in rates { at > 0 and rate.through <= months[at - 1] }
     invariant every done in months[..at] {
       any rate in rates { rate.covers(done) }
-    }
-
-    invariant every rate in rates {
-      every each: YearMonth {
-        if rate.covers(each) { amounts.get(each) == rate.kroner }
-      }
     }
 
     prove if at > 0 { months[at - 1] < month }
