@@ -205,14 +205,15 @@ test "the database keeps a decision's grounds, and its case, as they were record
   })
 }
 
-// Adds a decision for months 12 to 14 to the first case.
-fn record_by_hand(edit tx: db.Tx, ground: Ground) {
+// Adds a decision for months 12 to 14 to the first case, and returns its id.
+fn record_by_hand(edit tx: db.Tx, ground: Ground) -> Int {
   id = row.required(tx.execute_one<Int>("""
     insert into {access.decisions()} (case_id, title, recorded_by) values (1, 'x', 2) returning id
     """))
   award = [12, 13, 14].map(number => AwardRow { decision_id: id, month: month(number), kroner: 5 })
   _ = tx.insert_all(access.awards(), award)
   tx.insert(access.grounds(), GroundRow { dependent_id: id, ground })
+  id
 }
 
 test "the database takes a ground only if it links months that exist, within one case" {
@@ -228,10 +229,10 @@ test "the database takes a ground only if it links months that exist, within one
         ground(with_gap, 1, 3, lag: 10),
         ground(with_gap, 1, 3, lag: 12),
       ] {
-        expect_refusal("ground_links_months_in_its_case", tx => record_by_hand(edit tx, bad))
+        expect_refusal("ground_links_months_in_its_case", tx => _ = record_by_hand(edit tx, bad))
       }
 
-      db.transaction(tx => record_by_hand(edit tx, ground(with_gap, 1, 3, lag: 11)))
+      db.transaction(tx => _ = record_by_hand(edit tx, ground(with_gap, 1, 3, lag: 11)))
     }
 
     expect desk.reviewer.get("/cases/1/decisions").int_at("items.size") == 2
@@ -435,5 +436,28 @@ test "a review that was waiting before the triggers were added can still be made
     expect desk.amend(supplement, [rate(2, 2, 75)]).json_at("follows") == "[1]"
     expect desk.queue() is [only] and only.reopened == [period(3, 3)]
     expect_refusal_of("reopening_is_kept", "delete from {access.reopenings()}")
+  })
+}
+
+test "the database takes no new month that an old ruling is said to have settled or set" {
+  after_an_appeal(desk => {
+    old_review = desk.confirm(supplement).int_at("id")
+    with db.Pool = db.new_pool(), db.Db = test_db.of_scene() {
+      expect_refusal("reopening_comes_with_its_ruling", tx => {
+        id = ByHand { ..second_appeal(), reopened: [(supplement, 13)] }.write(edit tx)
+        tx.execute("""
+          insert into {access.reopenings()} (ruling_id, decision_id, month, settled_by)
+          values ({id}, {supplement}, '2026-12', {old_review})
+          """)
+      })
+
+      expect_refusal("award_comes_with_its_decision", tx => {
+        id = record_by_hand(edit tx, ground(pension, 12, 12))
+        tx.execute("""
+          insert into {access.awards()} (decision_id, month, kroner, ruling_id)
+          values ({id}, '2026-01', 5, {old_review})
+          """)
+      })
+    }
   })
 }
