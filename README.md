@@ -66,14 +66,44 @@ rules and the limits.
 - A ruling changes exactly the months that it gives a different amount, and reopens exactly the
   months linked to those. A ground's links are exactly its months, with its lag.
 - A confirmation changes and reopens nothing. No review disturbs a month that was settled.
-- The queue has exactly the months that are reopened or at risk, with each decision after its
-  grounds, and its first decision is always ready.
 - The check of a reviewer's role lets in no other role.
+- A case is built from exactly the rows that were loaded.
+- Converting between periods and months adds no month, loses none, and keeps each amount. A list of
+  periods is accepted exactly if each runs forward, none overlap, and they hold 1 to 1,200 months.
 
-**Checked by the database on each write:** a month's amount is updated only with a recorded change
-under a reviewer's ruling. No award is deleted, and no ruling or change is edited or deleted.
+**Proved,** of the routes:
+- The queue that's shown has exactly the loaded case's months that are reopened or at risk, with
+  each decision after its grounds. A decision is `ready` exactly if it may be reviewed, and the first
+  always is. `waiting_for` names exactly the grounds whose unsettled months it relied on.
+- Every route, including one that's added later, saves a ruling only as those functions decided it,
+  on the decision's own case as that request loaded it. Only a review of a decision settles its months.
+- An appeal or a review is saved for the decision and the amounts that were sent, in the caller's name.
+- A review is saved only if it quotes the version that was just loaded. A ruling raises the versions
+  of exactly its own decision and those that it reopens.
 
-**Only tested:** loading a case, saving a ruling and marking its months as settled, converting
-between periods and months, refusing a stale review, and which routes need which role. The tests
-compare the server with a plain model, race reviewers on two copies, retry a review through crashes,
-and run full cases.
+**The proofs stop at SQL.** They see which functions are called, and with what, but not which rows a
+statement reads or writes. They also don't show that a route accepts a valid request.
+
+**Checked by the database on each write,** which gets 500 and saves nothing if it breaks one of
+these. The numbers are those of the rules in NOTES.md.
+
+| Rule | What's checked |
+|-|-|
+| 1 | No month that a reviewed decision relied on, through any chain of grounds, is still reopened |
+| 2 | A ruling reopens exactly the months linked to its changes. A ground is added only with its decision, links months that exist in one case, and is never edited or deleted |
+| 3 | A confirmation changes no amount, and every other ruling changes some |
+| 4 | An amount is updated only with a recorded change under a reviewer's ruling, and each such change reaches the award. No month is added to an old decision, and no change to an old ruling. No award is deleted, and no ruling or change is edited or deleted |
+| 5 | A review changes only reopened months, and settles all of its decision's |
+| 6 | A reopened month is never moved or deleted. It's settled once, by a new review of its decision |
+| 7 | After a ruling, the version of each decision that it touched counts all the rulings that have touched it |
+
+The checks in src/triggers.stet take no locks, so another program that writes to the database has to
+use serializable transactions, as the server does. No check covers `truncate`, or looks back over
+rows that were saved before it was added.
+
+**Only tested:** that valid requests are accepted, which rows are loaded for a case, that a decision
+and a ruling's amounts are stored as they were sent, the database's checks themselves, the history
+and the lists, a queue entry's `title`, `version` and `reopened_by`, the other limits, and which
+routes need which role. The tests compare the server with a plain model over two cases, send bad
+writes straight to the database, race appeals and reviewers on two copies, retry a review through
+crashes, and run full cases.

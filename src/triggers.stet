@@ -1,8 +1,8 @@
 // The database's rules that read other rows, as triggers.
 //
-// server/db_rules could state them, but it locks a key for each rule, which halved the rate of
-// writes. For a rule that spans decisions it has no key, so all cases would take turns. These lock
-// nothing, and rely on main's serializable transactions.
+// server/db_rules could state them, but it locks a key for each rule, which doubled the time of a
+// large appeal. For a rule that spans decisions it has no key, so all cases would take turns. These
+// lock nothing, and rely on main's serializable transactions.
 //
 // Each is planned once, and by index, since a plan that's made while the tables are small would go
 // on scanning them. Like any migration, they can't be edited once they've run.
