@@ -1,0 +1,92 @@
+#!/usr/bin/env python3
+"""Runs the built server beside many finished cases, which a request has no need to read.
+
+It counts the rows that Postgres reads, since that's the same on a slow machine as on a fast one.
+"""
+import os
+import subprocess
+import time
+from contextlib import contextmanager
+
+from full_size import ADMIN, PORTS, Case, call, wait_until_up
+
+FINISHED_CASES = 10_000
+MOST_READS = FINISHED_CASES // 5
+
+# In each case, an appeal reopened a second decision, and a review confirmed it. The triggers are
+# turned off to save time.
+TABLES = ["award", "ground", "ruling", "award_change", "reopening"]
+ARCHIVE = f"""
+    {"".join(f"alter table {table} disable trigger user;" for table in TABLES)}
+    create temp table cases as select generate_series(1, {FINISHED_CASES}) as n;
+    insert into account (name, role) values ('berit', 'reviewer');
+    insert into casefile (title, room_used) select 'Sak', 3 from cases;
+    insert into decision (case_id, title, recorded_by, version)
+    select n, 'Vedtak', 2, version from cases, generate_series(2, 3) version order by n, version;
+    insert into ground (dependent_id, ground_id, first_month, last_month, lag)
+    select 2 * n, 2 * n - 1, '2026-01', '2026-01', 0 from cases;
+    insert into ruling (decision_id, kind, reason, reviewer_id)
+    select id, case version when 2 then 'overturned' else 'confirmed' end, 'Grunn', 2
+    from decision order by id;
+    insert into award select id, '2026-01', 150, case version when 2 then id end from decision;
+    insert into award_change select 2 * n - 1, 2 * n - 1, '2026-01', 100, 150 from cases;
+    insert into reopening select 2 * n - 1, 2 * n, '2026-01', 2 * n from cases;
+    {"".join(f"alter table {table} enable trigger user;" for table in TABLES)}
+"""
+
+
+def sql(statement):
+    command = ["psql", "-XAtq", os.environ["DATABASE_URL"], "-c", statement]
+    return subprocess.run(command, check=True, text=True, stdout=subprocess.PIPE).stdout.strip()
+
+
+@contextmanager
+def running_server():
+    env = {**os.environ, "ADMIN_TOKEN": ADMIN}
+    server = subprocess.Popen([os.environ["PROGRAM"]], env=env)
+    try:
+        wait_until_up(PORTS[0])
+        yield
+    finally:
+        server.terminate()
+        server.wait()
+
+
+def reads_so_far():
+    """Counts rows, index entries and lookups. A session has reported its own once it has ended."""
+    others = """
+        select count(*) from pg_stat_activity where datname = current_database()
+        and backend_type = 'client backend' and pid <> pg_backend_pid()"""
+    while sql(others) != "0":
+        time.sleep(0.05)
+    return int(sql("""
+        select (select sum(seq_tup_read) from pg_stat_user_tables)
+          + (select sum(idx_scan + idx_tup_read) from pg_stat_user_indexes)"""))
+
+
+def call_cheaply(token, path, body=None):
+    before = reads_so_far()
+    with running_server():
+        reply = call(token, path, body)
+    reads = reads_so_far() - before
+    print(f"{reads:6} reads for {'GET' if body is None else 'POST'} {path}")
+    assert 0 < reads <= MOST_READS, (path, reads)
+    return reply
+
+
+def main():
+    with running_server():
+        sql(ARCHIVE)
+        sql(f"vacuum analyze casefile, decision, {', '.join(TABLES)}")
+        token = call(ADMIN, "/accounts/2/token", {})["token"]
+        case = Case(token, 6)
+        pension = case.record([])
+        case.record([pension])
+        case.appeal(pension, 100)
+
+    under_review = call_cheaply(token, "/cases?under_review=true")["items"]
+    assert [each["id"] for each in under_review] == [FINISHED_CASES + 1]
+
+
+if __name__ == "__main__":
+    main()
