@@ -1,5 +1,5 @@
 #!/usr/bin/env python3
-"""Runs the built server beside many finished cases, which a request has no need to read.
+"""Calls each route of the built server beside many finished cases, which none has a need to read.
 
 It counts the rows that Postgres reads, since that's the same on a slow machine as on a fast one.
 """
@@ -8,10 +8,11 @@ import subprocess
 import time
 from contextlib import contextmanager
 
-from full_size import ADMIN, PORTS, Case, call, wait_until_up
+from full_size import ADMIN, PORTS, award, call, period, wait_until_up
 
 FINISHED_CASES = 10_000
 MOST_READS = FINISHED_CASES // 5
+too_costly = []
 
 # In each case, an appeal reopened a second decision, and a review confirmed it. The triggers are
 # turned off to save time.
@@ -64,13 +65,15 @@ def reads_so_far():
           + (select sum(idx_scan + idx_tup_read) from pg_stat_user_indexes)"""))
 
 
-def call_cheaply(token, path, body=None):
+def measure(token, path, body=None):
     before = reads_so_far()
     with running_server():
         reply = call(token, path, body)
     reads = reads_so_far() - before
     print(f"{reads:6} reads for {'GET' if body is None else 'POST'} {path}")
-    assert 0 < reads <= MOST_READS, (path, reads)
+    assert reads > 0, "Postgres isn't counting"
+    if reads > MOST_READS:
+        too_costly.append((path, reads))
     return reply
 
 
@@ -78,14 +81,30 @@ def main():
     with running_server():
         sql(ARCHIVE)
         sql(f"vacuum analyze casefile, decision, {', '.join(TABLES)}")
-        token = call(ADMIN, "/accounts/2/token", {})["token"]
-        case = Case(token, 6)
-        pension = case.record([])
-        case.record([pension])
-        case.appeal(pension, 100)
 
-    under_review = call_cheaply(token, "/cases?under_review=true")["items"]
-    assert [each["id"] for each in under_review] == [FINISHED_CASES + 1]
+    account = measure(ADMIN, "/accounts", {"name": "ola", "role": "reviewer"})
+    token = measure(ADMIN, f"/accounts/{account['id']}/token", {})["token"]
+    case = measure(token, "/cases", {"title": "Sak"})
+    in_case = f"/cases/{case['id']}"
+    decision = {"title": "Vedtak", "award": award(6, 0)}
+    pension = measure(token, f"{in_case}/decisions", decision)["id"]
+    grounds = [{"decision_id": pension, **period(0, 5)}]
+    supplement = measure(token, f"{in_case}/decisions", {**decision, "grounds": grounds})["id"]
+    ruling = {"reason": "Grunn", "award": award(6, 100)}
+    appeal = measure(token, f"/decisions/{pension}/appeals", ruling)
+
+    assert measure(token, "/cases?under_review=true")["items"] == [case]
+    for path in ["/accounts", "/cases", f"/decisions/{supplement}", f"/rulings/{appeal['id']}"]:
+        measure(token, path)
+    for part in ["decisions", "queue", "rulings"]:
+        measure(token, f"{in_case}/{part}")
+    first_page = measure(token, "/cases?under_review=false")
+    measure(token, f"/cases?under_review=false&after={first_page['next']}")
+
+    review = {**ruling, "version": 2, "outcome": "amended"}
+    measure(token, f"/decisions/{supplement}/reviews", review)
+    assert measure(token, "/cases?under_review=true")["items"] == []
+    assert not too_costly, too_costly
 
 
 if __name__ == "__main__":
