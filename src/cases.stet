@@ -40,12 +40,24 @@ data Filter is http.Query { under_review: Bool? = none }
 fn list_cases(_: SignedIn<Text>, filter: Filter, paging: Paging) -> Page<Case> {
   var rows = access.cases()
   if filter.under_review is some(wanted) {
-    rows = rows.where("""
-      {wanted} = exists (
-        select 1 from {access.decisions()}
-        join {access.reopenings()} on reopening.decision_id = decision.id
-        where decision.case_id = casefile.id and reopening.settled_by is null)
-      """)
+    // Most cases are finished, so `array` has Postgres start from the reopened months.
+    rows = rows.where(
+      if wanted {
+        """
+          id = any(array(
+            select distinct decision.case_id from {access.decisions()} where decision.id = any(array(
+              select distinct reopening.decision_id from {access.reopenings()}
+              where reopening.settled_by is null))))
+          """
+      } else {
+        """
+          not exists (
+            select 1 from {access.decisions()}
+            join {access.reopenings()} on reopening.decision_id = decision.id
+            where decision.case_id = casefile.id and reopening.settled_by is null)
+          """
+      }
+    )
   }
 
   db.page<Case>(rows, "id", paging.page())
@@ -83,10 +95,12 @@ pub fn load(edit tx: Tx, id: Int) -> Casefile {
     select ground.* from {access.grounds()} join {access.decisions()} on decision.id = dependent_id
     where case_id = {id}
     """)
+
+  // With a join, Postgres might start from the reopened months of all cases.
   reopened = tx.all<AwardMonth>("""
-    select distinct decision_id, month
-    from {access.reopenings()} join {access.decisions()} on decision.id = decision_id
-    where case_id = {id} and settled_by is null
+    select distinct decision_id, month from {access.reopenings()}
+    where settled_by is null and decision_id = any(array(
+      select decision.id from {access.decisions()} where decision.case_id = {id}))
     """)
 
   as_casefile(awards, relied_on, reopened)

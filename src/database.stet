@@ -140,5 +140,13 @@ pub Migrations is db.Schema {
     db.step("verify_that_parents_are_new", triggers.parents_are_new),
     db.step("verify_each_ground", triggers.each_ground),
     db.step("verify_each_ruling", triggers.each_ruling),
+
+    db.step(
+      "index_unsettled_reopenings",
+      """
+        create index concurrently if not exists unsettled_reopening on reopening (decision_id)
+        where settled_by is null
+        """,
+    ),
   ]
 }

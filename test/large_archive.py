@@ -13,12 +13,10 @@ from full_size import ADMIN, PORTS, award, call, period, wait_until_up
 FINISHED_CASES = 10_000
 MOST_READS = FINISHED_CASES // 5
 too_costly = []
-
-# In each case, an appeal reopened a second decision, and a review confirmed it. The triggers are
-# turned off to save time.
 TABLES = ["award", "ground", "ruling", "award_change", "reopening"]
+
+# In each case, an appeal reopened a second decision, and a review confirmed it.
 ARCHIVE = f"""
-    {"".join(f"alter table {table} disable trigger user;" for table in TABLES)}
     create temp table cases as select generate_series(1, {FINISHED_CASES}) as n;
     insert into account (name, role) values ('berit', 'reviewer');
     insert into casefile (title, room_used) select 'Sak', 3 from cases;
@@ -32,13 +30,19 @@ ARCHIVE = f"""
     insert into award select id, '2026-01', 150, case version when 2 then id end from decision;
     insert into award_change select 2 * n - 1, 2 * n - 1, '2026-01', 100, 150 from cases;
     insert into reopening select 2 * n - 1, 2 * n, '2026-01', 2 * n from cases;
-    {"".join(f"alter table {table} enable trigger user;" for table in TABLES)}
 """
 
 
 def sql(statement):
     command = ["psql", "-XAtq", os.environ["DATABASE_URL"], "-c", statement]
     return subprocess.run(command, check=True, text=True, stdout=subprocess.PIPE).stdout.strip()
+
+
+def without_triggers(statements):
+    def set_triggers(verb):
+        return "".join(f"alter table {table} {verb} trigger user;" for table in TABLES)
+
+    return f"{set_triggers('disable')} {statements}; {set_triggers('enable')}"
 
 
 @contextmanager
@@ -79,7 +83,7 @@ def measure(token, path, body=None):
 
 def main():
     with running_server():
-        sql(ARCHIVE)
+        sql(without_triggers(ARCHIVE))
         sql(f"vacuum analyze casefile, decision, {', '.join(TABLES)}")
 
     account = measure(ADMIN, "/accounts", {"name": "ola", "role": "reviewer"})
@@ -104,6 +108,10 @@ def main():
     review = {**ruling, "version": 2, "outcome": "amended"}
     measure(token, f"/decisions/{supplement}/reviews", review)
     assert measure(token, "/cases?under_review=true")["items"] == []
+
+    # Nor is other cases' open work read, even before Postgres has noticed how much there is.
+    sql(without_triggers(f"update reopening set settled_by = null where ruling_id < {appeal['id']}"))
+    measure(token, f"{in_case}/queue")
     assert not too_costly, too_costly
 
 
