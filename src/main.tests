@@ -21,6 +21,13 @@ test "only the admin hands out tokens, and a new token ends the last one" {
   })
 }
 
+test "the first admin is issued no token, since that couldn't end ADMIN_TOKEN" {
+  with_server(() => {
+    refused = admin().post("/accounts/1/token", "")
+    expect refused.status() == 409 and refused.text_at("code") == "token_is_a_setting"
+  })
+}
+
 // Leaves a case with one review done and another ready.
 fn set_up_office(name: Str) -> Customer {
   (caseworker, reviewer) = (hire("{name} caseworker", "caseworker"), hire(name, "reviewer"))
