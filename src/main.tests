@@ -1,10 +1,11 @@
 // Tests of the server as a whole. Each feature's own tests are beside its module.
+import sql
 import server/access_test { Customer }
 import server/request_search
-import server/scenarios { anonymous }
+import server/scenarios { TestClient, anonymous }
 import server/test_db
 import ./comparison { Comparison }
-import ./office { Desk, admin, hire, test_keys, with_server }
+import ./office { Desk, admin, hire, test_keys, with_server, with_token }
 import ./samples { rate }
 
 with scenarios
@@ -25,6 +26,40 @@ test "the first admin is issued no token, since that couldn't end ADMIN_TOKEN" {
   with_server(() => {
     refused = admin().post("/accounts/1/token", "")
     expect refused.status() == 409 and refused.text_at("code") == "token_is_a_setting"
+  })
+}
+
+test "an account of any kind has one token that works, which is its newest" {
+  with_server(() => {
+    // In order of their ids.
+    owners = [admin(), hire("kari", "caseworker"), hire("ola", "reviewer"), hire("per", "admin")]
+    issuer = hire("berit", "admin")
+    for at, owner in owners {
+      var holders: List<TestClient> = [owner]
+      for _ in 0..2 {
+        reply = issuer.post("/accounts/{at + 1}/token", "")
+        if reply.status() == 201 { holders.push(with_token("holder", reply.text_at("token"))) }
+        expect holders.map(holder => holder.get("/cases").status())
+          == List.filled(holders.size - 1, 401) + [200]
+      }
+
+      expect at == 0 or holders.size == 3
+    }
+  })
+}
+
+test "an upgrade ends a token that the first admin was issued, and no other" {
+  inserts: List<Sql> = [
+    """
+      update account set token_hash = sha256('the second token');
+      insert into account (name, role, token_hash) values ('per', 'admin', sha256('the token of per'))
+      """,
+  ]
+
+  test_db.run(main, database.Migrations.steps[..25], inserts: inserts, () => {
+    expect with_token("per", "the token of per").get("/cases").status() == 200
+    expect admin().get("/cases").status() == 200
+    expect with_token("holder", "the second token").get("/cases").status() == 401
   })
 }
 
