@@ -39,7 +39,7 @@ It listens on 127.0.0.1:8080, unless you set HOST or PORT. Several copies can sh
 | Route | Who | What it does |
 |-|-|-|
 | `POST /accounts` | admin | Adds a `caseworker`, a `reviewer` or an `admin` |
-| `POST /accounts/:id/token` | admin | Issues a token, which ends the account's last one |
+| `POST /accounts/:id/token` | admin | Issues a token, which ends the account's last one. Account 1 gets 409, since its token is ADMIN_TOKEN |
 | `GET /accounts` | anyone | Lists the staff |
 | `POST /cases`, `GET /cases` | anyone | Opens a case, or lists them. `?under_review=true` finds those with a queue |
 | `POST /cases/:id/decisions`, `GET /cases/:id/decisions` | anyone | Records a decision, or lists them |

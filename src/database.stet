@@ -148,5 +148,15 @@ pub Migrations is db.Schema {
         where settled_by is null
         """,
     ),
+
+    // The first admin's token is ADMIN_TOKEN, and changing that couldn't end a stored one.
+    db.step(
+      "store_no_token_for_first_admin",
+      """
+        update account set token_hash = null where id = 1;
+        alter table account
+        add constraint first_admin_has_no_stored_token check (id <> 1 or token_hash is null)
+        """,
+    ),
   ]
 }

@@ -461,3 +461,16 @@ test "the database takes no new month that an old ruling is said to have settled
     }
   })
 }
+
+test "the database stores no token for the first admin" {
+  with_server(() => {
+    with db.Pool = db.new_pool(), db.Db = test_db.of_scene() {
+      db.transaction(tx => tx.execute("update account set token_hash = 'x' where id = 1")) catch e {
+        expect e.operator_message().contains("first_admin_has_no_stored_token")
+        return
+      }
+    }
+
+    panic("the write was saved")
+  })
+}
