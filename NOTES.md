@@ -11,6 +11,12 @@
   as they stand when it's recorded, so earlier changes don't reopen it.
 - **How is a wrongly recorded ground corrected?** The spec doesn't say, and there's no way yet. A
   decision's months and grounds are final.
+- **Should an admin be able to act as a reviewer?** The admin's own token can't rule, but an admin
+  issues each reviewer's token, and so could use it.
+- **Should an appeal quote a version, as a review does?** It doesn't now, so an old appeal that's
+  sent again with no `Idempotency-Key` undoes a newer one.
+
+REVIEWS.md has examples of these, and some smaller questions.
 
 ## Rules that must always hold
 1. A decision is reviewed only after its affected grounds are settled.

@@ -7,7 +7,7 @@ also tried 32 callers at once, full cases of several shapes (up to 25,000 decisi
 500,000 cases, and the gaps that README.md and NOTES.md name. I saw no wrong month reopened, no
 review out of order, and no lost change.
 
-### Bugs
+### Bugs, both since fixed
 1. **Looking for work stalls a large agency.** With 500,000 cases, of which four had a queue,
    `GET /cases?under_review=true` took 2.4 s. When 20 reviewers asked at once, someone else's
    `GET /decisions/1` waited 19 s. When 60 asked, 37 got 504. It's the only way to find work, and
