@@ -59,30 +59,27 @@ the same `Idempotency-Key` header, though a token is issued anew each time. NOTE
 rules and the limits.
 
 ## What's proved, and what isn't
-**Proved,** of the functions that decide, for any case that they're given:
-- A review is accepted only if the decision has reopened months, and no month that it relied on is
-  reopened or at risk. It's then accepted exactly if it confirms, or if it names only the decision's
-  months and changes some reopened ones and no others.
+**Proved,** for any case as it was loaded from the database:
+- A decision can be reviewed only if it has reopened months, and no month that it relied on is
+  reopened or at risk. The rules then allow a confirmation, or an amendment that changes only
+  reopened months.
 - A ruling changes exactly the months that it gives a different amount, and reopens exactly the
-  months linked to those. A ground's links are exactly its months, with its lag.
+  months that relied on those, with each ground's lag added.
 - A confirmation changes and reopens nothing. No review disturbs a month that was settled.
-- The check of a reviewer's role lets in no other role.
-- A case is built from exactly the rows that were loaded.
-- Converting between periods and months adds no month, loses none, and keeps each amount. A list of
+- The queue shows exactly the months that are reopened or at risk, with each decision after its
+  grounds. A decision is `ready` exactly if it may be reviewed, and the first always is.
+  `waiting_for` names exactly the grounds that hold it up.
+- A ruling is for the decision and the amounts that were sent. Every route, including one that's
+  added later, has to put it through these rules before saving it.
+- Only a review of a decision settles its months, and only if it quotes the current version. A
+  ruling raises the versions of exactly its own decision and those that it reopens.
+- A caller who is signed in with another role doesn't pass the check for a reviewer.
+- Turning periods into months, or back, adds no month, loses none, and keeps each amount. A list of
   periods is accepted exactly if each runs forward, none overlap, and they hold 1 to 1,200 months.
 
-**Proved,** of the routes:
-- The queue that's shown has exactly the loaded case's months that are reopened or at risk, with
-  each decision after its grounds. A decision is `ready` exactly if it may be reviewed, and the first
-  always is. `waiting_for` names exactly the grounds whose unsettled months it relied on.
-- Every route, including one that's added later, saves a ruling only as those functions decided it,
-  on the decision's own case as that request loaded it. Only a review of a decision settles its months.
-- An appeal or a review is saved for the decision and the amounts that were sent, in the caller's name.
-- A review is saved only if it quotes the version that was just loaded. A ruling raises the versions
-  of exactly its own decision and those that it reopens.
-
-**The proofs stop at SQL.** They see which functions are called, and with what, but not which rows a
-statement reads or writes. They also don't show that a route accepts a valid request.
+**Loading and saving aren't proved.** The proofs cover what's decided in between. They don't show
+that the whole case was loaded, or that all that was decided gets saved. The database checks much of
+that, and the rest is tested.
 
 **Checked by the database on each write,** which gets 500 and saves nothing if it breaks one of
 these. The numbers are those of the rules in NOTES.md.
@@ -98,12 +95,16 @@ these. The numbers are those of the rules in NOTES.md.
 | 7 | After a ruling, the version of each decision that it touched counts all the rulings that have touched it |
 
 The checks in src/triggers.stet take no locks, so another program that writes to the database has to
-use serializable transactions, as the server does. No check covers `truncate`, or looks back over
-rows that were saved before it was added.
+use serializable transactions, as the server does. No check looks back over rows that were saved
+before it was added.
 
-**Only tested:** that valid requests are accepted, which rows are loaded for a case, that a decision
-and a ruling's amounts are stored as they were sent, the database's checks themselves, the history
-and the lists, a queue entry's `title`, `version` and `reopened_by`, the other limits, and which
-routes need which role. The tests compare the server with a plain model over two cases, send bad
-writes straight to the database, race appeals and reviewers on two copies, retry a review through
-crashes, and run full cases.
+**Only tested:**
+- Whose a token is, which routes need which role, and that a ruling names the reviewer who sent it.
+- That a case is loaded whole, and that a decision and a ruling's amounts are stored as they were sent.
+- What's shown of a decision or a ruling, the lists, and a queue entry's `title`, `version` and
+  `reopened_by`.
+- That valid requests are accepted, the other limits, and the database's checks themselves.
+
+The tests compare the server with a plain model over two cases, send bad writes straight to the
+database, race appeals and reviewers on two copies, retry a review through crashes, and run full
+cases. They also count the rows that each route reads beside 10,000 finished cases, which needs psql.
