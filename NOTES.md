@@ -1,18 +1,10 @@
 # Notes
 
 ## Open questions
-- **Who enters an appeal's outcome?** No award may change without a reviewer, so a reviewer records
-  it, and it takes effect at once. It comes from outside, so it doesn't wait for the queue, and it
-  doesn't settle months that were reopened for another reason. A later review of such a month may
-  change the amount that the appeal set.
-- **Can a decision rely on one in another case?** Not now. Keep people whose benefits depend on each
-  other, such as a household, in one case.
 - **What if a decision is recorded after its ground was changed?** It's taken to rely on the amounts
   as they stand when it's recorded, so earlier changes don't reopen it.
 - **How is a wrongly recorded ground corrected?** The spec doesn't say, and there's no way yet. A
   decision's months and grounds are final.
-- **Should an admin be able to act as a reviewer?** The admin's own token can't rule, but an admin
-  issues each reviewer's token, and so could use it.
 - **Should an appeal quote a version, as a review does?** It doesn't now, so an old appeal that's
   sent again with no `Idempotency-Key` undoes a newer one.
 
@@ -29,6 +21,12 @@ REVIEWS.md has examples of these, and some smaller questions.
 7. A reviewer never settles a change that came after they read the decision.
 
 ## Other rules
+- A reviewer records an appeal, and it takes effect at once. It doesn't wait for the queue, and it
+  doesn't settle months that were reopened for another reason.
+- Grounds stay within one case. Keep people whose benefits depend on each other, such as a
+  household, in one case.
+- An admin is trusted with the tokens that they issue. The admin's own token can't rule, but nothing
+  stops an admin from using a reviewer's.
 - A decision waits only for the months that it relied on, and not for a ground's other months.
 - Any ready decision may be reviewed, and not only the first in the queue.
 - A review settles all of its decision's reopened months. Those that it doesn't amend are confirmed.
@@ -40,3 +38,5 @@ REVIEWS.md has examples of these, and some smaller questions.
 - A reviewer may review a decision that they recorded, or whose appeal they recorded.
 - An award has up to 1,200 months, and a decision up to 200 grounds. A case holds up to 50,000
   months of awards and of grounds together. A title has up to 200 characters, and a reason 4,000.
+- Many reviews at once in a very large case may be turned away with 500 or 503, and should be sent
+  again.
