@@ -60,10 +60,19 @@ pub fn Desk.award(self, id: Int) -> List<Rate> {
   json.decode<List<Rate>>(@caseworker.get("/decisions/{id}").json_at("award"))
 }
 
-pub fn Desk.appeal(self, id: Int, award: [Rate]) -> Reply {
-  body = json.object().put("reason", "Medhold i Trygderetten").put("award", award).finish()
-  @reviewer.post("/decisions/{id}/appeals", body)
+// An appeal that has been written, and can be sent later or more than once.
+pub data Appeal { id: Int, body: Text }
+
+pub fn Desk.draft_appeal(self, id: Int, award: [Rate]) -> Appeal {
+  body = json.object().put("reason", "Medhold i Trygderetten").put("award", award)
+  Appeal { id, body: body.finish() }
 }
+
+pub fn Desk.send_appeal(self, appeal: Appeal) -> Reply {
+  @reviewer.post("/decisions/{appeal.id}/appeals", appeal.body)
+}
+
+pub fn Desk.appeal(self, id: Int, award: [Rate]) -> Reply { @send_appeal(@draft_appeal(id, award)) }
 
 pub fn Desk.queue(self) -> List<Entry> {
   json.decode<List<Entry>>(@reviewer.get("/cases/{@case_id}/queue").json_at("items"))

@@ -44,6 +44,20 @@ test "an appeal needs a reviewer, and a new amount for one of the decision's mon
   })
 }
 
+test "an old appeal that's sent again doesn't undo a newer one" {
+  with_server(() => {
+    desk = Desk()
+    pension = desk.record([rate(1, 12, 20_000)])
+    first = desk.draft_appeal(pension, [rate(3, 5, 22_000)])
+    expect desk.send_appeal(first).status() == 201
+    expect desk.appeal(pension, [rate(3, 5, 23_000)]).status() == 201
+
+    again = desk.send_appeal(first)
+    expect desk.award(pension) == [rate(1, 2, 20_000), rate(3, 5, 23_000), rate(6, 12, 20_000)]
+    expect again.status() == 409 and again.text_at("code") == "stale"
+  })
+}
+
 test "confirming a decision clears the branch below it" {
   with_server(() => {
     desk = Desk()
