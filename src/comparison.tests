@@ -82,6 +82,14 @@ fn Comparison.new_amounts(edit self, id: Int, usual: [Int]) -> Amounts {
 
 // ## Doing it on both
 
+// People go by the version that they last read, which now and then was some time ago.
+fn Comparison.usually_read(edit self, id: Int) {
+  if @rng.chance(0.8) {
+    @versions_read[id] = @desks[0].version(id)
+    @model.mark_as_read(id)
+  }
+}
+
 fn Comparison.record(edit self) {
   desk = @desks[@rng.below(@desks.size)]
   earlier = @ids(each => each.case_id == desk.case_id)
@@ -95,7 +103,7 @@ fn Comparison.record(edit self) {
 
   relied_on = relies.map(each => ground(each.on, each.from, each.through, each.lag))
   reply = desk.try_record(as_award(new.kroner), relied_on)
-  @model.check_new(new) catch refused { return @compare_refusal(reply, refused.codes) }
+  @model.check_new(new) catch refused { return @compare_refusal("decision", reply, refused.codes) }
   @model.decisions[reply.int_at("id")] = new
   @versions_read[reply.int_at("id")] = reply.int_at("version")
   @compare_decision(reply.int_at("id"))
@@ -104,29 +112,25 @@ fn Comparison.record(edit self) {
 fn Comparison.appeal(edit self) {
   relied_on = @model.decisions.values().flat_map(each => each.relies.map(reliance => reliance.on))
   id = @choose(relied_on, @model.decisions.keys())
+  @usually_read(id)
   amounts = @new_amounts(id, @model.decisions[id].kroner.keys())
   reply = @desks[0].appeal(id, as_award(amounts))
   ruling = @model.overturn(id, amounts) catch refused {
-    return @compare_refusal(reply, refused.codes)
+    return @compare_refusal("appeal", reply, refused.codes)
   }
 
   @compare_ruling(reply, id, "overturned", ruling)
 }
 
-// The reviewer quotes the version that they last read, which now and then was some time ago.
 fn Comparison.review(edit self) {
   id = @choose(@ids(each => not each.reopened_by.is_empty()), @model.decisions.keys())
-  if @rng.chance(0.8) {
-    @versions_read[id] = @desks[0].version(id)
-    @model.mark_as_read(id)
-  }
-
+  @usually_read(id)
   reopened = @model.decisions[id].reopened_by.keys()
   amounts: Amounts = if @rng.chance(0.3) { Map() } else { @new_amounts(id, reopened) }
   outcome = if amounts.is_empty() { "confirmed" } else { "amended" }
   reply = @desks[0].review(id, @versions_read[id], outcome, as_award(amounts))
   ruling = @model.review(id, amounts) catch refused {
-    return @compare_refusal(reply, refused.codes)
+    return @compare_refusal("review", reply, refused.codes)
   }
 
   @compare_ruling(reply, id, outcome, ruling)
@@ -134,11 +138,12 @@ fn Comparison.review(edit self) {
 
 // ## Comparing
 
-fn Comparison.compare_refusal(edit self, reply: Reply, codes: [Text]) {
+fn Comparison.compare_refusal(edit self, request: Str, reply: Reply, codes: [Text]) {
+  expect reply.status() != 201
   code = reply.text_at("code")
   is_malformed = code is "unknown_ground" | "outside_award" | "unknown_month"
   expect codes.has(code) and reply.status() == if is_malformed { 400 } else { 409 }
-  @outcomes.add(code)
+  @outcomes.add("{request}: {code}")
 }
 
 fn Comparison.compare_ruling(edit self, reply: Reply, id: Int, kind: Str, ruling: ModelRuling) {

@@ -34,6 +34,15 @@ pub fn find(edit tx: Tx, id: Int) -> Decision {
   error.found(tx.find<Decision>(access.decisions(), id))
 }
 
+// Fails with 409 unless whoever quoted this version has read the decision as it now stands.
+pub fn Decision.check_version(self, quoted: Int) {
+  claim succeeds == (quoted == @version)
+
+  if quoted != @version {
+    fail error.conflict("the decision or its grounds have changed since then", code: "stale")
+  }
+}
+
 data FullDecision is Json {
   decision: format.Flat<Decision>,
   award: List<Rate>,

@@ -23,6 +23,9 @@ claim before rulings.save(_, ruling, effect) inside db.change {
   rulings.was_decided(ruling, effect)
 }
 
+// No ruling of any kind is saved over one that its author hasn't seen.
+claim before rulings.save(_, ruling, _) inside db.change { rulings.was_up_to_date(ruling) }
+
 // A decision's months are settled only by a review of it that has just been saved.
 claim before rulings.settle(_, decision_id, review_id) inside db.change {
   any rulings.save(_, ruling, _) returned id {

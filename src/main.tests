@@ -107,16 +107,19 @@ test "a long run against the model meets every kind of ruling and refusal" {
   with_server(() => {
     expect compare_with_model(seed: 1, steps: 200).outcomes.keys().sorted() == [
       "amended",
+      "appeal: nothing_changed",
+      "appeal: stale",
+      "appeal: unknown_month",
       "confirmed",
-      "grounds_unsettled",
-      "month_not_reopened",
-      "not_reopened",
-      "nothing_changed",
-      "outside_award",
+      "decision: outside_award",
+      "decision: unknown_ground",
       "overturned",
-      "stale",
-      "unknown_ground",
-      "unknown_month",
+      "review: grounds_unsettled",
+      "review: month_not_reopened",
+      "review: not_reopened",
+      "review: nothing_changed",
+      "review: stale",
+      "review: unknown_month",
     ]
   })
 }

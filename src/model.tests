@@ -69,6 +69,7 @@ fn ModelDecision.months_changed_by(self, amounts: Amounts) -> List<Int> {
 
 pub fn Model.overturn(edit self, id: Int, amounts: Amounts) -> ModelRuling {
   decision = @decisions[id]
+  refuse_if_any([(decision.has_unread_news, "stale")])
   refuse_if_any([
     (amounts.keys().any(month => not decision.kroner.has(month)), "unknown_month"),
     (decision.months_changed_by(amounts).is_empty(), "nothing_changed"),

@@ -80,9 +80,7 @@ fn record_review(reviewer: Reviewer, edit tx: Tx, id: Int, new: NewReview) -> Cr
 
   decision = decisions.find(edit tx, id)
   verdict = new.verdict()
-  if new.version != decision.version {
-    fail error.conflict("the decision or its grounds have changed since then", code: "stale")
-  }
+  decision.check_version(new.version)
 
   case = cases.load(edit tx, decision.case_id)
   effect = effects.of_review(case, id, verdict) catch refusal { fail as_error(refusal) }
@@ -132,6 +130,14 @@ spec fn was_loaded_for(decision_id: Int, case: Casefile) -> Bool {
     id == decision_id and any cases.load(_, case_id) returned loaded {
       case_id == decision.case_id and identical(loaded, case)
     }
+  }
+}
+
+// A quoted version was checked against the ruling's own decision.
+pub spec fn was_up_to_date(ruling: NewRuling) -> Bool {
+  any decisions.find(_, id) returned found {
+    id == ruling.decision_id
+      and any decisions.Decision.check_version(checked, _) returned _ { identical(checked, found) }
   }
 }
 
