@@ -5,8 +5,6 @@
   as they stand when it's recorded, so earlier changes don't reopen it.
 - **How is a wrongly recorded ground corrected?** The spec doesn't say, and there's no way yet. A
   decision's months and grounds are final.
-- **Should an appeal quote a version, as a review does?** It doesn't now, so an old appeal that's
-  sent again with no `Idempotency-Key` undoes a newer one.
 
 REVIEWS.md has examples of these, and some smaller questions.
 
@@ -19,6 +17,7 @@ REVIEWS.md has examples of these, and some smaller questions.
 6. No reopened month is forgotten: it stays in the queue until it's reviewed, and the first decision
    in the queue can always be reviewed.
 7. A reviewer never settles a change that came after they read the decision.
+8. No appeal is saved on a version that's out of date, even when requests come at once.
 
 ## Other rules
 - A reviewer records an appeal, and it takes effect at once. It doesn't wait for the queue, and it
@@ -29,6 +28,8 @@ REVIEWS.md has examples of these, and some smaller questions.
   stops an admin from using a reviewer's.
 - A decision waits only for the months that it relied on, and not for a ground's other months.
 - Any ready decision may be reviewed, and not only the first in the queue.
+- An appeal gets `stale` ahead of `unknown_month` and `nothing_changed`, but after a 400 for periods
+  that make no sense, as a review does.
 - A review settles all of its decision's reopened months. Those that it doesn't amend are confirmed.
 - A month that's given the amount it already has isn't changed. An appeal or an amendment that
   changes no month is refused, so a lost appeal isn't recorded.

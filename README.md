@@ -28,7 +28,7 @@ It listens on 127.0.0.1:8080, unless you set HOST or PORT. Several copies can sh
       "award": [{"from": "2026-02", "through": "2027-01", "kroner": 900}],
       "grounds": [{"decision_id": 1, "from": "2026-01", "through": "2026-12", "lag": 1}]}'
 
-    api /decisions/1/appeals '{"reason": "Medhold i Trygderetten",
+    api /decisions/1/appeals '{"version": 1, "reason": "Medhold i Trygderetten",
       "award": [{"from": "2026-03", "through": "2026-05", "kroner": 22000}]}'
     api /cases/1/queue    # Bostøtte is ready, with April to June reopened.
     api /decisions/2/reviews '{"version": 2, "outcome": "amended", "reason": "Høyere inntekt",
@@ -51,8 +51,10 @@ It listens on 127.0.0.1:8080, unless you set HOST or PORT. Several copies can sh
 
 "Anyone" still needs a token, and only `GET /healthz` doesn't. Periods include both ends. Amounts
 are whole kroner a month, and negative for a deduction. A ground names months of the earlier
-decision, and each was relied on for the month that's `lag` later. A review quotes the decision's
-`version`, and gets 409 `stale` if the decision has been ruled on or reopened since.
+decision, and each was relied on for the month that's `lag` later.
+
+An appeal or a review quotes the decision's `version`. It gets 400 without one, and 409 `stale` if
+the decision has been ruled on or reopened since.
 
 Lists other than the queue take `limit` and `after`, and return `next`. A write may be retried with
 the same `Idempotency-Key` header, though a token is issued anew each time. NOTES.md has the smaller

@@ -4,7 +4,7 @@ import random { Rng }
 import server/scenarios { Reply }
 import ./history { Reopened }
 import ./model { Amounts, Model, ModelDecision, ModelRuling, Reliance }
-import ./office { Desk }
+import ./office { Appeal, Desk }
 import ./periods { Period, Rate }
 import ./samples { ground, month, rate }
 
@@ -114,7 +114,7 @@ fn Comparison.appeal(edit self) {
   id = @choose(relied_on, @model.decisions.keys())
   @usually_read(id)
   amounts = @new_amounts(id, @model.decisions[id].kroner.keys())
-  reply = @desks[0].appeal(id, as_award(amounts))
+  reply = @desks[0].send_appeal(Appeal(id, @versions_read[id], as_award(amounts)))
   ruling = @model.overturn(id, amounts) catch refused {
     return @compare_refusal("appeal", reply, refused.codes)
   }

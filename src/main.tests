@@ -105,7 +105,7 @@ test "the server agrees with a plain model, through appeals that overlap" (seed:
 test "a long run against the model meets every kind of ruling and refusal" {
   set_time_limit(5m)
   with_server(() => {
-    expect compare_with_model(seed: 1, steps: 200).outcomes.keys().sorted() == [
+    expect compare_with_model(seed: 1, steps: 400).outcomes.keys().sorted() == [
       "amended",
       "appeal: nothing_changed",
       "appeal: stale",

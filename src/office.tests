@@ -63,10 +63,12 @@ pub fn Desk.award(self, id: Int) -> List<Rate> {
 // An appeal that has been written, and can be sent later or more than once.
 pub data Appeal { id: Int, body: Text }
 
-pub fn Desk.draft_appeal(self, id: Int, award: [Rate]) -> Appeal {
-  body = json.object().put("reason", "Medhold i Trygderetten").put("award", award)
-  Appeal { id, body: body.finish() }
+pub fn Appeal.new(id: Int, version: Int, award: [Rate]) -> Appeal {
+  body = json.object().put("version", version).put("reason", "Medhold i Trygderetten")
+  Appeal { id, body: body.put("award", award).finish() }
 }
+
+pub fn Desk.draft_appeal(self, id: Int, award: [Rate]) -> Appeal { Appeal(id, @version(id), award) }
 
 pub fn Desk.send_appeal(self, appeal: Appeal) -> Reply {
   @reviewer.post("/decisions/{appeal.id}/appeals", appeal.body)

@@ -24,18 +24,27 @@ pub fn add_routes(edit router: http.Router<Text>) {
 type Reason = Text
   where not it.is_blank() and it.char_count() <= 4000, "must have 1 to 4000 characters"
 
-data NewAppeal is Json { reason: Reason, award: List<Rate> }
+// Whoever quoted this version has read the decision as it now stands.
+spec fn was_found_at(decision_id: Int, version: Int) -> Bool {
+  any decisions.find(_, id) returned found { id == decision_id and found.version == version }
+}
+
+data NewAppeal is Json { version: Int, reason: Reason, award: List<Rate> }
 
 fn record_appeal(reviewer: Reviewer, edit tx: Tx, id: Int, new: NewAppeal) -> Created<FullRuling> {
   claim before save(_, saved, _) {
     saved.decision_id == id and saved.reviewer_id == reviewer.id and saved.kind is :overturned
   }
 
+  claim before save(_, _, _) { was_found_at(id, new.version) }
   claim before effects.of_new_amounts(_, _, given) { periods.agree(new.award, given) }
   claim if succeeds { save.calls.size == 1 and save never failed }
 
-  case = cases.load(edit tx, decisions.find(edit tx, id).case_id)
+  decision = decisions.find(edit tx, id)
   amounts = periods.by_month(new.award)
+  decision.check_version(new.version)
+
+  case = cases.load(edit tx, decision.case_id)
   effect = effects.of_new_amounts(case, id, amounts) catch refusal { fail as_error(refusal) }
   ruling = NewRuling {
     decision_id: id,
@@ -68,13 +77,7 @@ fn record_review(reviewer: Reviewer, edit tx: Tx, id: Int, new: NewReview) -> Cr
     saved.decision_id == id and saved.reviewer_id == reviewer.id and saved.kind is not :overturned
   }
 
-  // The reviewer has read the decision as it now stands.
-  claim before save(_, _, _) {
-    any decisions.find(_, found_id) returned found {
-      found_id == id and found.version == new.version
-    }
-  }
-
+  claim before save(_, _, _) { was_found_at(id, new.version) }
   claim before effects.of_review(_, _, given) { new.asks_for(given) }
   claim if succeeds { save.calls.size == 1 and settle(decision_id: id) called }
 

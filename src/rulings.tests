@@ -2,7 +2,7 @@ import keys
 import tasks
 import server/scenarios
 import ./history { Reopened }
-import ./office { Desk, admin, hire, test_keys, with_server }
+import ./office { Appeal, Desk, admin, hire, test_keys, with_server }
 import ./samples { ground, period, rate }
 
 with scenarios
@@ -36,7 +36,7 @@ test "an appeal needs a reviewer, and a new amount for one of the decision's mon
       expect Desk { ..desk, reviewer: other }.appeal(pension, [rate(1, 1, 5)]).status() == 403
     }
 
-    expect desk.appeal(pension + 1, [rate(1, 1, 5)]).status() == 404
+    expect desk.send_appeal(Appeal(pension + 1, 1, [rate(1, 1, 5)])).status() == 404
     expect desk.appeal(pension, []).text_at("code") == "empty_award"
     expect desk.appeal(pension, [rate(3, 4, 5)]).text_at("code") == "unknown_month"
     expect desk.appeal(pension, [rate(1, 3, 100)]).text_at("code") == "nothing_changed"
@@ -55,6 +55,53 @@ test "an old appeal that's sent again doesn't undo a newer one" {
     again = desk.send_appeal(first)
     expect desk.award(pension) == [rate(1, 2, 20_000), rate(3, 5, 23_000), rate(6, 12, 20_000)]
     expect again.status() == 409 and again.text_at("code") == "stale"
+  })
+}
+
+test "an old appeal gets its first answer under its key, and 400 with no version" {
+  with_server(() => {
+    desk = Desk()
+    pension = desk.record([rate(1, 12, 20_000)])
+    retrying = Desk { ..desk, reviewer: desk.reviewer.with_header("idempotency-key", "k") }
+    first = Appeal(pension, 1, [rate(3, 5, 22_000)])
+    answer = retrying.send_appeal(first)
+    expect desk.send_appeal(Appeal(pension, 2, [rate(3, 5, 23_000)])).status() == 201
+
+    again = retrying.send_appeal(first)
+    expect again.status() == 201 and again.body == answer.body
+    no_version = json.object().put("reason", "Medhold").put("award", [rate(3, 5, 22_000)])
+    expect desk.send_appeal(Appeal { id: pension, body: no_version.finish() }).status() == 400
+    expect desk.award(pension) == [rate(1, 2, 20_000), rate(3, 5, 23_000), rate(6, 12, 20_000)]
+  })
+}
+
+test "an appeal on any other version is stale, before its amounts are compared with the award" {
+  with_server(() => {
+    desk = Desk()
+    (pension, supplement, _) = desk.record_chain()
+    _ = desk.appeal(pension, [rate(3, 3, 22_000)])  // This raises the supplement's version to 2.
+
+    for version in [-1, 0, 1, 3] {
+      for award in [rate(9, 9, 0), rate(20, 20, 0), rate(9, 9, 900)] {
+        expect desk.send_appeal(Appeal(supplement, version, [award])).text_at("code") == "stale"
+      }
+    }
+
+    expect desk.send_appeal(Appeal(supplement, 1, [])).text_at("code") == "empty_award"
+    expect desk.version(supplement) == 2
+  })
+}
+
+test "of several appeals that quote one version at once, only one is saved" {
+  with_server(() => {
+    desk = Desk()
+    pension = desk.record([rate(1, 12, 20_000)])
+
+    // Each is for another month, so only the version sets them against each other.
+    replies = tasks.map_index(3, i => desk.send_appeal(Appeal(pension, 1, [rate(i + 1, i + 1, 0)])))
+    expect replies.count(reply => reply.status() == 201) == 1
+    expect replies.all(reply => reply.status() == 201 or reply.text_at("code") == "stale")
+    expect desk.version(pension) == 2
   })
 }
 
@@ -179,10 +226,11 @@ test "an appeal that races with a review is never lost" {
     (pension, supplement, _) = desk.record_chain()
     _ = desk.appeal(pension, [rate(3, 3, 22_000)])
     seen = desk.version(supplement)
+    appeal = desk.draft_appeal(pension, [rate(3, 3, 0)])
 
     appeals_turn = each(0, 1)
     statuses = tasks.map_index(2, turn => {
-      if turn == appeals_turn { return desk.appeal(pension, [rate(3, 3, 0)]).status() }
+      if turn == appeals_turn { return desk.send_appeal(appeal).status() }
       desk.review(supplement, seen, "confirmed").status()
     })
 
@@ -219,7 +267,7 @@ test "a ruling needs a reason, of up to 4,000 characters" {
       ("Å".repeat(4001), 400),
       ("Å".repeat(4000), 201),
     ] {
-      appeal = json.object().put("reason", reason).put("award", [rate(3, 3, 0)])
+      appeal = json.object().put("reason", reason).put("version", 1).put("award", [rate(3, 3, 0)])
       expect desk.reviewer.post("/decisions/{pension}/appeals", appeal.finish()).status() == status
       review = json.object().put("reason", reason).put("version", 2).put("outcome", "confirmed")
       expect desk.reviewer.post("/decisions/{supplement}/reviews", review.finish()).status()

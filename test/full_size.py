@@ -62,8 +62,12 @@ class Case:
         body = {"title": "Ø" * 200, "award": award(self.months, 0), "grounds": grounds}
         return call(self.token, f"{self.path}/decisions", body)["id"]
 
+    def version(self, id):
+        return call(self.token, f"/decisions/{id}")["version"]
+
     def appeal(self, id, kroner, copy=0):
-        body = {"reason": "Å" * 4000, "award": award(self.months, kroner)}
+        body = {"version": self.version(id), "reason": "Å" * 4000}
+        body["award"] = award(self.months, kroner)
         return call(self.token, f"/decisions/{id}/appeals", body, copy)
 
     def queue(self):

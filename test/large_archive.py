@@ -94,7 +94,7 @@ def main():
     pension = measure(token, f"{in_case}/decisions", decision)["id"]
     grounds = [{"decision_id": pension, **period(0, 5)}]
     supplement = measure(token, f"{in_case}/decisions", {**decision, "grounds": grounds})["id"]
-    ruling = {"reason": "Grunn", "award": award(6, 100)}
+    ruling = {"version": 1, "reason": "Grunn", "award": award(6, 100)}
     appeal = measure(token, f"/decisions/{pension}/appeals", ruling)
 
     assert measure(token, "/cases?under_review=true")["items"] == [case]
