@@ -54,6 +54,19 @@ test "a ground links months that exist, within one case" {
   })
 }
 
+test "a decision that was worked out before an appeal isn't recorded after it" {
+  with_server(() => {
+    desk = Desk()
+    pension = desk.record([rate(1, 12, 20_000)])
+    supplement = desk.draft_decision([rate(1, 12, 900)], [ground(pension, 1, 12)])
+    _ = desk.appeal(pension, [rate(3, 5, 22_000)])
+
+    late = desk.send_decision(supplement)
+    expect late.status() == 409 and late.text_at("code") == "stale"
+    expect desk.caseworker.get("/cases/1/decisions").int_at("items.size") == 1
+  })
+}
+
 test "a full case refuses another decision" {
   with_server(() => {
     desk = Desk()

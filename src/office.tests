@@ -46,9 +46,17 @@ pub fn Desk.new() -> Desk {
 
 pub fn Desk.with_new_case(self) -> Desk { Desk { ..self, case_id: open_case(@caseworker) } }
 
-pub fn Desk.try_record(self, award: [Rate], relied_on: [Ground] = []) -> Reply {
-  body = json.object().put("title", "Vedtak").put("award", award).put("grounds", relied_on).finish()
+// Returns a request that can be sent later.
+pub fn Desk.draft_decision(self, award: [Rate], relied_on: [Ground]) -> Text {
+  json.object().put("title", "Vedtak").put("award", award).put("grounds", relied_on).finish()
+}
+
+pub fn Desk.send_decision(self, body: Str) -> Reply {
   @caseworker.post("/cases/{@case_id}/decisions", body)
+}
+
+pub fn Desk.try_record(self, award: [Rate], relied_on: [Ground] = []) -> Reply {
+  @send_decision(@draft_decision(award, relied_on))
 }
 
 // Returns the new decision's id.
