@@ -101,6 +101,7 @@ fn Comparison.record(edit self) {
   months = List.filled_by(@rng.between(1, 5), n => first + n) + linked.filter(_ => @rng.chance(0.9))
   new = ModelDecision { case_id: desk.case_id, kroner: @some_amounts(months), relies }
 
+  for each in relies { @usually_read(each.on) }
   relied_on = relies.map(each => ground(each.on, each.from, each.through, each.lag))
   reply = desk.try_record(as_award(new.kroner), relied_on)
   @model.check_new(new) catch refused { return @compare_refusal("decision", reply, refused.codes) }

@@ -112,6 +112,7 @@ test "a long run against the model meets every kind of ruling and refusal" {
       "appeal: unknown_month",
       "confirmed",
       "decision: outside_award",
+      "decision: stale",
       "decision: unknown_ground",
       "overturned",
       "review: grounds_unsettled",

@@ -59,6 +59,8 @@ pub fn Model.check_new(self, new: ModelDecision) {
       (reliance.months().any(month => not new.kroner.has(month + reliance.lag)), "outside_award"),
     ])
   }
+
+  refuse_if_any([(new.relies.any(reliance => @decisions[reliance.on].has_unread_news), "stale")])
 }
 
 pub fn Model.mark_as_read(edit self, id: Int) { @decisions[id].has_unread_news = false }
