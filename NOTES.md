@@ -1,8 +1,6 @@
 # Notes
 
 ## Open questions
-- **What if a decision is recorded after its ground was changed?** It's taken to rely on the amounts
-  as they stand when it's recorded, so earlier changes don't reopen it.
 - **How is a wrongly recorded ground corrected?** The spec doesn't say, and there's no way yet. A
   decision's months and grounds are final.
 
@@ -17,7 +15,8 @@ REVIEWS.md has examples of these, and some smaller questions.
 6. No reopened month is forgotten: it stays in the queue until it's reviewed, and the first decision
    in the queue can always be reviewed.
 7. A reviewer never settles a change that came after they read the decision.
-8. No appeal is saved on a version that's out of date, even when requests come at once.
+8. No appeal or new decision is saved on a version that's out of date, even when requests come at
+   once.
 
 ## Other rules
 - A reviewer records an appeal, and it takes effect at once. It doesn't wait for the queue, and it
@@ -30,6 +29,7 @@ REVIEWS.md has examples of these, and some smaller questions.
 - Any ready decision may be reviewed, and not only the first in the queue.
 - An appeal gets `stale` ahead of `unknown_month` and `nothing_changed`, but after a 400 for periods
   that make no sense, as a review does.
+- A new decision gets `stale` after any 400, for any of its grounds, and ahead of `case_full`.
 - A review settles all of its decision's reopened months. Those that it doesn't amend are confirmed.
 - A month that's given the amount it already has isn't changed. An appeal or an amendment that
   changes no month is refused, so a lost appeal isn't recorded.

@@ -26,7 +26,7 @@ It listens on 127.0.0.1:8080, unless you set HOST or PORT. Several copies can sh
       "award": [{"from": "2026-01", "through": "2026-12", "kroner": 20000}]}'
     api /cases/1/decisions '{"title": "Bostøtte",
       "award": [{"from": "2026-02", "through": "2027-01", "kroner": 900}],
-      "grounds": [{"decision_id": 1, "from": "2026-01", "through": "2026-12", "lag": 1}]}'
+      "grounds": [{"decision_id": 1, "version": 1, "from": "2026-01", "through": "2026-12", "lag": 1}]}'
 
     api /decisions/1/appeals '{"version": 1, "reason": "Medhold i Trygderetten",
       "award": [{"from": "2026-03", "through": "2026-05", "kroner": 22000}]}'
@@ -53,8 +53,11 @@ It listens on 127.0.0.1:8080, unless you set HOST or PORT. Several copies can sh
 are whole kroner a month, and negative for a deduction. A ground names months of the earlier
 decision, and each was relied on for the month that's `lag` later.
 
-An appeal or a review quotes the decision's `version`. It gets 400 without one, and 409 `stale` if
-the decision has been ruled on or reopened since.
+An appeal or a review quotes the decision's `version`, and each ground of a new decision quotes that
+of the decision that it relies on. A request gets 400 without one, and 409 `stale` if that decision
+has been ruled on or reopened since, in any month. The service takes the quoted version on trust: it
+can't tell whether the amounts were really worked out from that version. So after a 409, go over
+them again before you quote the new one.
 
 Lists other than the queue take `limit` and `after`, and return `next`. A write may be retried with
 the same `Idempotency-Key` header, though a token is issued anew each time. NOTES.md has the smaller

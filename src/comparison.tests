@@ -4,9 +4,9 @@ import random { Rng }
 import server/scenarios { Reply }
 import ./history { Reopened }
 import ./model { Amounts, Model, ModelDecision, ModelRuling, Reliance }
-import ./office { Appeal, Desk }
+import ./office { Appeal, Desk, decision_body }
 import ./periods { Period, Rate }
-import ./samples { ground, month, rate }
+import ./samples { ground, month, quoting, rate }
 
 pub type Comparison {
   desks: List<Desk>,  // One for each case.
@@ -76,7 +76,8 @@ fn Comparison.some_amounts(edit self, months: [Int]) -> Amounts {
 
 fn Comparison.new_amounts(edit self, id: Int, usual: [Int]) -> Amounts {
   months = @model.decisions[id].kroner.keys()
-  others = months + months.map(number => number + 1)
+  outside = months.map(number => number + 1).filter(number => not months.has(number))
+  others = if @rng.chance(0.5) { outside } else { months }
   @some_amounts(usual.filter(_ => @rng.chance(0.7)) + [@choose(usual, others)])
 }
 
@@ -102,8 +103,11 @@ fn Comparison.record(edit self) {
   new = ModelDecision { case_id: desk.case_id, kroner: @some_amounts(months), relies }
 
   for each in relies { @usually_read(each.on) }
-  relied_on = relies.map(each => ground(each.on, each.from, each.through, each.lag))
-  reply = desk.try_record(as_award(new.kroner), relied_on)
+  relied_on = relies.map(each => {
+    quoting(@versions_read[each.on], ground(each.on, each.from, each.through, each.lag))
+  })
+
+  reply = desk.send_decision(decision_body(as_award(new.kroner), relied_on))
   @model.check_new(new) catch refused { return @compare_refusal("decision", reply, refused.codes) }
   @model.decisions[reply.int_at("id")] = new
   @versions_read[reply.int_at("id")] = reply.int_at("version")

@@ -49,7 +49,10 @@ data FullDecision is Json {
   grounds: List<Ground>,
 }
 
-type GroundList = List<Ground> where it.size <= 200
+// `version` is that of the earlier decision, as the caseworker read it.
+pub data NewGround is Json { ground: format.Flat<Ground>, version: Int }
+
+type GroundList = List<NewGround> where it.size <= 200
 data NewDecision is Json { title: Title, award: List<Rate>, grounds: GroundList = [] }
 
 fn record_decision(
@@ -58,6 +61,12 @@ fn record_decision(
   case_id: Int,
   new: NewDecision,
 ) -> Created<FullDecision> {
+  claim if succeeds {
+    any load_versions(_, _) returned current {
+      every each in new.grounds { current.get(each.ground.value.decision_id) == each.version }
+    }
+  }
+
   cases.check_exists(edit tx, case_id)
   award = periods.by_month(new.award)
   id = row.required(tx.execute_one<Int>("""
@@ -65,7 +74,9 @@ fn record_decision(
     values ({case_id}, {new.title}, {access.account_id(caller)}) returning id
     """))
 
-  link_count = check_grounds(edit tx, case_id, id, award, new.grounds)
+  relied_on = new.grounds.map(each => each.ground.value)
+  link_count = check_grounds(edit tx, case_id, id, award, relied_on)
+  check_ground_versions(edit tx, new.grounds)
   cases.use_room(edit tx, case_id, award.size + link_count)
   _ = tx.insert_all(
     access.awards(),
@@ -73,7 +84,7 @@ fn record_decision(
   )
   _ = tx.insert_all(
     access.grounds(),
-    new.grounds.map(ground => GroundRow { dependent_id: id, ground }),
+    relied_on.map(ground => GroundRow { dependent_id: id, ground }),
   )
   Created(show_decision(caller, edit tx, id))
 }
@@ -120,6 +131,24 @@ fn outside_award(index: Int) -> error.Error {
     "grounds[{index}] leads to a month that isn't in the award",
     code: "outside_award",
   )
+}
+
+// Fails with 409 unless each ground quotes its decision's current version.
+fn check_ground_versions(edit tx: Tx, quoted: [NewGround]) {
+  current = load_versions(edit tx, quoted.map(each => each.ground.value.decision_id))
+  for index, each in quoted {
+    if current.get(each.ground.value.decision_id) != each.version {
+      fail error.conflict("grounds[{index}] has to quote the current version", code: "stale")
+    }
+  }
+}
+
+data CurrentVersion is Row { id: Int, version: Int }
+
+fn load_versions(edit tx: Tx, ids: [Int]) -> Map<Int, Int> {
+  found =
+    tx.all<CurrentVersion>("select id, version from {access.decisions()} where id = any({ids})")
+  Map.of(found, each => (each.id, each.version))
 }
 
 fn list_decisions(_: SignedIn<Text>, edit tx: Tx, case_id: Int, paging: Paging) -> Page<Decision> {

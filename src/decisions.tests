@@ -1,7 +1,8 @@
 import keys
+import tasks
 import server/scenarios
-import ./office { Desk, test_keys, with_server }
-import ./samples { ground, rate }
+import ./office { Desk, decision_body, test_keys, with_server }
+import ./samples { ground, period, quoting, rate }
 
 with scenarios
 with Keys, keys.KeyChecks = test_keys()
@@ -16,7 +17,7 @@ test "a decision is shown as it was recorded" {
         \{"title":"Bostøtte",
          "award":[\{"from":"2026-07","through":"2027-01","kroner":900},
                   \{"from":"2026-02","through":"2026-06","kroner":800}],
-         "grounds":[\{"decision_id":{pension},"from":"2026-01","through":"2026-12","lag":1}]}
+         "grounds":[\{"decision_id":{pension},"version":1,"from":"2026-01","through":"2026-12","lag":1}]}
         """,
     )
     expect created.status() == 201
@@ -46,8 +47,12 @@ test "a ground links months that exist, within one case" {
       (ground(with_gap, 5, 6, lag: 1), "outside_award"),
       (ground(with_gap, 5, 6, lag: Int.max_value()), "outside_award"),
     ] {
-      refused = desk.try_record([rate(1, 6, 50)], [ground(with_gap, 1, 1), bad])
-      expect refused.status() == 400 and refused.text_at("code") == code
+      // These come ahead of `stale`, even if that's for an earlier ground.
+      for version in [1, 2] {
+        relied_on = [quoting(version, ground(with_gap, 1, 1)), quoting(version, bad)]
+        refused = desk.send_decision(decision_body([rate(1, 6, 50)], relied_on))
+        expect refused.status() == 400 and refused.text_at("code") == code
+      }
     }
 
     expect desk.caseworker.get("/cases/1/decisions").int_at("items.size") == 1
@@ -64,6 +69,69 @@ test "a decision that was worked out before an appeal isn't recorded after it" {
     late = desk.send_decision(supplement)
     expect late.status() == 409 and late.text_at("code") == "stale"
     expect desk.caseworker.get("/cases/1/decisions").int_at("items.size") == 1
+  })
+}
+
+test "each ground has to quote the current version, whichever months have changed" {
+  with_server(() => {
+    desk = Desk()
+    pension = desk.record([rate(1, 12, 20_000)])
+    _ = desk.appeal(pension, [rate(3, 5, 22_000)])
+    (award, year, june) = ([rate(1, 12, 900)], ground(pension, 1, 12), ground(pension, 6, 6))
+
+    no_version = json.object().put("title", "Vedtak").put("award", award).put("grounds", [year])
+    expect desk.send_decision(no_version.finish()).status() == 400
+    for wrong in [quoting(1, june), quoting(3, year)] {
+      expect desk.send_decision(decision_body(award, [quoting(2, year), wrong])).text_at("code")
+        == "stale"
+      expect desk.send_decision(decision_body(award, [wrong, quoting(2, year)])).text_at("code")
+        == "stale"
+    }
+
+    expect desk.caseworker.get("/cases/1/decisions").int_at("items.size") == 1
+    expect desk.send_decision(decision_body(award, [quoting(2, year)])).status() == 201
+    expect desk.queue().is_empty()
+  })
+}
+
+test "a reopened ground has a new version, and a decision that quotes it waits for its review" {
+  with_server(() => {
+    desk = Desk()
+    pension = desk.record([rate(1, 12, 20_000)])
+    supplement = desk.record([rate(1, 12, 900)], [ground(pension, 1, 12)])
+    _ = desk.appeal(pension, [rate(3, 5, 22_000)])
+    (award, year) = ([rate(1, 12, 100)], ground(supplement, 1, 12))
+
+    expect desk.send_decision(decision_body(award, [quoting(1, year)])).text_at("code") == "stale"
+    id = desk.send_decision(decision_body(award, [quoting(2, year)])).int_at("id")
+    expect desk.queue() is [_, last]
+      and last.decision_id == id
+      and last.status == :waiting
+      and last.waiting_for == [supplement]
+      and last.at_risk == [period(3, 5)]
+  })
+}
+
+test "a decision that races with an appeal is either refused or reopened" {
+  with_server(() => {
+    desk = Desk()
+    pension = desk.record([rate(1, 12, 20_000)])
+    supplement = desk.draft_decision([rate(1, 12, 900)], [ground(pension, 1, 12)])
+    appeal = desk.draft_appeal(pension, [rate(3, 5, 22_000)])
+
+    appeals_turn = each(0, 1)
+    replies = tasks.map_index(2, turn => {
+      if turn == appeals_turn { desk.send_appeal(appeal) } else { desk.send_decision(supplement) }
+    })
+
+    expect replies[appeals_turn].status() == 201
+    recorded = replies[1 - appeals_turn]
+    if recorded.status() == 201 {
+      expect desk.queue() is [only] and only.reopened == [period(3, 5)]
+    } else {
+      expect recorded.status() == 409 and recorded.text_at("code") == "stale"
+      expect desk.caseworker.get("/cases/1/decisions").int_at("items.size") == 1
+    }
   })
 }
 
@@ -86,7 +154,7 @@ test "a decision has up to 200 grounds, and none has a negative lag" {
     for (lag, status) in [(-1, 400), (0, 201)] {
       body = """
         \{"title":"Bostøtte","award":{json.encode([rate(1, 2, 50)])},
-         "grounds":[\{"decision_id":1,"from":"2026-02","through":"2026-02","lag":{lag}}]}
+         "grounds":[\{"decision_id":1,"version":1,"from":"2026-02","through":"2026-02","lag":{lag}}]}
         """
       expect desk.caseworker.post("/cases/1/decisions", body).status() == status
     }

@@ -5,10 +5,11 @@ import server/db { Schema }
 import server/scenarios { Reply, TestClient, as_user }
 import server/test_db
 import ./database
+import ./decisions { NewGround }
 import ./grounds { Ground }
 import ./main
 import ./periods { Rate }
-import ./samples { ground, rate }
+import ./samples { ground, quoting, rate }
 import ./worklist { Entry }
 
 const admin_token: Str = "the admin's token for tests"
@@ -46,9 +47,13 @@ pub fn Desk.new() -> Desk {
 
 pub fn Desk.with_new_case(self) -> Desk { Desk { ..self, case_id: open_case(@caseworker) } }
 
-// Returns a request that can be sent later.
-pub fn Desk.draft_decision(self, award: [Rate], relied_on: [Ground]) -> Text {
+pub fn decision_body(award: [Rate], relied_on: [NewGround]) -> Text {
   json.object().put("title", "Vedtak").put("award", award).put("grounds", relied_on).finish()
+}
+
+// Returns a request that quotes the current versions, and can be sent later.
+pub fn Desk.draft_decision(self, award: [Rate], relied_on: [Ground]) -> Text {
+  decision_body(award, relied_on.map(each => quoting(@version(each.decision_id), each)))
 }
 
 pub fn Desk.send_decision(self, body: Str) -> Reply {

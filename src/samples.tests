@@ -1,6 +1,8 @@
 // Short ways for tests to write months, and the values that are made of them.
+import format
 import time { YearMonth }
 import ./casefile { Casefile }
+import ./decisions { NewGround }
 import ./grounds { AwardMonth, Ground, Lag, Link }
 import ./periods { Period, Rate }
 
@@ -19,6 +21,10 @@ pub fn rate(from: Int, through: Int, kroner: Int) -> Rate {
 
 pub fn ground(decision_id: Int, from: Int, through: Int, lag: Lag = 0) -> Ground {
   Ground { decision_id, from: month(from), through: month(through), lag }
+}
+
+pub fn quoting(version: Int, relied_on: Ground) -> NewGround {
+  NewGround { ground: format.Flat(relied_on), version }
 }
 
 pub fn award_month(decision_id: Int, number: Int) -> AwardMonth {

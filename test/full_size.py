@@ -58,7 +58,8 @@ class Case:
         """Relies on every month of each of those decisions, in `pieces` grounds of equal length."""
         length = self.months // pieces
         periods = [period(first, first + length - 1) for first in range(0, self.months, length)]
-        grounds = [{"decision_id": id, **each} for id in ground_ids for each in periods]
+        quoted = [{"decision_id": id, "version": self.version(id)} for id in ground_ids]
+        grounds = [{**ground, **each} for ground in quoted for each in periods]
         body = {"title": "Ø" * 200, "award": award(self.months, 0), "grounds": grounds}
         return call(self.token, f"{self.path}/decisions", body)["id"]
 
@@ -158,6 +159,25 @@ def check_appeals_during_reviews(token):
     assert [kroner(id) for id in chain] == [40] * 5
 
 
+def check_requests_that_quote_one_version(token):
+    """Two appeals race with two decisions. One appeal is saved, and reopens each saved decision."""
+    case = Case(token, 6)
+    id = case.record([])
+    ground = {"decision_id": id, "version": 1, **period(0, 5)}
+    decision = {"title": "Vedtak", "award": award(6, 0), "grounds": [ground]}
+    appeals = [{"version": 1, "reason": "Medhold", "award": award(6, n)} for n in [100, 200]]
+    requests = [(f"{case.path}/decisions", decision, copy) for copy in range(2)]
+    requests += [(f"/decisions/{id}/appeals", appeals[copy], copy) for copy in range(2)]
+    with ThreadPoolExecutor(4) as pool:
+        replies = list(pool.map(lambda request: send(token, *request), requests))
+
+    assert all(status == 201 or reply.get("code") == "stale" for status, reply in replies), replies
+    assert sorted(status for status, _ in replies[2:]) == [201, 409], replies
+    saved = sorted(reply["id"] for status, reply in replies[:2] if status == 201)
+    reopened = [(entry["decision_id"], entry["reopened"]) for entry in case.queue()]
+    assert reopened == [(each, [period(0, 5)]) for each in saved], (replies, reopened)
+
+
 def wait_until_up(port):
     for _ in range(300):
         try:
@@ -177,6 +197,8 @@ def main():
         token = call(ADMIN, f"/accounts/{account['id']}/token", {})["token"]
         check_race(token)
         check_appeals_during_reviews(token)
+        for _ in range(40):
+            check_requests_that_quote_one_version(token)
         for is_chain in [False, True]:
             check_full_case(token, months=1200, dependents=20, is_chain=is_chain)
             check_full_case(token, months=25, dependents=999, is_chain=is_chain)

@@ -92,7 +92,7 @@ def main():
     in_case = f"/cases/{case['id']}"
     decision = {"title": "Vedtak", "award": award(6, 0)}
     pension = measure(token, f"{in_case}/decisions", decision)["id"]
-    grounds = [{"decision_id": pension, **period(0, 5)}]
+    grounds = [{"decision_id": pension, "version": 1, **period(0, 5)}]
     supplement = measure(token, f"{in_case}/decisions", {**decision, "grounds": grounds})["id"]
     ruling = {"version": 1, "reason": "Grunn", "award": award(6, 100)}
     appeal = measure(token, f"/decisions/{pension}/appeals", ruling)
