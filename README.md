@@ -43,7 +43,7 @@ It listens on 127.0.0.1:8080, unless you set HOST or PORT. Several copies can sh
 | `GET /accounts` | anyone | Lists the staff |
 | `POST /cases`, `GET /cases` | anyone | Opens a case, or lists them. `?under_review=true` finds those with a queue |
 | `POST /cases/:id/decisions`, `GET /cases/:id/decisions` | anyone | Records a decision, or lists them |
-| `GET /decisions/:id` | anyone | Shows a decision, with its grounds and its award as it stands |
+| `GET /decisions/:id` | anyone | Shows a decision, with its grounds, its award as it stands, and the months that appeals set |
 | `POST /decisions/:id/appeals` | reviewer | Records the amounts that an appeal set |
 | `GET /cases/:id/queue` | anyone | Lists the decisions to review in order, each `ready` or `waiting` |
 | `POST /decisions/:id/reviews` | reviewer | Records the outcome `confirmed`, or `amended` with an `award` |
@@ -58,6 +58,9 @@ of the decision that it relies on. A request gets 400 without one, and 409 `stal
 has been ruled on or reopened since, in any month. The service takes the quoted version on trust: it
 can't tell whether the amounts were really worked out from that version. So after a 409, go over
 them again before you quote the new one.
+
+A month is *set by* an appeal while that's the last ruling to have changed its amount. A decision's
+`set_by_appeal` lists each such appeal's `ruling_id` and `months`, oldest first.
 
 Lists other than the queue take `limit` and `after`, and return `next`. A write may be retried with
 the same `Idempotency-Key` header, though a token is issued anew each time. NOTES.md has the smaller

@@ -2,6 +2,7 @@
 import json
 import random { Rng }
 import server/scenarios { Reply }
+import ./decisions { SetByAppeal }
 import ./history { Reopened }
 import ./model { Amounts, Model, ModelDecision, ModelRuling, Reliance }
 import ./office { Appeal, Desk, decision_body }
@@ -171,6 +172,12 @@ fn Comparison.compare_decision(self, id: Int) {
   shown = @desks[0].reviewer.get("/decisions/{id}")
   expect amounts_in(json.decode<List<Rate>>(shown.json_at("award"))) == @model.decisions[id].kroner
   expect shown.int_at("version") == @model.decisions[id].version
+
+  appeals = @model.decisions[id].set_by_appeal
+  expect json.decode<List<SetByAppeal>>(shown.json_at("set_by_appeal"))
+      .map(each => (each.ruling_id, months_in(each.months)))
+    == sorted_once(appeals.values())
+      .map(appeal => (appeal, appeals.keys().filter(number => appeals[number] == appeal).sorted()))
 }
 
 fn Comparison.compare_queue(self, desk: Desk) {

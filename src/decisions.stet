@@ -12,7 +12,7 @@ import server/verbs { Verbs }
 import ./access { Decisions }
 import ./cases { AwardRow, GroundRow, Paging, Title }
 import ./grounds { AwardMonth, Ground }
-import ./periods { Rate }
+import ./periods { Period, Rate }
 
 pub fn add_routes(edit router: http.Router<Text>) {
   router.change("POST /cases/:case_id/decisions", record_decision)
@@ -43,9 +43,31 @@ pub fn Decision.check_version(self, quoted: Int) {
   }
 }
 
+data AppealedMonth is Row { month: YearMonth, ruling_id: Int }
+
+// Returns the months whose amounts were last changed by an appeal, each with that appeal's id.
+pub fn load_set_by_appeal(edit tx: Tx, id: Int) -> Map<YearMonth, Int> {
+  appealed = tx.all<AppealedMonth>("""
+    select month, ruling_id from {access.awards()} join {access.rulings()} on ruling.id = ruling_id
+    where award.decision_id = {id} and ruling.decision_id = {id} and kind = 'overturned'
+    """)
+
+  Map.of(appealed, each => (each.month, each.ruling_id))
+}
+
+pub data SetByAppeal is Json { ruling_id: Int, months: List<Period> }
+
+fn group_by_appeal(appeals: Map<YearMonth, Int>) -> List<SetByAppeal> {
+  appeals.keys()
+    .group_by(month => appeals[month])
+    .map((ruling_id, months) => SetByAppeal { ruling_id, months: periods.covering(months) })
+    .sorted_by(each => each.ruling_id)
+}
+
 data FullDecision is Json {
   decision: format.Flat<Decision>,
   award: List<Rate>,
+  set_by_appeal: List<SetByAppeal>,
   grounds: List<Ground>,
 }
 
@@ -162,6 +184,7 @@ fn show_decision(_: SignedIn<Text>, edit tx: Tx, id: Int) -> FullDecision {
   FullDecision {
     decision: format.Flat(decision),
     award: periods.as_rates(Map.of(award, each => (each.month, each.kroner))),
+    set_by_appeal: group_by_appeal(load_set_by_appeal(edit tx, id)),
     grounds: tx.all<Ground>(
       "select * from {access.grounds()} where dependent_id = {id} order by id"
     ),

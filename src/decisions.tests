@@ -26,11 +26,29 @@ test "a decision is shown as it was recorded" {
     expect shown.body == created.body
     expect shown.text_at("title") == "Bostøtte" and shown.int_at("recorded_by") == 2
     expect shown.json_at("award") == json.encode([rate(2, 6, 800), rate(7, 13, 900)])
+    expect shown.json_at("set_by_appeal") == "[]"
     expect shown.json_at("grounds") == json.encode([ground(pension, 1, 12, lag: 1)])
     expect desk.reviewer.get("/cases/1/decisions").int_at("items.size") == 2
     expect desk.reviewer.get("/cases/2/decisions").status() == 404
     expect desk.reviewer.get("/decisions/3").status() == 404
     expect Desk { ..desk, case_id: 2 }.try_record([rate(1, 1, 5)]).status() == 404
+  })
+}
+
+test "a month is set by the last appeal that changed it, and the oldest appeal is shown first" {
+  with_server(() => {
+    desk = Desk()
+    pension = desk.record([rate(1, 12, 20_000)])
+    first = desk.appeal(pension, [rate(4, 8, 22_000)]).int_at("id")
+    _ = desk.appeal(pension, [rate(6, 6, 23_000)])
+    expect desk.reviewer.get("/decisions/{pension}").json_at("set_by_appeal.1")
+      == `{"ruling_id":2,"months":[{"from":"2026-06","through":"2026-06"}]}`
+
+    // This repeats April's amount, and takes the second appeal's only month.
+    third =
+      desk.appeal(pension, [rate(1, 1, 0), rate(4, 4, 22_000), rate(6, 6, 20_000)]).int_at("id")
+    expect desk.set_by_appeal(pension)
+      == [(first, [period(4, 5), period(7, 8)]), (third, [period(1, 1), period(6, 6)])]
   })
 }
 

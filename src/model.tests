@@ -10,6 +10,7 @@ pub data ModelDecision {
   kroner: Amounts,
   relies: List<Reliance>,
   reopened_by: Map<Int, List<Int>> = Map(),  // For each reopened month, the rulings that did it.
+  set_by_appeal: Map<Int, Int> = Map(),  // For each month that an appeal changed last, that ruling.
   version: Int = 1,
   has_unread_news: Bool = false,
 }
@@ -77,7 +78,9 @@ pub fn Model.overturn(edit self, id: Int, amounts: Amounts) -> ModelRuling {
     (decision.months_changed_by(amounts).is_empty(), "nothing_changed"),
   ])
 
-  @rule(id, amounts)
+  ruling = @rule(id, amounts)
+  for month, _ in ruling.after { @decisions[id].set_by_appeal[month] = @ruling_count }
+  ruling
 }
 
 // Amends these months, or confirms the decision if there are none.
@@ -93,6 +96,7 @@ pub fn Model.review(edit self, id: Int, amounts: Amounts) -> ModelRuling {
     (changed.is_empty() and not amounts.is_empty(), "nothing_changed"),
   ])
 
+  @decisions[id].set_by_appeal.retain((month, _) => not changed.has(month))
   settled = replace(edit @decisions[id].reopened_by, Map())
   ModelRuling { ..@rule(id, amounts), settled }
 }

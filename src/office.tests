@@ -5,10 +5,10 @@ import server/db { Schema }
 import server/scenarios { Reply, TestClient, as_user }
 import server/test_db
 import ./database
-import ./decisions { NewGround }
+import ./decisions { NewGround, SetByAppeal }
 import ./grounds { Ground }
 import ./main
-import ./periods { Rate }
+import ./periods { Period, Rate }
 import ./samples { ground, quoting, rate }
 import ./worklist { Entry }
 
@@ -71,6 +71,11 @@ pub fn Desk.record(self, award: [Rate], relied_on: [Ground] = []) -> Int {
 
 pub fn Desk.award(self, id: Int) -> List<Rate> {
   json.decode<List<Rate>>(@caseworker.get("/decisions/{id}").json_at("award"))
+}
+
+pub fn Desk.set_by_appeal(self, id: Int) -> List<(Int, List<Period>)> {
+  json.decode<List<SetByAppeal>>(@caseworker.get("/decisions/{id}").json_at("set_by_appeal"))
+    .map(each => (each.ruling_id, each.months))
 }
 
 // An appeal that has been written, and can be sent later or more than once.
