@@ -47,7 +47,7 @@ It listens on 127.0.0.1:8080, unless you set HOST or PORT. Several copies can sh
 | `POST /decisions/:id/appeals` | reviewer | Records the amounts that an appeal set |
 | `GET /cases/:id/queue` | anyone | Lists the decisions to review in order, each `ready` or `waiting` |
 | `POST /decisions/:id/reviews` | reviewer | Records the outcome `confirmed`, or `amended` with an `award` |
-| `GET /cases/:id/rulings`, `GET /rulings/:id` | anyone | Lists the appeals and reviews, or shows what one changed, settled and reopened |
+| `GET /cases/:id/rulings`, `GET /rulings/:id` | anyone | Lists the appeals and reviews, or shows what one changed, settled, reopened and overrode |
 
 "Anyone" still needs a token, and only `GET /healthz` doesn't. Periods include both ends. Amounts
 are whole kroner a month, and negative for a deduction. A ground names months of the earlier
@@ -60,7 +60,9 @@ can't tell whether the amounts were really worked out from that version. So afte
 them again before you quote the new one.
 
 A month is *set by* an appeal while that's the last ruling to have changed its amount. A decision's
-`set_by_appeal` lists each such appeal's `ruling_id` and `months`, oldest first.
+`set_by_appeal` lists each such appeal's `ruling_id` and `months`, oldest first. A ruling's
+`overrides` lists the appeals that had set the months which it changed, in rising order. For an
+appeal it's always empty.
 
 Lists other than the queue take `limit` and `after`, and return `next`. A write may be retried with
 the same `Idempotency-Key` header, though a token is issued anew each time. NOTES.md has the smaller

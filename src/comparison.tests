@@ -160,12 +160,13 @@ fn Comparison.compare_ruling(edit self, reply: Reply, id: Int, kind: Str, ruling
   expect months_in(json.decode<List<Period>>(reply.json_at("settled")))
     == ruling.settled.keys().sorted()
   expect reply.json_at("follows") == json.encode(rulings_in(ruling.settled))
+  expect reply.json_at("overrides") == json.encode(ruling.overrides.keys().sorted())
 
   reopened = json.decode<List<Reopened>>(reply.json_at("reopened"))
   expect reopened.flat_map(each => months_in(each.months).map(number => (each.decision_id, number)))
     == ruling.reopened.keys().sorted()
   @compare_decision(id)
-  @outcomes.add(kind)
+  @outcomes.add(if ruling.overrides.is_empty() { "{kind}" } else { "{kind} over an appeal" })
 }
 
 fn Comparison.compare_decision(self, id: Int) {

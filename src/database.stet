@@ -158,5 +158,13 @@ pub Migrations is db.Schema {
         add constraint first_admin_has_no_stored_token check (id <> 1 or token_hash is null)
         """,
     ),
+
+    db.step(
+      "index_changes_by_month",
+      """
+        create index concurrently if not exists change_by_month
+        on award_change (decision_id, month, ruling_id)
+        """,
+    ),
   ]
 }

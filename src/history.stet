@@ -37,7 +37,8 @@ pub data Reopened is Json { decision_id: Int, months: List<Period> }
 pub data FullRuling is Json {
   ruling: format.Flat<Ruling>,
   settled: List<Period>,
-  follows: List<Int>,  // The rulings that had reopened the settled months.
+  follows: List<Int>,    // The rulings that had reopened the settled months.
+  overrides: List<Int>,  // The appeals that had set the months which a review changed.
   before: List<Rate>,
   after: List<Rate>,
   reopened: List<Reopened>,
@@ -62,12 +63,27 @@ pub fn load_ruling(edit tx: Tx, id: Int) -> FullRuling {
     ruling: format.Flat(ruling),
     settled: periods.covering(settled.map(each => each.month)),
     follows: Set.of(settled.map(each => each.ruling_id)).keys().sorted(),
+    overrides: if ruling.kind is :amended { load_overrides(edit tx, id) } else { [] },
     before: periods.as_rates(Map.of(changes, change => (change.month, change.before))),
     after: periods.as_rates(Map.of(changes, change => (change.month, change.after))),
     reopened: reopened.group_by(each => each.decision_id).map((decision_id, group) => {
       Reopened { decision_id, months: periods.covering(group.map(each => each.month)) }
     }),
   }
+}
+
+// These aren't stored, but follow from the recorded changes, since a month's rulings have rising
+// ids.
+fn load_overrides(edit tx: Tx, review_id: Int) -> List<Int> {
+  tx.all<Int>("""
+    select id from {access.rulings()} where kind = 'overturned' and id = any(array(
+      select (
+        select max(earlier.ruling_id) from {access.award_changes()} earlier
+        where earlier.decision_id = own.decision_id and earlier.month = own.month
+          and earlier.ruling_id < own.ruling_id)
+      from {access.award_changes()} own where own.ruling_id = {review_id}))
+    order by id
+    """)
 }
 
 fn show_ruling(_: SignedIn<Text>, edit tx: Tx, id: Int) -> FullRuling { load_ruling(edit tx, id) }

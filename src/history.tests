@@ -1,7 +1,11 @@
 import keys
+import sql
 import server/scenarios { kill, start }
+import server/test_db
+import ./database
+import ./main
 import ./office { Desk, test_keys, with_server }
-import ./samples { rate }
+import ./samples { period, rate }
 
 with scenarios
 with Keys, keys.KeyChecks = test_keys()
@@ -27,5 +31,53 @@ test "a case's history says who ruled and why, even after a crash" {
     expect desk.caseworker.get("/rulings/2").body == review.body
     expect desk.caseworker.get("/rulings/4").status() == 404
     expect desk.caseworker.get("/cases/3/rulings").status() == 404
+  })
+}
+
+// The second decision is reopened for March to May, by ruling 7. Before that, it had these:
+//
+//     2  An appeal set March to May.
+//     3  An appeal set April again.
+//     4  A review changed March and April, and so overrode both.
+//     6  A review changed April again, which overrode nothing.
+fn with_old_rulings(scene: fn(Desk)) {
+  inserts: List<Sql> = [
+    """
+      insert into account (name, role) values ('berit', 'reviewer');
+      insert into casefile (title, room_used) values ('x', 9);
+      insert into decision (case_id, title, recorded_by, version) values (1, 'x', 2, 4), (1, 'x', 2, 8);
+      insert into ground (dependent_id, ground_id, first_month, last_month, lag)
+      values (2, 1, '2026-03', '2026-05', 0);
+      insert into ruling (decision_id, kind, reason, reviewer_id) values
+        (1, 'overturned', 'x', 2), (2, 'overturned', 'x', 2), (2, 'overturned', 'x', 2),
+        (2, 'amended', 'x', 2), (1, 'overturned', 'x', 2), (2, 'amended', 'x', 2),
+        (1, 'overturned', 'x', 2);
+      insert into award values
+        (1, '2026-03', 103, 7), (1, '2026-04', 103, 7), (1, '2026-05', 103, 7),
+        (2, '2026-03', 14, 4), (2, '2026-04', 16, 6), (2, '2026-05', 12, 2);
+      insert into award_change
+      select id, 1, month, before, before + 1
+      from (values (1, 100), (5, 101), (7, 102)) appeal (id, before), award where decision_id = 1;
+      insert into award_change values
+        (2, 2, '2026-03', 10, 12), (2, 2, '2026-04', 10, 12), (2, 2, '2026-05', 10, 12),
+        (3, 2, '2026-04', 12, 13),
+        (4, 2, '2026-03', 12, 14), (4, 2, '2026-04', 13, 14),
+        (6, 2, '2026-04', 14, 16);
+      insert into reopening
+      select id, 2, month, settled_by
+      from (values (1, 4), (5, 6), (7, null)) appeal (id, settled_by), award where decision_id = 2
+      """,
+  ]
+
+  test_db.run(main.main, database.Migrations.steps[..14], inserts: inserts, () => {
+    scene(Desk { ..Desk(), case_id: 1 })
+  })
+}
+
+test "after an upgrade, an old review shows the appeals that it overrode" {
+  with_old_rulings(desk => {
+    expect [2, 3, 4, 6].map(id => desk.caseworker.get("/rulings/{id}").json_at("overrides"))
+      == ["[]", "[]", "[2,3]", "[]"]
+    expect desk.set_by_appeal(2) == [(2, [period(5, 5)])]
   })
 }

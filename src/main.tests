@@ -107,6 +107,7 @@ test "a long run against the model meets every kind of ruling and refusal" {
   with_server(() => {
     expect compare_with_model(seed: 1, steps: 400).outcomes.keys().sorted() == [
       "amended",
+      "amended over an appeal",
       "appeal: nothing_changed",
       "appeal: stale",
       "appeal: unknown_month",

@@ -20,6 +20,7 @@ pub data ModelRuling {
   after: Amounts = Map(),
   reopened: Set<(Int, Int)> = Set(),  // Decisions and months.
   settled: Map<Int, List<Int>> = Map(),
+  overrides: Set<Int> = Set(),
 }
 
 // The code of every rule that a request breaks. The server may give any one of them.
@@ -70,6 +71,10 @@ fn ModelDecision.months_changed_by(self, amounts: Amounts) -> List<Int> {
   amounts.keys().filter(month => @kroner.get(month) != amounts.get(month))
 }
 
+pub fn ModelDecision.appeals_changed_by(self, amounts: Amounts) -> Set<Int> {
+  Set.of(@months_changed_by(amounts).filter_map(month => @set_by_appeal.get(month)))
+}
+
 pub fn Model.overturn(edit self, id: Int, amounts: Amounts) -> ModelRuling {
   decision = @decisions[id]
   refuse_if_any([(decision.has_unread_news, "stale")])
@@ -96,9 +101,10 @@ pub fn Model.review(edit self, id: Int, amounts: Amounts) -> ModelRuling {
     (changed.is_empty() and not amounts.is_empty(), "nothing_changed"),
   ])
 
+  overrides = decision.appeals_changed_by(amounts)
   @decisions[id].set_by_appeal.retain((month, _) => not changed.has(month))
   settled = replace(edit @decisions[id].reopened_by, Map())
-  ModelRuling { ..@rule(id, amounts), settled }
+  ModelRuling { ..@rule(id, amounts), settled, overrides }
 }
 
 fn Model.rule(edit self, id: Int, amounts: Amounts) -> ModelRuling {
