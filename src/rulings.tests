@@ -166,6 +166,27 @@ test "an appeal doesn't wait for the queue, and settles nothing in it" {
   })
 }
 
+// Ruling 1 reopens the supplement's March to May, and ruling 2 is its own appeal, which sets April.
+fn after_both_appeals(desk: Desk) -> (Int, Int) {
+  pension = desk.record([rate(1, 12, 20_000)])
+  supplement = desk.record([rate(1, 12, 900)], [ground(pension, 1, 12)])
+  expect desk.appeal(pension, [rate(3, 5, 22_000)]).int_at("id") == 1
+  expect desk.appeal(supplement, [rate(4, 4, 1500)]).int_at("id") == 2
+  (pension, supplement)
+}
+
+test "a review doesn't undo an appeal that it doesn't name" {
+  with_server(() => {
+    desk = Desk()
+    (_, supplement) = after_both_appeals(desk)
+
+    refused = desk.amend(supplement, [rate(3, 5, 700)])
+    expect refused.status() == 409 and refused.text_at("code") == "wrong_overrides"
+    expect desk.award(supplement) == [rate(1, 3, 900), rate(4, 4, 1500), rate(5, 12, 900)]
+    expect desk.queue() is [only] and only.version == 3
+  })
+}
+
 test "a review that's refused leaves the case as it was" {
   with_server(() => {
     desk = Desk()
