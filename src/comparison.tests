@@ -82,6 +82,18 @@ fn Comparison.new_amounts(edit self, id: Int, usual: [Int]) -> Amounts {
   @some_amounts(usual.filter(_ => @rng.chance(0.7)) + [@choose(usual, others)])
 }
 
+// The appeals that a review has to name, though now and then with too few, or with one more ruling.
+fn Comparison.some_overrides(edit self, id: Int, amounts: Amounts) -> List<Int> {
+  decision = @model.decisions[id]
+  needed = decision.appeals_changed_by(amounts).keys()
+  any_ruling = @rng.between(0, @model.ruling_count + 1)
+  match @rng.below(10) {
+    0..=1 => needed.filter(_ => @rng.chance(0.5))
+    2 => [@choose(decision.set_by_appeal.values(), [any_ruling])] + needed
+    else => needed
+  }
+}
+
 // ## Doing it on both
 
 // People go by the version that they last read, which now and then was some time ago.
@@ -134,8 +146,9 @@ fn Comparison.review(edit self) {
   reopened = @model.decisions[id].reopened_by.keys()
   amounts: Amounts = if @rng.chance(0.3) { Map() } else { @new_amounts(id, reopened) }
   outcome = if amounts.is_empty() { "confirmed" } else { "amended" }
-  reply = @desks[0].review(id, @versions_read[id], outcome, as_award(amounts))
-  ruling = @model.review(id, amounts) catch refused {
+  overrides = @some_overrides(id, amounts)
+  reply = @desks[0].review(id, @versions_read[id], outcome, as_award(amounts), overrides)
+  ruling = @model.review(id, amounts, overrides) catch refused {
     return @compare_refusal("review", reply, refused.codes)
   }
 

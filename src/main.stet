@@ -33,7 +33,7 @@ claim before rulings.settle(_, decision_id, review_id) inside db.change {
   }
 }
 
-// So no route can settle months without the test for a stale version.
+// A review has to settle months, so no route can get around record_review's claims.
 claim never uses rulings.settle except [rulings.record_review]
 
 // Nothing else writes to the database.

@@ -122,6 +122,7 @@ test "a long run against the model meets every kind of ruling and refusal" {
       "review: nothing_changed",
       "review: stale",
       "review: unknown_month",
+      "review: wrong_overrides",
     ]
   })
 }

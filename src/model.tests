@@ -89,7 +89,7 @@ pub fn Model.overturn(edit self, id: Int, amounts: Amounts) -> ModelRuling {
 }
 
 // Amends these months, or confirms the decision if there are none.
-pub fn Model.review(edit self, id: Int, amounts: Amounts) -> ModelRuling {
+pub fn Model.review(edit self, id: Int, amounts: Amounts, named: [Int]) -> ModelRuling {
   decision = @decisions[id]
   changed = decision.months_changed_by(amounts)
   refuse_if_any([
@@ -101,7 +101,9 @@ pub fn Model.review(edit self, id: Int, amounts: Amounts) -> ModelRuling {
     (changed.is_empty() and not amounts.is_empty(), "nothing_changed"),
   ])
 
-  overrides = decision.appeals_changed_by(amounts)
+  overrides = Set.of(named)
+  refuse_if_any([(overrides != decision.appeals_changed_by(amounts), "wrong_overrides")])
+
   @decisions[id].set_by_appeal.retain((month, _) => not changed.has(month))
   settled = replace(edit @decisions[id].reopened_by, Map())
   ModelRuling { ..@rule(id, amounts), settled, overrides }

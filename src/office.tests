@@ -100,15 +100,23 @@ pub fn Desk.queue(self) -> List<Entry> {
 
 pub fn Desk.version(self, id: Int) -> Int { @reviewer.get("/decisions/{id}").int_at("version") }
 
-pub fn Desk.review(self, id: Int, version: Int, outcome: Str, award: [Rate] = []) -> Reply {
-  body = json.object().put("version", version).put("outcome", outcome).put("award", award)
+pub fn Desk.review(
+  self,
+  id: Int,
+  version: Int,
+  outcome: Str,
+  award: [Rate] = [],
+  overrides: [Int] = [],
+) -> Reply {
+  var body = json.object().put("version", version).put("outcome", outcome).put("award", award)
+  if not overrides.is_empty() { body = body.put("overrides", overrides) }
   @reviewer.post("/decisions/{id}/reviews", body.put("reason", "Ny vurdering").finish())
 }
 
 pub fn Desk.confirm(self, id: Int) -> Reply { @review(id, @version(id), "confirmed") }
 
-pub fn Desk.amend(self, id: Int, award: [Rate]) -> Reply {
-  @review(id, @version(id), "amended", award)
+pub fn Desk.amend(self, id: Int, award: [Rate], overrides: [Int] = []) -> Reply {
+  @review(id, @version(id), "amended", award, overrides)
 }
 
 // Records a pension, a supplement that follows it a month later, and a deduction that follows the

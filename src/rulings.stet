@@ -57,7 +57,14 @@ fn record_appeal(reviewer: Reviewer, edit tx: Tx, id: Int, new: NewAppeal) -> Cr
 }
 
 type Outcome = confirmed | amended
-data NewReview is Json { version: Int, outcome: Outcome, reason: Reason, award: List<Rate> = [] }
+
+data NewReview is Json {
+  version: Int,
+  outcome: Outcome,
+  reason: Reason,
+  award: List<Rate> = [],
+  overrides: List<Int> = [],
+}
 
 spec fn NewReview.asks_for(self, verdict: Verdict) -> Bool {
   match verdict {
@@ -78,6 +85,16 @@ fn record_review(reviewer: Reviewer, edit tx: Tx, id: Int, new: NewReview) -> Cr
   }
 
   claim before save(_, _, _) { was_found_at(id, new.version) }
+
+  // Nobody loses what an appeal gave them unless the reviewer has named that appeal.
+  claim before save(_, _, saved) {
+    any decisions.load_set_by_appeal(_, loaded_id) returned appeals {
+      loaded_id == id and every month, appeal in appeals {
+        new.overrides.has(appeal) or not saved.changes.has(month)
+      }
+    }
+  }
+
   claim before effects.of_review(_, _, given) { new.asks_for(given) }
   claim if succeeds { save.calls.size == 1 and settle(decision_id: id) called }
 
