@@ -17,6 +17,7 @@ REVIEWS.md has examples of these, and some smaller questions.
 7. A reviewer never settles a change that came after they read the decision.
 8. No appeal or new decision is saved on a version that's out of date, even when requests come at
    once.
+9. No review changes an amount that an appeal set unless its record names that appeal.
 
 ## Other rules
 - A reviewer records an appeal, and it takes effect at once. It doesn't wait for the queue, and it
@@ -31,8 +32,9 @@ REVIEWS.md has examples of these, and some smaller questions.
   that make no sense, as a review does.
 - A new decision gets `stale` after any 400, for any of its grounds, and ahead of `case_full`.
 - A review settles all of its decision's reopened months. Those that it doesn't amend are confirmed.
-- A month that's given the amount it already has isn't changed. An appeal or an amendment that
-  changes no month is refused, so a lost appeal isn't recorded.
+- A month that's given the amount it already has isn't changed, so an appeal that repeats an amount
+  doesn't set that month. An appeal or an amendment that changes no month is refused, so a lost
+  appeal isn't recorded.
 - A reopened month stays reopened even if a second appeal puts its ground back as it was.
 - A ruling can't add months to a decision, so record the months of a refused claim as 0 kroner.
 - A lag can't be negative, and each linked month has to be in its decision's award, at both ends.

@@ -60,9 +60,11 @@ can't tell whether the amounts were really worked out from that version. So afte
 them again before you quote the new one.
 
 A month is *set by* an appeal while that's the last ruling to have changed its amount. A decision's
-`set_by_appeal` lists each such appeal's `ruling_id` and `months`, oldest first. A ruling's
-`overrides` lists the appeals that had set the months which it changed, in rising order. For an
-appeal it's always empty.
+`set_by_appeal` lists each such appeal's `ruling_id` and `months`, oldest first. A review may change
+such months, but its `overrides` has to list exactly the appeals that set them, in any order. If it
+doesn't, and isn't refused for another reason, it gets 409 `wrong_overrides`. Leaving the list out
+names none. A ruling shows its `overrides` in rising order, and an appeal's is always empty. Rulings
+that were saved before this rule count too.
 
 Lists other than the queue take `limit` and `after`, and return `next`. A write may be retried with
 the same `Idempotency-Key` header, though a token is issued anew each time. NOTES.md has the smaller

@@ -19,6 +19,7 @@ pub type Refusal =
   | grounds_unsettled
   | not_reopened
   | month_not_reopened
+  | wrong_overrides
 
 spec fn is_changed(
   case: Casefile,
@@ -122,4 +123,22 @@ pub fn of_review(case: Casefile, decision_id: Int, verdict: Verdict) -> Effect {
   }
 
   effect
+}
+
+pub spec fn Effect.overrides_exactly(
+  self,
+  set_by_appeal: Map<YearMonth, Int>,
+  named: [Int],
+) -> Bool {
+  every appeal: Int {
+    named.has(appeal) == any month, _ in @changes { set_by_appeal.get(month) == appeal }
+  }
+}
+
+// A review has to name the appeals that set the months which it changes, and no other ruling.
+pub fn Effect.check_overrides(self, set_by_appeal: Map<YearMonth, Int>, named: [Int]) {
+  claim succeeds == @overrides_exactly(set_by_appeal, named)
+
+  overridden = @changes.keys().filter_map(month => set_by_appeal.get(month))
+  if Set.of(named) != Set.of(overridden) { fail Refusal.wrong_overrides }
 }

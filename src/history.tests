@@ -81,3 +81,10 @@ test "after an upgrade, an old review shows the appeals that it overrode" {
     expect desk.set_by_appeal(2) == [(2, [period(5, 5)])]
   })
 }
+
+test "after an upgrade, an old appeal protects its months" {
+  with_old_rulings(desk => {
+    expect desk.amend(2, [rate(3, 5, 0)]).text_at("code") == "wrong_overrides"
+    expect desk.amend(2, [rate(3, 5, 0)], overrides: [2]).json_at("overrides") == "[2]"
+  })
+}

@@ -95,6 +95,12 @@ fn record_review(reviewer: Reviewer, edit tx: Tx, id: Int, new: NewReview) -> Cr
     }
   }
 
+  claim before save(_, _, saved) {
+    any decisions.load_set_by_appeal(_, loaded_id) returned appeals {
+      loaded_id == id and saved.overrides_exactly(appeals, new.overrides)
+    }
+  }
+
   claim before effects.of_review(_, _, given) { new.asks_for(given) }
   claim if succeeds { save.calls.size == 1 and settle(decision_id: id) called }
 
@@ -104,6 +110,9 @@ fn record_review(reviewer: Reviewer, edit tx: Tx, id: Int, new: NewReview) -> Cr
 
   case = cases.load(edit tx, decision.case_id)
   effect = effects.of_review(case, id, verdict) catch refusal { fail as_error(refusal) }
+  set_by_appeal = decisions.load_set_by_appeal(edit tx, id)
+  effect.check_overrides(set_by_appeal, new.overrides) catch refusal { fail as_error(refusal) }
+
   kind: Kind = if verdict is :confirmed { :confirmed } else { :amended }
   ruling = NewRuling { decision_id: id, kind, reason: new.reason, reviewer_id: reviewer.id }
   ruling_id = save(edit tx, ruling, effect)
@@ -122,6 +131,10 @@ fn as_error(refusal: Refusal) -> error.Error {
       error.bad_request("a month isn't in the decision's award", code: "unknown_month")
     :nothing_changed =>
       error.conflict("the award already has those amounts", code: "nothing_changed")
+    :wrong_overrides => error.conflict(
+      "overrides has to name exactly the appeals that set the changed months",
+      code: "wrong_overrides",
+    )
   }
 }
 

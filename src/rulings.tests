@@ -187,6 +187,96 @@ test "a review doesn't undo an appeal that it doesn't name" {
   })
 }
 
+test "a review may override an appeal, if it names that one and no other" {
+  with_server(() => {
+    desk = Desk()
+    (pension, supplement) = after_both_appeals(desk)
+    expect desk.set_by_appeal(supplement) == [(2, [period(4, 4)])]
+    wrong: List<List<Int>> = [[1], [1, 2], [2, 3]]
+    for named in wrong {
+      expect desk.amend(supplement, [rate(3, 5, 700)], named).text_at("code") == "wrong_overrides"
+    }
+
+    expect desk.queue() is [only] and only.version == 3
+    review = desk.amend(supplement, [rate(3, 5, 700)], overrides: [2, 2])
+    expect review.status() == 201 and review.json_at("overrides") == "[2]"
+    expect desk.set_by_appeal(supplement).is_empty()
+    expect desk.set_by_appeal(pension) == [(1, [period(3, 5)])]
+  })
+}
+
+test "a review that keeps an appeal's amount doesn't override it" {
+  with_server(() => {
+    desk = Desk()
+    (_, supplement) = after_both_appeals(desk)
+    award = [rate(3, 3, 700), rate(4, 4, 1500), rate(5, 5, 700)]
+    expect desk.amend(supplement, award, overrides: [2]).text_at("code") == "wrong_overrides"
+    expect desk.review(supplement, 3, "confirmed", overrides: [2]).text_at("code")
+      == "wrong_overrides"
+
+    expect desk.amend(supplement, award).json_at("overrides") == "[]"
+    expect desk.set_by_appeal(supplement) == [(2, [period(4, 4)])]
+  })
+}
+
+test "appeals still set their months after those are reopened and confirmed" {
+  with_server(() => {
+    desk = Desk()
+    pension = desk.record([rate(1, 12, 20_000)])
+    supplement = desk.record([rate(1, 12, 900)], [ground(pension, 1, 12)])
+    expect desk.appeal(supplement, [rate(4, 5, 1500)]).int_at("id") == 1
+    expect desk.appeal(supplement, [rate(5, 5, 1600)]).json_at("overrides") == "[]"
+    _ = desk.appeal(pension, [rate(3, 5, 22_000)])
+    expect desk.review(supplement, 4, "confirmed").status() == 201
+    _ = desk.appeal(pension, [rate(4, 5, 23_000)])
+    expect desk.set_by_appeal(supplement) == [(1, [period(4, 4)]), (2, [period(5, 5)])]
+
+    award = [rate(4, 5, 700)]
+    expect desk.review(supplement, 6, "amended", award, [2]).text_at("code") == "wrong_overrides"
+    review = desk.review(supplement, 6, "amended", award, [2, 1])
+    expect review.status() == 201 and review.json_at("overrides") == "[1,2]"
+  })
+}
+
+test "a review's other refusals come ahead of wrong_overrides" {
+  with_server(() => {
+    desk = Desk()
+    (pension, supplement, deduction) = desk.record_chain()
+    _ = desk.appeal(pension, [rate(3, 5, 22_000)])
+    for (id, version, award, code) in [
+      (supplement, 1, rate(4, 4, 0), "stale"),
+      (supplement, 2, rate(20, 20, 0), "unknown_month"),
+      (supplement, 2, rate(4, 4, 900), "nothing_changed"),
+      (supplement, 2, rate(9, 9, 0), "month_not_reopened"),
+      (deduction, 1, rate(6, 6, 0), "grounds_unsettled"),
+      (pension, 2, rate(3, 3, 0), "not_reopened"),
+    ] {
+      expect desk.review(id, version, "amended", [award], overrides: [99]).text_at("code") == code
+    }
+  })
+}
+
+test "when a review races with an appeal of the same month, the appeal isn't overwritten" {
+  with_server(() => {
+    desk = Desk()
+    (pension, supplement, _) = desk.record_chain()
+    _ = desk.appeal(pension, [rate(3, 3, 22_000)])
+
+    appeals_turn = each(0, 1)
+    statuses = tasks.map_index(2, turn => {
+      if turn == appeals_turn {
+        return desk.send_appeal(Appeal(supplement, 2, [rate(4, 4, 1500)])).status()
+      }
+
+      desk.review(supplement, 2, "amended", [rate(4, 4, 700)]).status()
+    })
+
+    expect statuses.sorted() == [201, 409]
+    expect desk.award(supplement)[1]
+      == rate(4, 4, if statuses[appeals_turn] == 201 { 1500 } else { 700 })
+  })
+}
+
 test "a review that's refused leaves the case as it was" {
   with_server(() => {
     desk = Desk()
