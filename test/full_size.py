@@ -74,9 +74,9 @@ class Case:
     def queue(self):
         return call(self.token, f"{self.path}/queue")["items"]
 
-    def amend(self, entry, kroner, copy=0):
+    def amend(self, entry, kroner, copy=0, overrides=()):
         body = {"version": entry["version"], "outcome": "amended", "reason": "Ny vurdering"}
-        body["award"] = award(self.months, kroner)
+        body.update(award=award(self.months, kroner), overrides=overrides)
         return send(self.token, f"/decisions/{entry['decision_id']}/reviews", body, copy)
 
 
@@ -107,6 +107,29 @@ def check_deepest_review(token, months, length, pieces):
     assert [entry["decision_id"] for entry in queue] == ends
     assert [case.amend(entry, 100)[0] for entry in reversed(queue)] == [201, 201]
     assert case.queue() == []
+
+
+def check_many_overrides(token, months, appeals):
+    """Appeals share out the longest award's months, and one review overrides them all."""
+    case = Case(token, months)
+    root = case.record([])
+    id = case.record([root])
+    set_by_appeal = []
+    for first in range(appeals):
+        own = [period(month, month) for month in range(first, months, appeals)]
+        body = {"version": first + 1, "reason": "Medhold"}
+        body["award"] = [{**each, "kroner": 50} for each in own]
+        ruling_id = call(token, f"/decisions/{id}/appeals", body)["id"]
+        set_by_appeal.append({"ruling_id": ruling_id, "months": own})
+    case.appeal(root, 100)
+    assert call(token, f"/decisions/{id}")["set_by_appeal"] == set_by_appeal
+
+    [entry], named = case.queue(), [each["ruling_id"] for each in set_by_appeal]
+    assert case.amend(entry, 100, overrides=named[1:])[1]["code"] == "wrong_overrides"
+    status, review = case.amend(entry, 100, overrides=named[::-1])
+    assert status == 201 and review["overrides"] == named, review
+    assert call(token, f"/rulings/{review['id']}") == review
+    assert call(token, f"/decisions/{id}")["set_by_appeal"] == []
 
 
 def check_race(token):
@@ -204,6 +227,7 @@ def main():
             check_full_case(token, months=25, dependents=999, is_chain=is_chain)
         check_deepest_review(token, months=1200, length=19, pieces=200)
         check_deepest_review(token, months=25, length=998, pieces=1)
+        check_many_overrides(token, months=1200, appeals=100)
         for route, seconds in slowest.items():
             print(f"{seconds:6.3f} s at most for {route}")
     finally:

@@ -105,7 +105,10 @@ def main():
     first_page = measure(token, "/cases?under_review=false")
     measure(token, f"/cases?under_review=false&after={first_page['next']}")
 
-    review = {**ruling, "version": 2, "outcome": "amended"}
+    own_appeal = {**ruling, "version": 2, "award": award(3, 50)}
+    overrides = [measure(token, f"/decisions/{supplement}/appeals", own_appeal)["id"]]
+    measure(token, f"/decisions/{supplement}")
+    review = {**ruling, "version": 3, "outcome": "amended", "overrides": overrides}
     measure(token, f"/decisions/{supplement}/reviews", review)
     assert measure(token, "/cases?under_review=true")["items"] == []
 
