@@ -47,9 +47,11 @@ data AppealedMonth is Row { month: YearMonth, ruling_id: Int }
 
 // Returns the months whose amounts were last changed by an appeal, each with that appeal's id.
 pub fn load_set_by_appeal(edit tx: Tx, id: Int) -> Map<YearMonth, Int> {
+  // With a join, Postgres might compare each month with each of the decision's rulings.
   appealed = tx.all<AppealedMonth>("""
-    select month, ruling_id from {access.awards()} join {access.rulings()} on ruling.id = ruling_id
-    where award.decision_id = {id} and ruling.decision_id = {id} and kind = 'overturned'
+    select month, ruling_id from {access.awards()}
+    where decision_id = {id} and ruling_id is not null
+      and (select ruling.kind from {access.rulings()} where ruling.id = award.ruling_id) = 'overturned'
     """)
 
   Map.of(appealed, each => (each.month, each.ruling_id))
