@@ -4,7 +4,7 @@
 - **How is a wrongly recorded ground corrected?** The spec doesn't say, and there's no way yet. A
   decision's months and grounds are final.
 
-REVIEWS.md has examples of these, and some smaller questions.
+REVIEWS.md has more on this, and some smaller questions.
 
 ## Rules that must always hold
 1. A decision is reviewed only after its affected grounds are settled.

@@ -83,8 +83,12 @@ rules and the limits.
   `waiting_for` names exactly the grounds that hold it up.
 - A ruling is for the decision and the amounts that were sent. Every route, including one that's
   added later, has to put it through these rules before saving it.
-- Only a review of a decision settles its months, and only if it quotes the current version. A
-  ruling raises the versions of exactly its own decision and those that it reopens.
+- Only a review of a decision settles its months.
+- An appeal or a review is saved only if it quotes its decision's version, and a new decision only
+  if each ground quotes the version of the one that it relies on. A ruling raises the versions of
+  exactly its own decision and those that it reopens.
+- A review is saved only if its `overrides` names exactly the appeals that set the months which it
+  changes. Finding those appeals, and showing them on the review afterward, are only tested.
 - A caller who is signed in with another role doesn't pass the check for a reviewer.
 - Turning periods into months, or back, adds no month, loses none, and keeps each amount. A list of
   periods is accepted exactly if each runs forward, none overlap, and they hold 1 to 1,200 months.
@@ -113,10 +117,15 @@ before it was added.
 **Only tested:**
 - Whose a token is, which routes need which role, and that a ruling names the reviewer who sent it.
 - That a case is loaded whole, and that a decision and a ruling's amounts are stored as they were sent.
+- That a quoted version is still current when its request is saved, if others come at once. That
+  rests on serializable transactions. The database isn't told which version or appeals a request
+  named, so rules 8 and 9 don't bind another program that writes to it, or an older build.
+- Which refusal comes first.
 - What's shown of a decision or a ruling, the lists, and a queue entry's `title`, `version` and
   `reopened_by`.
 - That valid requests are accepted, the other limits, and the database's checks themselves.
 
 The tests compare the server with a plain model over two cases, send bad writes straight to the
-database, race appeals and reviewers on two copies, retry a review through crashes, and run full
-cases. They also count the rows that each route reads beside 10,000 finished cases, which needs psql.
+database, race appeals, reviews and new decisions on two copies, retry a review through crashes, and
+run full cases. They also count the rows that each route reads beside 10,000 finished cases, which
+needs psql.
