@@ -23,7 +23,7 @@ claim before rulings.save(_, ruling, effect) inside db.change {
   rulings.was_decided(ruling, effect)
 }
 
-// No ruling of any kind is saved over one that its author hasn't seen.
+// No ruling of any kind is saved without the test for a stale version.
 claim before rulings.save(_, ruling, _) inside db.change { rulings.was_up_to_date(ruling) }
 
 // A decision's months are settled only by a review of it that has just been saved.
