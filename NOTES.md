@@ -1,10 +1,7 @@
 # Notes
 
 ## Open questions
-- **How is a wrongly recorded ground corrected?** The spec doesn't say, and there's no way yet. A
-  decision's months and grounds are final.
-
-REVIEWS.md has more on this, and some smaller questions.
+None. REVIEWS.md has some smaller points that the owner hasn't taken up.
 
 ## Rules that must always hold
 1. A decision is reviewed only after its affected grounds are settled.
@@ -15,9 +12,14 @@ REVIEWS.md has more on this, and some smaller questions.
 6. No reopened month is forgotten: it stays in the queue until it's reviewed, and the first decision
    in the queue can always be reviewed.
 7. A reviewer never settles a change that came after they read the decision.
-8. No appeal or new decision is saved on a version that's out of date, even when requests come at
-   once.
+8. No appeal, correction or new decision is saved on a version that's out of date, even when
+   requests come at once.
 9. No review changes an amount that an appeal set unless its record names that appeal.
+10. No change is missed: if a month relies on one that changed before a correction linked them, or
+    that changes afterward, it's reopened.
+11. Grounds never form a circle, even when requests come at once, so each decision is queued after
+    its grounds.
+12. A correction alters no amount and settles no month.
 
 ## Other rules
 - A reviewer records an appeal, and it takes effect at once. It doesn't wait for the queue, and it
@@ -35,11 +37,18 @@ REVIEWS.md has more on this, and some smaller questions.
 - A month that's given the amount it already has isn't changed, so an appeal that repeats an amount
   doesn't set that month. An appeal or an amendment that changes no month is refused, so a lost
   appeal isn't recorded.
-- A reopened month stays reopened even if a second appeal puts its ground back as it was.
+- A reopened month stays reopened even if a second appeal puts its ground back as it was, or a
+  correction removes its link.
+- A reviewer corrects a decision's grounds by replacing the whole list, and doesn't wait for the
+  queue. From then on, only the new grounds decide what's at risk, what waits and what's reopened.
+- A link that a correction adds reopens its month if any ruling has ever changed the month that it
+  relies on, even if that was put back or came before the decision was recorded.
+- A correction that only splits, joins, reorders or repeats grounds changes no link, and is refused.
 - A ruling can't add months to a decision, so record the months of a refused claim as 0 kroner.
 - A lag can't be negative, and each linked month has to be in its decision's award, at both ends.
-- A reviewer may review a decision that they recorded, or whose appeal they recorded.
+- A reviewer may review a decision that they recorded, or whose appeal or correction they recorded.
 - An award has up to 1,200 months, and a decision up to 200 grounds. A case holds up to 50,000
-  months of awards and of grounds together. A title has up to 200 characters, and a reason 4,000.
+  months of awards and of current grounds together, and a month counts for each ground that names
+  it. A title has up to 200 characters, and a reason 4,000.
 - Many reviews at once in a very large case may be turned away with 500 or 503, and should be sent
   again.
