@@ -1,16 +1,32 @@
 // One case as the rules see it, month by month.
 import ./grounds { AwardMonth, Link }
+import ./ordering { Circle, Places, Reliances }
 
 pub type Casefile {
   pub readonly kroner: Map<AwardMonth, Int>,
   pub readonly links: List<Link>,
   // The months that relied on one that has changed, and haven't been reviewed since.
   pub readonly reopened: Set<AwardMonth>,
+  // These leave out a decision with no link or reopened month, which can't affect the others'
+  // order.
+  reliances: Reliances,
+  pub readonly places: Places,
 }
+  claim are_reliances_of(@reliances, @links)
+  claim ordering.has_lowest_first(@reliances, @places)
+  claim every month in @reopened { @places.has(month.decision_id) }
+  // So the links form no circle.
+  claim every link in @links {
+    ordering.precedes(@places, link.source.decision_id, link.target.decision_id)
+  }
   // So the links into a month come before the links out of it, and one pass can follow them all.
   claim every later in 0..@links.size {
     every earlier in 0..later {
-      @links[earlier].target.decision_id <= @links[later].target.decision_id
+      not ordering.precedes(
+        @places,
+        @links[later].target.decision_id,
+        @links[earlier].target.decision_id,
+      )
     }
   }
 
@@ -18,16 +34,65 @@ pub fn Casefile.new(
   take kroner: Map<AwardMonth, Int>,
   links: [Link],
   take reopened: Set<AwardMonth>,
-) -> Casefile {
-  claim result.kroner == kroner and result.reopened == reopened
-  claim every link: Link { result.links.has(link) == links.has(link) }
+) -> Casefile fails Circle {
+  claim if succeeds { result.kroner == kroner and result.reopened == reopened }
+  claim if succeeds {
+    every link: Link { result.links.has(link) == links.has(link) }
+  }
 
-  Casefile { kroner, links: links.sorted_by(link => link.target.decision_id), reopened }
+  claim if fails Circle(circle) { is_circle(circle.ids, links) }
+
+  reliances = reliances_of(reopened.map(month => month.decision_id), links)
+  places = ordering.places_of(reliances)
+  in_order = links.sorted_by(link => places[link.target.decision_id])
+  Casefile { kroner, links: in_order, reopened, reliances, places }
+}
+
+// Each of these decisions relies on one of them, in any month.
+pub spec fn is_circle(ids: [Int], links: [Link]) -> Bool {
+  not ids.is_empty() and every id in ids {
+    any link in links {
+      link.target.decision_id == id and ids.has(link.source.decision_id)
+    }
+  }
+}
+
+spec fn are_reliances_of(reliances: Reliances, links: [Link]) -> Bool {
+  every id: Int {
+    every ground: Int {
+      ordering.has_pair(reliances, id, ground) == any link in links {
+        link.target.decision_id == id and link.source.decision_id == ground
+      }
+    }
+  }
+}
+
+// It has an entry for each of these ids, and for both ends of each link.
+fn reliances_of(ids: [Int], links: [Link]) -> Reliances {
+  claim are_reliances_of(result, links)
+  claim every id in ids { result.has(id) }
+  claim every link in links { result.has(link.source.decision_id) }
+
+  var reliances = Map.of(ids, id => (id, Set<Int>()))
+  for at, link in links {
+    invariant are_reliances_of(reliances, links[..at])
+    invariant every id in ids { reliances.has(id) }
+    invariant every done in links[..at] { reliances.has(done.source.decision_id) }
+
+    _ = reliances.get_or_insert(link.source.decision_id, Set())
+    reliances.get_or_insert(link.target.decision_id, Set()).add(link.source.decision_id)
+  }
+
+  reliances
+}
+
+pub spec fn Casefile.precedes(self, first_id: Int, second_id: Int) -> Bool {
+  ordering.precedes(@places, first_id, second_id)
 }
 
 // A review may still change a month that's reopened, or that relied on one through any chain.
 pub spec fn Casefile.is_unsettled(self, month: AwardMonth) -> Bool {
-  decreases month.decision_id - Int.min_value()
+  decreases @places.get(month.decision_id) else 0
 
   @reopened.has(month) or any link in @links { link.target == month and @is_unsettled(link.source) }
 }

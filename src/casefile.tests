@@ -14,3 +14,8 @@ test "a reopened month is followed down every branch" {
     link((3, 2), (4, 3)),
   ])
 }
+
+test "no decision relies on itself, whichever months are linked" {
+  expect Casefile(Map(), [link((2, 1), (2, 2))], Set()) fails Circle { .. }
+  expect Casefile(Map(), [link((1, 1), (2, 1)), link((2, 2), (1, 3))], Set()) fails Circle { .. }
+}

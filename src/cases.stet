@@ -130,5 +130,5 @@ fn as_casefile(awards: [AwardRow], relied_on: [GroundRow], reopened: [AwardMonth
     each.ground.links_to(each.dependent_id) else panic("a ground is checked before it's saved")
   })
 
-  Casefile(kroner, links, Set.of(reopened))
+  Casefile(kroner, links, Set.of(reopened)) catch _ { panic("saved grounds form no circle") }
 }

@@ -107,7 +107,7 @@ pub fn of_review(case: Casefile, decision_id: Int, verdict: Verdict) -> Effect {
   // Nobody's settled month is disturbed by a review, so work that's finished stays finished.
   claim if succeeds {
     (every month in result.reopened {
-      case.is_unsettled(month) and month.decision_id > decision_id
+      case.is_unsettled(month) and case.precedes(decision_id, month.decision_id)
     }) and every month, _ in result.changes { case.is_unsettled(AwardMonth { decision_id, month }) }
   }
 

@@ -6,13 +6,12 @@ import time { YearMonth }
 // One month of one decision.
 pub data AwardMonth is Row { decision_id: Int, month: YearMonth }
 
-// `target` relied on `source`. Ids rise as decisions are recorded, so links can't form a circle.
+// `target` relied on `source`.
 pub data Link { source: AwardMonth, target: AwardMonth }
-  where source.decision_id < target.decision_id
 
 pub type Lag = Int where it >= 0
 
-// Some months of an earlier decision. Each was relied on for the month that's `lag` months later.
+// Some months of another decision. Each was relied on for the month that's `lag` months later.
 pub data Ground is Json { decision_id: Int, from: YearMonth, through: YearMonth, lag: Lag = 0 }
 
 pub Ground is Row {
@@ -34,15 +33,14 @@ spec fn Ground.fits_calendar(self) -> Bool {
   @from > @through or @lag <= @through.months_until(calendar_end)
 }
 
-// Returns a link for each of the ground's months. Returns none if the ground isn't earlier than the
-// decision that relies on it, or if the lag leads past the end of the calendar.
+// Returns a link for each of the ground's months. Returns none if the lag leads past the end of
+// the calendar.
 pub fn Ground.links_to(self, dependent_id: Int) -> List<Link>? {
-  claim (result is not none) == (@decision_id < dependent_id and @fits_calendar())
+  claim (result is not none) == @fits_calendar()
   claim if result is some(links) {
     every link: Link { links.has(link) == @describes(dependent_id, link) }
   }
 
-  if @decision_id >= dependent_id { return none }
   var links = List<Link>()
   for offset in 0..@from.months_until(@through) + 1 {
     invariant offset == 0 or offset - 1 + @lag <= @from.months_until(calendar_end)

@@ -6,8 +6,8 @@ test "a lag carries over into the next year" {
   expect ground(1, 10, 11, lag: 2).links_to(2) == [link((1, 10), (2, 12)), link((1, 11), (2, 13))]
 }
 
-test "a decision can't rely on itself or on a later one" {
-  expect ground(each(2, 3), 1, 1).links_to(2) is none
+test "a decision may rely on a later one" {
+  expect ground(3, 1, 1).links_to(2) == [link((3, 1), (2, 1))]
 }
 
 test "a lag can't lead past the year 9999" {

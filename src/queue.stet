@@ -15,7 +15,9 @@ pub fn Item.is_ready(self) -> Bool { @waiting.is_empty() }
 // Returns the decisions that have unsettled months, each after all that it relied on.
 pub fn items(case: Casefile) -> List<Item> {
   claim every later in 0..result.size {
-    every earlier in 0..later { result[earlier].decision_id < result[later].decision_id }
+    every earlier in 0..later {
+      case.precedes(result[earlier].decision_id, result[later].decision_id)
+    }
   }
 
   // It has exactly the unsettled months.
@@ -36,7 +38,7 @@ pub fn items(case: Casefile) -> List<Item> {
 
   reopened = reopened_by_decision(case)
   waiting = waiting_by_decision(case)
-  ids = Set.of(reopened.keys() + waiting.keys()).keys().sorted()
+  ids = Set.of(reopened.keys() + waiting.keys()).keys().sorted_by(id => case.places[id])
   prove every id: Int { ids.has(id) == (reopened.has(id) or waiting.has(id)) }
   queue = ids.map(decision_id => Item {
     decision_id,
@@ -64,7 +66,7 @@ pub fn items(case: Casefile) -> List<Item> {
     ids.has(queue[0].waiting[0].source.decision_id)
   }
 
-  prove every id in ids { ids[0] <= id }
+  prove every id in ids { not case.precedes(id, ids[0]) }
   queue
 }
 

@@ -59,7 +59,9 @@ spec fn Worklist.is_queue_of(self, case: Casefile) -> Bool {
       }
     })
     and (every later in 0..@items.size {
-      every earlier in 0..later { @items[earlier].decision_id < @items[later].decision_id }
+      every earlier in 0..later {
+        case.precedes(@items[earlier].decision_id, @items[later].decision_id)
+      }
     })
     and if @items.first() is some(first) { first.status is :ready }
 }
