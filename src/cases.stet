@@ -92,8 +92,9 @@ pub fn load(edit tx: Tx, id: Int) -> Casefile {
     where case_id = {id}
     """)
   relied_on = tx.all<GroundRow>("""
-    select ground.* from {access.grounds()} join {access.decisions()} on decision.id = dependent_id
-    where case_id = {id}
+    select * from {access.grounds()}
+    where removed_by is null and dependent_id = any(array(
+      select decision.id from {access.decisions()} where decision.case_id = {id}))
     """)
 
   // With a join, Postgres might start from the reopened months of all cases.

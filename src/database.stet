@@ -2,6 +2,7 @@
 import server/db
 import server/db_rules
 import server/idempotency_sql
+import ./correction_triggers
 import ./triggers
 
 pub type Migrations {}
@@ -115,6 +116,7 @@ pub Migrations is db.Schema {
     db.step("add_decision_version", "alter table decision add version bigint not null default 1"),
 
     // Grounds and reopened months stay as they were recorded, though such a month is settled once.
+    // A later step lets a correction mark a ground as removed.
     db_rules.on_update(
       "decision_stays_as_recorded",
       "decision",
@@ -166,5 +168,52 @@ pub Migrations is db.Schema {
         on award_change (decision_id, month, ruling_id)
         """,
     ),
+
+    // A correction marks the grounds that it replaces, and they stay as its record. An older build
+    // would take them for current ones, so it must not start.
+    db.step(
+      "add_ground_corrections",
+      """
+        alter table ground
+        add added_by bigint,
+        add removed_by bigint,
+        add constraint ground_is_added_by_own_ruling
+          foreign key (dependent_id, added_by) references ruling (decision_id, id) not valid,
+        add constraint ground_is_removed_by_own_ruling
+          foreign key (dependent_id, removed_by) references ruling (decision_id, id) not valid,
+        add constraint first_ground_is_earlier
+          check (ground_id < dependent_id or added_by is not null) not valid,
+        drop constraint ground_is_earlier
+        """,
+    ).block_rollback(),
+    db.step(
+      "validate_ground_corrections",
+      """
+        alter table ground
+        validate constraint ground_is_added_by_own_ruling,
+        validate constraint ground_is_removed_by_own_ruling,
+        validate constraint first_ground_is_earlier
+        """,
+    ),
+    db.step(
+      "index_ground_by_removal",
+      "create index concurrently if not exists ground_by_removal on ground (dependent_id, removed_by)",
+    ),
+    db.step("drop_ground_by_dependent", "drop index concurrently if exists ground_by_dependent"),
+    db.step("create_correction_helpers", correction_triggers.helpers),
+    db.step("verify_each_removal", correction_triggers.each_removal),
+    db.step("verify_corrected_grounds", correction_triggers.each_ground),
+    db.step("verify_rulings_by_current_grounds", correction_triggers.each_ruling),
+    db_rules.on_update(
+      "ground_is_only_removed",
+      "ground",
+      """
+        new.id = old.id and new.dependent_id = old.dependent_id and new.ground_id = old.ground_id
+        and new.first_month = old.first_month and new.last_month = old.last_month
+        and new.lag = old.lag and new.added_by is not distinct from old.added_by
+        and old.removed_by is null and new.removed_by > coalesce(old.added_by, 0)
+        """,
+    ),
+    db_rules.drop("ground_is_final"),
   ]
 }

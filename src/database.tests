@@ -85,6 +85,8 @@ data ByHand {
   settled: List<Int> = [],
   new_versions: List<Int>,  // Decisions.
   under_old_ruling: Int? = none,
+  removes_grounds: Bool = false,
+  added_grounds: List<Ground> = [],
 }
 
 // Returns the ruling's id.
@@ -99,6 +101,20 @@ fn ByHand.write(self, edit tx: db.Tx) -> Int {
     select {id}, award.decision_id, award.month, award.kroner, award.kroner + 1 from {access.awards()}
     where award.decision_id = {@decision_id} and award.month = any({@changed.map(month)})
     """)
+
+  if @removes_grounds {
+    tx.execute("""
+      update {access.grounds()} set removed_by = {id}
+      where dependent_id = {@decision_id} and removed_by is null
+      """)
+  }
+
+  for each in @added_grounds {
+    tx.execute("""
+      insert into {access.grounds()} (dependent_id, ground_id, first_month, last_month, lag, added_by)
+      values ({@decision_id}, {each.decision_id}, {each.from}, {each.through}, {each.lag}, {id})
+      """)
+  }
 
   for (later_id, number) in @reopened {
     tx.execute("""
@@ -127,10 +143,8 @@ fn ByHand.expect_refusal(self, rule: Str) {
   }
 }
 
-fn ByHand.save(self) {
-  with db.Pool = db.new_pool(), db.Db = test_db.of_scene() {
-    db.transaction(tx => _ = @write(edit tx))
-  }
+fn ByHand.save(self) -> ignorable Int {
+  with db.Pool = db.new_pool(), db.Db = test_db.of_scene() { db.transaction(tx => @write(edit tx)) }
 }
 
 // Ruling 1 changes the pension's months 3 and 4, which reopens the supplement's months 4 and 5.
@@ -190,7 +204,7 @@ test "the database keeps a decision's grounds, and its case, as they were record
   after_an_appeal(desk => {
     other_case = desk.with_new_case().case_id
     expect_refusal_of("ground_is_kept", "delete from {access.grounds()}")
-    expect_refusal_of("ground_is_final", "update {access.grounds()} set lag = 0")
+    expect_refusal_of("only_a_new_correction_removes", "update {access.grounds()} set lag = 0")
     expect_refusal_of(
       "decision_stays_as_recorded",
       "update {access.decisions()} set case_id = {other_case} where id = {deduction}",
@@ -472,5 +486,92 @@ test "the database stores no token for the first admin" {
     }
 
     panic("the write was saved")
+  })
+}
+
+fn correction(decision_id: Int, added_grounds: [Ground]) -> ByHand {
+  ByHand {
+    decision_id,
+    kind: "corrected",
+    new_versions: [decision_id],
+    removes_grounds: true,
+    added_grounds,
+  }
+}
+
+test "the database lets only a new correction remove a ground, or add one to an old decision" {
+  after_an_appeal(desk => {
+    june = ground(pension, 6, 6)
+    ByHand { ..confirmation(), removes_grounds: true }.expect_refusal(
+      "only_a_new_correction_removes"
+    )
+    ByHand { ..confirmation(), added_grounds: [june] }.expect_refusal(
+      "ground_comes_with_its_correction"
+    )
+    correction(supplement, [ground(pension, 1, 1)])
+      .expect_refusal("ground_links_months_in_its_case")
+
+    old_id = correction(supplement, [june]).save()
+    again = ByHand { ..correction(supplement, [june]), under_old_ruling: old_id }
+    again.expect_refusal("only_a_new_correction_removes")
+    ByHand { ..again, removes_grounds: false }.expect_refusal("ground_comes_with_its_correction")
+    expect desk.grounds(supplement) == [june]
+  })
+}
+
+test "the database lets no correction edit a ground, or alter the record of a correction" {
+  after_an_appeal(_ => {
+    old_id = correction(supplement, [ground(pension, 6, 6)]).save()
+    next = correction(supplement, [ground(pension, 7, 7)])
+    with db.Pool = db.new_pool(), db.Db = test_db.of_scene() {
+      expect_refusal("ground_is_only_removed", tx => {
+        id = ByHand { ..next, removes_grounds: false }.write(edit tx)
+        tx.execute(
+          "update {access.grounds()} set lag = 1, removed_by = {id} where added_by = {old_id}"
+        )
+      })
+
+      expect_refusal("ground_is_only_removed", tx => {
+        id = next.write(edit tx)
+        tx.execute("update {access.grounds()} set removed_by = {id} where removed_by = {old_id}")
+      })
+
+      expect_refusal("ground_is_only_removed", tx => {
+        id = next.write(edit tx)
+        tx.execute("update {access.grounds()} set removed_by = {id} where added_by = {id}")
+      })
+
+      expect_refusal("ground_comes_with_its_correction", tx => {
+        id = next.write(edit tx)
+        tx.execute("""
+          insert into {access.grounds()}
+            (dependent_id, ground_id, first_month, last_month, lag, added_by, removed_by)
+          values ({supplement}, {pension}, '2026-08', '2026-08', 0, {id}, {old_id})
+          """)
+      })
+    }
+  })
+}
+
+test "the database takes no correction that alters an amount, settles a month or keeps a version" {
+  after_an_appeal(_ => {
+    whole = correction(supplement, [])
+    ByHand { ..whole, changed: [4], awarded: [4] }.expect_refusal("correction_changes_no_amount")
+    ByHand { ..whole, settled: [4, 5] }.expect_refusal("only_a_new_review_settles")
+    ByHand { ..whole, new_versions: [] }.expect_refusal("version_counts_the_rulings")
+    whole.save()
+  })
+}
+
+test "the database has a ruling neither wait for a removed ground nor reopen along it" {
+  after_an_appeal(desk => {
+    below = desk.record([rate(4, 15, 50)], [ground(deduction, 4, 15)])
+    _ = desk.appeal(deduction, [rate(15, 15, 0)])
+
+    // The deduction still relies on the supplement, but not on its reopened months.
+    correction(deduction, [ground(supplement, 9, 9)]).save()
+    expect desk.confirm(below).status() == 201
+    amendment().expect_refusal("ruling_reopens_the_linked_months")
+    expect desk.amend(supplement, [rate(4, 4, 0)]).json_at("reopened") == "[]"
   })
 }

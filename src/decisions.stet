@@ -188,7 +188,7 @@ fn show_decision(_: SignedIn<Text>, edit tx: Tx, id: Int) -> FullDecision {
     award: periods.as_rates(Map.of(award, each => (each.month, each.kroner))),
     set_by_appeal: group_by_appeal(load_set_by_appeal(edit tx, id)),
     grounds: tx.all<Ground>(
-      "select * from {access.grounds()} where dependent_id = {id} order by id"
+      "select * from {access.grounds()} where dependent_id = {id} and removed_by is null order by id"
     ),
   }
 }

@@ -73,6 +73,10 @@ pub fn Desk.award(self, id: Int) -> List<Rate> {
   json.decode<List<Rate>>(@caseworker.get("/decisions/{id}").json_at("award"))
 }
 
+pub fn Desk.grounds(self, id: Int) -> List<Ground> {
+  json.decode<List<Ground>>(@caseworker.get("/decisions/{id}").json_at("grounds"))
+}
+
 pub fn Desk.set_by_appeal(self, id: Int) -> List<(Int, List<Period>)> {
   json.decode<List<SetByAppeal>>(@caseworker.get("/decisions/{id}").json_at("set_by_appeal"))
     .map(each => (each.ruling_id, each.months))

@@ -58,7 +58,7 @@ pub const parents_are_new: Sql = """
   """
 
 // A case is loaded by itself, so a link to another case or to a missing month would lose a change.
-// This runs just before the commit.
+// This runs just before the commit. correction_triggers.stet has since replaced its function.
 pub const each_ground: Sql = """
   create function verify_ground() returns trigger language plpgsql
   set enable_seqscan = off set jit = off set plan_cache_mode = force_generic_plan as $$
@@ -87,6 +87,7 @@ pub const each_ground: Sql = """
   """
 
 // A ruling does all that it should, and no more. This runs just before the commit.
+// correction_triggers.stet has since replaced its function.
 pub const each_ruling: Sql = """
   create function verify_ruling() returns trigger language plpgsql
   set enable_seqscan = off set jit = off set plan_cache_mode = force_generic_plan as $$
