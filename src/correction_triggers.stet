@@ -1,5 +1,4 @@
-// The triggers that came or changed with corrections. What triggers.stet says of its own holds
-// here.
+// The triggers that came or changed with corrections. triggers.stet says how they're written.
 
 import sql
 
@@ -141,4 +140,38 @@ pub const each_ruling: Sql = """
         and settled_by is null));
     return null;
   end $$
+  """
+
+// What verify_ruling leaves out of a correction. This runs just before the commit.
+pub const each_correction: Sql = """
+  create function verify_correction() returns trigger language plpgsql
+  set enable_seqscan = off set jit = off set plan_cache_mode = force_generic_plan as $$
+  begin
+    -- So the grounds that it removed and added are the whole lists before and after.
+    perform require('correction_replaces_every_ground', not exists (
+      select 1 from ground where dependent_id = new.decision_id and removed_by is null
+        and added_by is distinct from new.id));
+
+    -- Only a correction can close a circle, since a new decision relies on earlier ones.
+    perform require('grounds_form_no_circle',
+      new.decision_id <> all(decisions_above(new.decision_id)));
+
+    -- A month of an award has a `ruling_id` once any ruling has changed it.
+    perform require('correction_reopens_the_added_links', array(
+      select (decision_id, month_number(month)) from reopening where ruling_id = new.id
+      order by decision_id, month_number(month)
+    ) = array(
+      select (new.decision_id, later) from (
+        select month_number(month) + lag as later from ground, lateral (
+          select month from award
+          where decision_id = ground_id and month between first_month and last_month
+            and ruling_id is not null offset 0) changed
+        where dependent_id = new.decision_id and (removed_by is null or removed_by = new.id)
+        group by ground_id, month, lag having every(removed_by is null)) added
+      group by later order by later));
+    return null;
+  end $$;
+
+  create constraint trigger verify_correction after insert on ruling
+  initially deferred for each row when (new.kind = 'corrected') execute function verify_correction()
   """

@@ -215,5 +215,6 @@ pub Migrations is db.Schema {
         """,
     ),
     db_rules.drop("ground_is_final"),
+    db.step("verify_each_correction", correction_triggers.each_correction),
   ]
 }

@@ -575,3 +575,52 @@ test "the database has a ruling neither wait for a removed ground nor reopen alo
     expect desk.amend(supplement, [rate(4, 4, 0)]).json_at("reopened") == "[]"
   })
 }
+
+test "the database takes a correction only if it replaces the whole list" {
+  after_an_appeal(_ => {
+    partial = ByHand { ..correction(supplement, [ground(pension, 6, 6)]), removes_grounds: false }
+    partial.expect_refusal("correction_replaces_every_ground")
+  })
+}
+
+test "the database takes a correction only if it reopens exactly its added links to changed months" {
+  after_an_appeal(desk => {
+    // The first ground's links are kept. Of the second's, only April's is to a changed month.
+    whole = correction(supplement, [ground(pension, 3, 4, lag: 1), ground(pension, 4, 6)])
+    wrong: List<List<(Int, Int)>> = [
+      [],
+      [(supplement, 4), (supplement, 5)],
+      [(supplement, 4), (supplement, 6)],
+      [(deduction, 4)],
+    ]
+    for reopened in wrong {
+      ByHand { ..whole, reopened }.expect_refusal("correction_reopens_the_added_links")
+    }
+
+    ByHand { ..whole, reopened: [(supplement, 4)] }.save()
+    expect desk.version(supplement) == 3
+  })
+}
+
+test "the database takes no circle of current grounds, whichever months they link" {
+  after_an_appeal(_ => {
+    for id in [pension, supplement, deduction] {
+      correction(pension, [ground(id, 8, 8, lag: 1)]).expect_refusal("grounds_form_no_circle")
+    }
+
+    correction(supplement, []).save()
+    correction(pension, [ground(deduction, 8, 8, lag: 1)]).save()
+  })
+}
+
+test "the database has a review wait for a ground that was recorded later" {
+  after_an_appeal(desk => {
+    later = desk.record([rate(1, 12, 50)], [ground(pension, 1, 12)])
+    _ = desk.appeal(pension, [rate(3, 3, 0)])
+    correction(supplement, [ground(later, 3, 3)]).save()
+
+    confirmation().expect_refusal("review_waits_for_its_grounds")
+    expect desk.confirm(later).status() == 201
+    confirmation().save()
+  })
+}
