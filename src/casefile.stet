@@ -57,6 +57,16 @@ pub spec fn is_circle(ids: [Int], links: [Link]) -> Bool {
   }
 }
 
+pub fn check_for_circle(links: [Link]) fails Circle {
+  claim if succeeds {
+    every ids: List<Int> { not is_circle(ids, links) }
+  }
+
+  claim if fails Circle(circle) { is_circle(circle.ids, links) }
+
+  _ = ordering.places_of(reliances_of([], links))
+}
+
 spec fn are_reliances_of(reliances: Reliances, links: [Link]) -> Bool {
   every id: Int {
     every ground: Int {

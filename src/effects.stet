@@ -2,14 +2,14 @@
 import sql
 import time { YearMonth }
 import ./casefile { Casefile }
-import ./grounds { AwardMonth }
+import ./grounds { AwardMonth, Ground, Link }
 
 pub data Change is sql.Row { before: Int, after: Int }
 
 pub data Effect {
   // The months of the decision that's ruled on whose amounts change.
   changes: Map<YearMonth, Change>,
-  // The months of later decisions that relied on those.
+  // The months that relied on those, or that a correction has linked to earlier changes.
   reopened: Set<AwardMonth>,
 }
 
@@ -20,6 +20,8 @@ pub type Refusal =
   | not_reopened
   | month_not_reopened
   | wrong_overrides
+  | circular_grounds
+  | same_links
 
 spec fn is_changed(
   case: Casefile,
@@ -141,4 +143,72 @@ pub fn Effect.check_overrides(self, set_by_appeal: Map<YearMonth, Int>, named: [
 
   overridden = @changes.keys().filter_map(month => set_by_appeal.get(month))
   if Set.of(named) != Set.of(overridden) { fail Refusal.wrong_overrides }
+}
+
+// The case has this link once the decision's grounds are replaced by `relied_on`.
+spec fn is_linked_after(case: Casefile, decision_id: Int, relied_on: [Ground], link: Link) -> Bool {
+  grounds.describe(relied_on, decision_id, link)
+    or (link.target.decision_id != decision_id and case.links.has(link))
+}
+
+spec fn changes_links(case: Casefile, decision_id: Int, relied_on: [Ground]) -> Bool {
+  any link: Link {
+    is_linked_after(case, decision_id, relied_on, link) != case.links.has(link)
+  }
+}
+
+// There would be some decisions that each relied on one of them.
+spec fn closes_circle(case: Casefile, decision_id: Int, relied_on: [Ground]) -> Bool {
+  any ids: List<Int> {
+    not ids.is_empty() and every id in ids {
+      any link: Link {
+        is_linked_after(case, decision_id, relied_on, link)
+          and link.target.decision_id == id
+          and ids.has(link.source.decision_id)
+      }
+    }
+  }
+}
+
+// The effect of replacing a decision's grounds. `changed` has those of the new grounds' months that
+// any ruling has ever changed.
+pub fn of_correction(
+  case: Casefile,
+  decision_id: Int,
+  relied_on: [Ground],
+  changed: Set<AwardMonth>,
+) -> Effect {
+  claim (fails :circular_grounds) == closes_circle(case, decision_id, relied_on)
+  claim succeeds
+    == (changes_links(case, decision_id, relied_on)
+      and not closes_circle(case, decision_id, relied_on))
+  claim if succeeds { result.changes.is_empty() }
+  claim if succeeds {
+    every month: AwardMonth {
+      result.reopened.has(month) == any link: Link {
+        link.target == month
+          and grounds.describe(relied_on, decision_id, link)
+          and not case.links.has(link)
+          and changed.has(link.source)
+      }
+    }
+  }
+
+  // No month comes to rely on a changed one unnoticed, and no other decision is disturbed.
+  claim if succeeds {
+    (every link: Link {
+      if is_linked_after(case, decision_id, relied_on, link) and changed.has(link.source) {
+        case.links.has(link) or result.reopened.has(link.target)
+      }
+    }) and every month in result.reopened { month.decision_id == decision_id }
+  }
+
+  links = grounds.links_of(relied_on, decision_id)
+  all_links = case.links.filter(link => link.target.decision_id != decision_id) + links
+  casefile.check_for_circle(all_links) catch _ { fail Refusal.circular_grounds }
+
+  before = Set.of(case.links.filter(link => link.target.decision_id == decision_id))
+  if Set.of(links) == before { fail Refusal.same_links }
+  affected = links.filter(link => not before.has(link) and changed.has(link.source))
+  Effect { changes: Map(), reopened: Set.of(affected.map(link => link.target)) }
 }

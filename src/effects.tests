@@ -1,5 +1,5 @@
 import ./periods { by_month }
-import ./samples { award_month, diamond, month, rate }
+import ./samples { award_month, diamond, ground, month, rate }
 
 test "only a month whose amount differs reopens others, and only those that relied on it" {
   effect = of_new_amounts(diamond([]), 1, by_month([rate(1, 1, 150), rate(2, 3, 100)]))
@@ -33,4 +33,29 @@ test "a review is of reopened months, though it may repeat the amounts of others
   expect of_review(case, 3, :confirmed) fails :not_reopened
   expect of_review(case, 2, :amended(by_month([rate(1, 2, 50)]))) fails :month_not_reopened
   expect of_review(case, 2, :amended(by_month([rate(1, 1, 50), rate(2, 3, 100)]))).changes.size == 1
+}
+
+test "a correction reopens a month only for a link that it adds, to a month that has changed" {
+  // The second decision's first month keeps its link, its second loses one, and its third gains
+  // one.
+  relied_on = [ground(1, 1, 1), ground(3, 1, 2, lag: 1)]
+  changed = Set.of([award_month(1, 1), award_month(1, 2), award_month(3, 2)])
+  expect of_correction(diamond([]), 2, relied_on, changed)
+    == Effect { changes: Map(), reopened: Set.of([award_month(2, 3)]) }
+  expect of_correction(diamond([]), 2, [], changed).reopened.is_empty()
+}
+
+test "a correction has to change a link, however its grounds are split or repeated" {
+  relied_on = [ground(1, 2, 2), ground(1, 1, each(1, 2))]
+  expect of_correction(diamond([]), 2, relied_on, Set()) fails :same_links
+  expect of_correction(diamond([]), 1, [], Set()) fails :same_links
+}
+
+test "a correction closes no circle, even through months that aren't linked" {
+  expect of_correction(
+    diamond([]),
+    1,
+    [ground(each(1, 2, 4), 2, 2, lag: 1)],
+    Set(),
+  ) fails :circular_grounds
 }

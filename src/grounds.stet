@@ -58,3 +58,16 @@ pub fn Ground.links_to(self, dependent_id: Int) -> List<Link>? {
 
   links
 }
+
+pub spec fn describe(relied_on: [Ground], dependent_id: Int, link: Link) -> Bool {
+  any ground in relied_on { ground.describes(dependent_id, link) }
+}
+
+// Returns the links of grounds that have been checked. A link repeats if the grounds overlap.
+pub fn links_of(relied_on: [Ground], dependent_id: Int) -> List<Link> {
+  claim every link: Link { result.has(link) == describe(relied_on, dependent_id, link) }
+
+  relied_on.flat_map(
+    ground => ground.links_to(dependent_id) else panic("a ground leads to months of an award")
+  )
+}

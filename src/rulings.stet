@@ -135,6 +135,10 @@ fn as_error(refusal: Refusal) -> error.Error {
       "overrides has to name exactly the appeals that set the changed months",
       code: "wrong_overrides",
     )
+    :circular_grounds =>
+      error.conflict("the decision would rely on itself", code: "circular_grounds")
+    :same_links =>
+      error.conflict("the decision already relies on just those months", code: "nothing_changed")
   }
 }
 
