@@ -70,6 +70,7 @@ pub fn check_exists(edit tx: Tx, id: Int) { _ = error.found(tx.find<Case>(access
 const room_per_case = 50_000
 
 // Counts some more months and links toward the case's limit, and fails with 409 if they don't fit.
+// A negative count gives room back.
 pub fn use_room(edit tx: Tx, id: Int, count: Int) {
   used = error.found(
     tx.execute_one<Int>(

@@ -43,6 +43,19 @@ pub fn Decision.check_version(self, quoted: Int) {
   }
 }
 
+pub fn load_award(edit tx: Tx, id: Int) -> Map<YearMonth, Int> {
+  award = tx.all<AwardRow>("select * from {access.awards()} where decision_id = {id}")
+  Map.of(award, each => (each.month, each.kroner))
+}
+
+// Returns the months of these decisions that any ruling has changed, even if it's been put back.
+pub fn load_changed_months(edit tx: Tx, ids: [Int]) -> Set<AwardMonth> {
+  Set.of(tx.all<AwardMonth>("""
+    select decision_id, month from {access.awards()}
+    where decision_id = any({ids}) and ruling_id is not null
+    """))
+}
+
 data AppealedMonth is Row { month: YearMonth, ruling_id: Int }
 
 // Returns the months whose amounts were last changed by an appeal, each with that appeal's id.
@@ -73,10 +86,17 @@ data FullDecision is Json {
   grounds: List<Ground>,
 }
 
-// `version` is that of the earlier decision, as the caseworker read it.
+// `version` is that of the decision that's relied on, as the sender read it.
 pub data NewGround is Json { ground: format.Flat<Ground>, version: Int }
 
-type GroundList = List<NewGround> where it.size <= 200
+pub type GroundList = List<NewGround> where it.size <= 200
+
+pub spec fn were_current(quoted: [NewGround]) -> Bool {
+  any load_versions(_, _) returned current {
+    every each in quoted { current.get(each.ground.value.decision_id) == each.version }
+  }
+}
+
 data NewDecision is Json { title: Title, award: List<Rate>, grounds: GroundList = [] }
 
 fn record_decision(
@@ -85,11 +105,7 @@ fn record_decision(
   case_id: Int,
   new: NewDecision,
 ) -> Created<FullDecision> {
-  claim if succeeds {
-    any load_versions(_, _) returned current {
-      every each in new.grounds { current.get(each.ground.value.decision_id) == each.version }
-    }
-  }
+  claim if succeeds { were_current(new.grounds) }
 
   cases.check_exists(edit tx, case_id)
   award = periods.by_month(new.award)
@@ -113,9 +129,9 @@ fn record_decision(
   Created(show_decision(caller, edit tx, id))
 }
 
-// Fails with 400 unless each link leads from a month of an earlier decision in the case to a month
+// Fails with 400 unless each link leads from a month of a recorded decision in the case to a month
 // of `award`. Returns how many links there are.
-fn check_grounds(
+pub fn check_grounds(
   edit tx: Tx,
   case_id: Int,
   id: Int,
@@ -138,7 +154,7 @@ fn check_grounds(
     error.check(
       ground.from.through(ground.through)
         .all(month => decided.has(AwardMonth { decision_id: ground.decision_id, month })),
-      "grounds[{index}] has to name months of an earlier decision in this case",
+      "grounds[{index}] has to name months of a recorded decision in this case",
       code: "unknown_ground",
     )
 
@@ -158,7 +174,7 @@ fn outside_award(index: Int) -> error.Error {
 }
 
 // Fails with 409 unless each ground quotes its decision's current version.
-fn check_ground_versions(edit tx: Tx, quoted: [NewGround]) {
+pub fn check_ground_versions(edit tx: Tx, quoted: [NewGround]) {
   current = load_versions(edit tx, quoted.map(each => each.ground.value.decision_id))
   for index, each in quoted {
     if current.get(each.ground.value.decision_id) != each.version {
@@ -182,10 +198,9 @@ fn list_decisions(_: SignedIn<Text>, edit tx: Tx, case_id: Int, paging: Paging) 
 
 fn show_decision(_: SignedIn<Text>, edit tx: Tx, id: Int) -> FullDecision {
   decision = find(edit tx, id)
-  award = tx.all<AwardRow>("select * from {access.awards()} where decision_id = {id}")
   FullDecision {
     decision: format.Flat(decision),
-    award: periods.as_rates(Map.of(award, each => (each.month, each.kroner))),
+    award: periods.as_rates(load_award(edit tx, id)),
     set_by_appeal: group_by_appeal(load_set_by_appeal(edit tx, id)),
     grounds: tx.all<Ground>(
       "select * from {access.grounds()} where dependent_id = {id} and removed_by is null order by id"

@@ -10,7 +10,7 @@ import server/row_ids { Id }
 import server/verbs { Verbs }
 import ./access { Rulings }
 import ./cases { Paging }
-import ./grounds { AwardMonth }
+import ./grounds { AwardMonth, Ground }
 import ./periods { Period, Rate }
 
 pub fn add_routes(edit router: http.Router<Text>) {
@@ -18,7 +18,7 @@ pub fn add_routes(edit router: http.Router<Text>) {
   router.query("GET /rulings/:id", show_ruling)
 }
 
-pub type Kind = overturned | confirmed | amended
+pub type Kind = overturned | confirmed | amended | corrected
 pub Kind is Json
 pub Kind is Row
 
@@ -37,11 +37,14 @@ pub data Reopened is Json { decision_id: Int, months: List<Period> }
 pub data FullRuling is Json {
   ruling: format.Flat<Ruling>,
   settled: List<Period>,
-  follows: List<Int>,    // The rulings that had reopened the settled months.
+  // The rulings that had reopened the settled months, or changed those that a correction linked to.
+  follows: List<Int>,
   overrides: List<Int>,  // The appeals that had set the months which a review changed.
   before: List<Rate>,
   after: List<Rate>,
   reopened: List<Reopened>,
+  grounds_before: List<Ground> = [],
+  grounds_after: List<Ground> = [],
 }
 
 data ChangedMonth is Row { month: YearMonth, before: Int, after: Int }
@@ -59,7 +62,7 @@ pub fn load_ruling(edit tx: Tx, id: Int) -> FullRuling {
     "select * from {access.reopenings()} where ruling_id = {id} order by decision_id"
   )
 
-  FullRuling {
+  full = FullRuling {
     ruling: format.Flat(ruling),
     settled: periods.covering(settled.map(each => each.month)),
     follows: Set.of(settled.map(each => each.ruling_id)).keys().sorted(),
@@ -70,6 +73,41 @@ pub fn load_ruling(edit tx: Tx, id: Int) -> FullRuling {
       Reopened { decision_id, months: periods.covering(group.map(each => each.month)) }
     }),
   }
+
+  if ruling.kind is not :corrected { return full }
+  own = access.grounds().where("dependent_id = {ruling.decision_id}")
+  grounds_before = tx.all<Ground>("select * from {own} where removed_by = {id} order by id")
+  grounds_after = tx.all<Ground>("select * from {own} where added_by = {id} order by id")
+  linked = newly_linked(ruling.decision_id, grounds_before, grounds_after)
+  FullRuling {
+    ..full,
+    follows: load_earlier_changes(edit tx, id, linked),
+    grounds_before,
+    grounds_after,
+  }
+}
+
+// Returns the months that a correction's added links rely on.
+fn newly_linked(decision_id: Int, before: [Ground], after: [Ground]) -> List<AwardMonth> {
+  kept = Set.of(grounds.links_of(before, decision_id))
+  added = grounds.links_of(after, decision_id).filter(link => not kept.has(link))
+  Set.of(added.map(link => link.source)).keys()
+}
+
+// Returns the rulings that had changed any of these months. One that comes after the correction has
+// to see its grounds, and so has a higher id.
+fn load_earlier_changes(edit tx: Tx, correction_id: Int, months: [AwardMonth]) -> List<Int> {
+  // `offset 0` has each month look up its own changes.
+  tx.all<Int>("""
+    select distinct earlier.ruling_id
+    from unnest({months.map(each => each.decision_id)}::int8[], {months.map(each => each.month)}::text[])
+      linked (decision_id, month),
+    lateral (
+      select award_change.ruling_id from {access.award_changes()}
+      where award_change.decision_id = linked.decision_id and award_change.month = linked.month
+        and award_change.ruling_id < {correction_id} offset 0) earlier
+    order by 1
+    """)
 }
 
 // These aren't stored, but follow from the recorded changes, since a month's rulings have rising

@@ -29,19 +29,33 @@ claim before rulings.save(_, ruling, _) inside db.change { rulings.was_up_to_dat
 // A decision's months are settled only by a review of it that has just been saved.
 claim before rulings.settle(_, decision_id, review_id) inside db.change {
   any rulings.save(_, ruling, _) returned id {
-    id == review_id and ruling.decision_id == decision_id and ruling.kind is not :overturned
+    id == review_id and ruling.decision_id == decision_id and ruling.kind is :confirmed | :amended
   }
 }
 
 // A review has to settle months, so no route can get around record_review's claims.
 claim never uses rulings.settle except [rulings.record_review]
 
+// A decision's grounds are replaced only by a correction of it that has just been saved.
+claim before rulings.replace_grounds(_, decision_id, correction_id, relied_on) inside db.change {
+  rulings.were_accepted(decision_id, relied_on) and any rulings.save(_, ruling, _) returned id {
+    id == correction_id and ruling.decision_id == decision_id and ruling.kind is :corrected
+  }
+}
+
+// So no route can replace them without meeting record_correction's claims.
+claim never uses rulings.replace_grounds except [rulings.record_correction]
+
+claim never uses cases.use_room except [decisions.record_decision, rulings.record_correction]
+
 // Nothing else writes to the database.
 claim never uses Db.write except [
   accounts.add_account,
   accounts.replace_token,
   cases.open_case,
+  cases.use_room,
   decisions.record_decision,
+  rulings.replace_grounds,
   rulings.save,
   rulings.settle,
 ]

@@ -6,7 +6,7 @@ import server/scenarios { TestClient, anonymous }
 import server/test_db
 import ./comparison { Comparison }
 import ./office { Desk, admin, hire, test_keys, with_server, with_token }
-import ./samples { rate }
+import ./samples { ground, rate }
 
 with scenarios
 with Keys, KeyChecks = test_keys()
@@ -63,13 +63,14 @@ test "an upgrade ends a token that the first admin was issued, and no other" {
   })
 }
 
-// Leaves a case with one review done and another ready.
+// Leaves a case with one review and one correction done, and another review ready.
 fn set_up_office(name: Str) -> Customer {
   (caseworker, reviewer) = (hire("{name} caseworker", "caseworker"), hire(name, "reviewer"))
   desk = Desk { caseworker, reviewer, case_id: 0 }.with_new_case()
-  (pension, supplement, _) = desk.record_chain()
+  (pension, supplement, deduction) = desk.record_chain()
   _ = desk.appeal(pension, [rate(3, 5, 22_000)])
   _ = desk.amend(supplement, [rate(5, 5, 700)])
+  _ = desk.correct(deduction, [ground(pension, 4, 6)])
   Customer {
     people: [reviewer, caseworker],
     staff: [admin()],

@@ -123,6 +123,26 @@ pub fn Desk.amend(self, id: Int, award: [Rate], overrides: [Int] = []) -> Reply 
   @review(id, @version(id), "amended", award, overrides)
 }
 
+// A correction that has been written, and can be sent later or more than once.
+pub data Correction { id: Int, body: Text }
+
+pub fn Correction.new(id: Int, version: Int, relied_on: [NewGround]) -> Correction {
+  body = json.object().put("version", version).put("reason", "Glemt grunnlag")
+  Correction { id, body: body.put("grounds", relied_on).finish() }
+}
+
+pub fn Desk.draft_correction(self, id: Int, relied_on: [Ground]) -> Correction {
+  Correction(id, @version(id), relied_on.map(each => quoting(@version(each.decision_id), each)))
+}
+
+pub fn Desk.send_correction(self, correction: Correction) -> Reply {
+  @reviewer.post("/decisions/{correction.id}/corrections", correction.body)
+}
+
+pub fn Desk.correct(self, id: Int, relied_on: [Ground]) -> Reply {
+  @send_correction(@draft_correction(id, relied_on))
+}
+
 // Records a pension, a supplement that follows it a month later, and a deduction that follows the
 // supplement two months after that.
 pub fn Desk.record_chain(self) -> (Int, Int, Int) {

@@ -1,4 +1,4 @@
-// A ruling is a reviewer's recorded decision, and the only thing that alters an award.
+// A ruling is a reviewer's recorded decision. Nothing else alters an award or a decision's grounds.
 import error
 import json { Json }
 import sql { Row }
@@ -10,15 +10,16 @@ import server/verbs { Verbs }
 import ./access { Reviewer }
 import ./casefile { Casefile }
 import ./cases
-import ./decisions
+import ./decisions { GroundList }
 import ./effects { Change, Effect, Refusal, Verdict }
-import ./grounds { AwardMonth }
+import ./grounds { AwardMonth, Ground }
 import ./history { FullRuling, Kind }
 import ./periods { Rate }
 
 pub fn add_routes(edit router: http.Router<Text>) {
   router.change("POST /decisions/:id/appeals", record_appeal)
   router.change("POST /decisions/:id/reviews", record_review)
+  router.change("POST /decisions/:id/corrections", record_correction)
 }
 
 type Reason = Text
@@ -81,7 +82,9 @@ fn NewReview.verdict(self) -> Verdict {
 
 fn record_review(reviewer: Reviewer, edit tx: Tx, id: Int, new: NewReview) -> Created<FullRuling> {
   claim before save(_, saved, _) {
-    saved.decision_id == id and saved.reviewer_id == reviewer.id and saved.kind is not :overturned
+    saved.decision_id == id
+      and saved.reviewer_id == reviewer.id
+      and saved.kind is :confirmed | :amended
   }
 
   claim before save(_, _, _) { was_found_at(id, new.version) }
@@ -120,6 +123,61 @@ fn record_review(reviewer: Reviewer, edit tx: Tx, id: Int, new: NewReview) -> Cr
   Created(history.load_ruling(edit tx, ruling_id))
 }
 
+data NewCorrection is Json { version: Int, reason: Reason, grounds: GroundList }
+
+fn record_correction(
+  reviewer: Reviewer,
+  edit tx: Tx,
+  id: Int,
+  new: NewCorrection,
+) -> Created<FullRuling> {
+  claim before save(_, saved, _) {
+    saved.decision_id == id and saved.reviewer_id == reviewer.id and saved.kind is :corrected
+  }
+
+  claim before save(_, _, _) {
+    was_found_at(id, new.version) and decisions.were_current(new.grounds)
+  }
+
+  claim before effects.of_correction(_, _, given, changed) {
+    given == new.grounds.map(each => each.ground.value)
+      and any decisions.load_changed_months(_, ids) returned loaded {
+        identical(loaded, changed) and every ground in given { ids.has(ground.decision_id) }
+      }
+  }
+
+  claim if succeeds {
+    save.calls.size == 1 and replace_grounds(decision_id: id) called
+  }
+
+  decision = decisions.find(edit tx, id)
+  relied_on = new.grounds.map(each => each.ground.value)
+  award = decisions.load_award(edit tx, id)
+  link_count = decisions.check_grounds(edit tx, decision.case_id, id, award, relied_on)
+  decision.check_version(new.version)
+  decisions.check_ground_versions(edit tx, new.grounds)
+
+  case = cases.load(edit tx, decision.case_id)
+  changed = decisions.load_changed_months(edit tx, relied_on.map(ground => ground.decision_id))
+  effect = effects.of_correction(case, id, relied_on, changed) catch refusal {
+    fail as_error(refusal)
+  }
+
+  old_link_count = case.links.count(link => link.target.decision_id == id)
+  cases.use_room(edit tx, decision.case_id, link_count - old_link_count)
+
+  ruling = NewRuling {
+    decision_id: id,
+    kind: :corrected,
+    reason: new.reason,
+    reviewer_id: reviewer.id,
+  }
+
+  ruling_id = save(edit tx, ruling, effect)
+  replace_grounds(edit tx, id, ruling_id, relied_on)
+  Created(history.load_ruling(edit tx, ruling_id))
+}
+
 fn as_error(refusal: Refusal) -> error.Error {
   match refusal {
     :grounds_unsettled =>
@@ -148,17 +206,26 @@ data ReopeningRow is Row { ruling_id: Int, reopened: AwardMonth }
 
 // The effect is what the rules gave for this ruling, on its own case as that was loaded.
 pub spec fn was_decided(ruling: NewRuling, effect: Effect) -> Bool {
-  if ruling.kind is :overturned {
-    any effects.of_new_amounts(case, id, _) returned decided {
+  match ruling.kind {
+    :overturned => any effects.of_new_amounts(case, id, _) returned decided {
       id == ruling.decision_id and was_loaded_for(id, case) and identical(decided, effect)
     }
-  } else {
-    any effects.of_review(case, id, verdict) returned decided {
+    :confirmed | :amended => any effects.of_review(case, id, verdict) returned decided {
       id == ruling.decision_id
         and was_loaded_for(id, case)
         and identical(decided, effect)
         and (verdict is :confirmed) == (ruling.kind is :confirmed)
     }
+    :corrected => any effects.of_correction(case, id, _, _) returned decided {
+      id == ruling.decision_id and was_loaded_for(id, case) and identical(decided, effect)
+    }
+  }
+}
+
+// The rules took these grounds for this decision, on its own case as that was loaded.
+pub spec fn were_accepted(decision_id: Int, relied_on: [Ground]) -> Bool {
+  any effects.of_correction(case, id, given, _) returned _ {
+    id == decision_id and was_loaded_for(id, case) and given == relied_on
   }
 }
 
@@ -225,4 +292,21 @@ fn settle(edit tx: Tx, decision_id: Int, review_id: Int) {
     update {access.reopenings()} set settled_by = {review_id}
     where decision_id = {decision_id} and settled_by is null
     """)
+}
+
+data AddedGroundRow is Row { dependent_id: Int, ground: Ground, added_by: Int }
+
+fn replace_grounds(edit tx: Tx, decision_id: Int, correction_id: Int, relied_on: [Ground]) {
+  tx.execute("""
+    update {access.grounds()} set removed_by = {correction_id}
+    where dependent_id = {decision_id} and removed_by is null
+    """)
+
+  added = relied_on.map(ground => AddedGroundRow {
+    dependent_id: decision_id,
+    ground,
+    added_by: correction_id,
+  })
+
+  _ = tx.insert_all(access.grounds(), added)
 }
