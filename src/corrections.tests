@@ -1,6 +1,7 @@
 // Corrections, through the server. The decisions a to e are those of the ticket's cases.
 import json
 import keys
+import tasks
 import server/scenarios { Reply }
 import ./grounds { Ground }
 import ./history { Reopened }
@@ -212,5 +213,81 @@ test "a change counts each time it's linked, even if it was put back before the 
 
     expect desk.confirm(b).status() == 201 and desk.correct(b, []).status() == 201
     expect reopened(desk.correct(b, all_of(a))) == [(b, [period(3, 5)])]
+  })
+}
+
+test "of two corrections at once that would close a circle, only one is saved" {
+  with_server(() => {
+    desk = Desk()
+    a = record_year(desk, 20_000)
+    (d, b) = (record_year(desk, 50, all_of(a)), record_year(desk, 900))
+    c = record_year(desk, 100, all_of(b))
+    drafts = [desk.draft_correction(b, all_of(d)), desk.draft_correction(a, all_of(c))]
+
+    first = each(0, 1)
+    replies = tasks.map_index(2, turn => desk.send_correction(drafts[(first + turn) % 2]))
+    expect replies.count(reply => reply.status() == 201) == 1
+    expect replies.all(
+      reply => reply.status() == 201 or refusal(reply) == (409, "circular_grounds")
+    )
+  })
+}
+
+test "a correction that races with an appeal is either refused or reopened" {
+  with_server(() => {
+    desk = Desk()
+    (a, b) = (record_year(desk, 20_000), record_year(desk, 900))
+    correction = desk.draft_correction(b, all_of(a))
+    appeal = desk.draft_appeal(a, [rate(3, 5, 22_000)])
+
+    appeals_turn = each(0, 1)
+    replies = tasks.map_index(2, turn => {
+      if turn == appeals_turn { desk.send_appeal(appeal) } else { desk.send_correction(correction) }
+    })
+
+    expect replies[appeals_turn].status() == 201
+    corrected = replies[1 - appeals_turn]
+    if corrected.status() == 201 {
+      expect desk.queue() is [only] and only.decision_id == b and only.reopened == [period(3, 5)]
+    } else {
+      expect refusal(corrected) == (409, "stale") and desk.grounds(b).is_empty()
+    }
+  })
+}
+
+test "a retried correction is saved once and whole, whatever fails" {
+  set_time_limit(5m)
+  with_server(() => {
+    desk = Desk()
+    a = record_year(desk, 20_000)
+    b = record_year(desk, 900, [ground(a, 12, 12)])
+    _ = desk.appeal(a, [rate(3, 5, 22_000)])
+    retrying = Desk { ..desk, reviewer: desk.reviewer.with_header("idempotency-key", "k") }
+    correction = desk.draft_correction(b, all_of(a))
+
+    _ = simulate(() => retrying.send_correction(correction))
+    expect reopened(retrying.send_correction(correction)) == [(b, [period(3, 5)])]
+    expect desk.version(b) == 2 and desk.grounds(b) == all_of(a)
+    expect desk.queue() is [only] and only.reopened == [period(3, 5)] and only.reopened_by.size == 1
+  })
+}
+
+test "only the current grounds take up a case's room" {
+  with_server(() => {
+    desk = Desk()
+    base = desk.record([rate(1, 250, 100)])
+    full = List.filled(198, ground(base, 1, 250))
+    id = desk.record([rate(1, 250, 50)], full)
+
+    // Other refusals come first.
+    expect refusal(desk.correct(id, full + [ground(id, 1, 1)])) == (409, "circular_grounds")
+    expect refusal(desk.correct(id, full + [ground(base, 1, 1)])) == (409, "nothing_changed")
+    expect refusal(desk.correct(id, full + [ground(base, 1, 1, lag: 1)])) == (409, "case_full")
+    expect desk.version(id) == 1 and desk.grounds(id) == full
+
+    // This leaves room for just one month.
+    expect desk.correct(id, full[1..] + [ground(base, 1, 249, lag: 1)]).status() == 201
+    expect refusal(desk.try_record([rate(1, 2, 50)])) == (409, "case_full")
+    expect desk.try_record([rate(1, 1, 50)]).status() == 201
   })
 }

@@ -5,7 +5,7 @@ import server/test_db
 import ./database
 import ./main
 import ./office { Desk, test_keys, with_server }
-import ./samples { period, rate }
+import ./samples { ground, period, rate }
 
 with scenarios
 with Keys, keys.KeyChecks = test_keys()
@@ -86,5 +86,15 @@ test "after an upgrade, an old appeal protects its months" {
   with_old_rulings(desk => {
     expect desk.amend(2, [rate(3, 5, 0)]).text_at("code") == "wrong_overrides"
     expect desk.amend(2, [rate(3, 5, 0)], overrides: [2]).json_at("overrides") == "[2]"
+  })
+}
+
+test "after an upgrade, an old decision can be corrected, and old changes count" {
+  with_old_rulings(desk => {
+    correction = desk.correct(2, [ground(1, 3, 4, lag: 1)])
+    expect correction.json_at("grounds_before") == json.encode([ground(1, 3, 5)])
+    expect correction.json_at("follows") == "[1,5,7]"
+    expect correction.json_at("reopened.0.months") == json.encode([period(4, 5)])
+    expect desk.queue() is [only] and only.reopened_by == [7, 8] and only.version == 9
   })
 }
