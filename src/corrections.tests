@@ -2,7 +2,7 @@
 import json
 import keys
 import tasks
-import server/scenarios { Reply }
+import server/scenarios { Reply, wait }
 import ./grounds { Ground }
 import ./history { Reopened }
 import ./office { Correction, Desk, admin, test_keys, with_server }
@@ -240,8 +240,9 @@ test "a correction that races with an appeal is either refused or reopened" {
     correction = desk.draft_correction(b, all_of(a))
     appeal = desk.draft_appeal(a, [rate(3, 5, 22_000)])
 
-    appeals_turn = each(0, 1)
+    (appeals_turn, head_start) = (each(0, 1), each(0s, 1s))
     replies = tasks.map_index(2, turn => {
+      wait(head_start * turn)
       if turn == appeals_turn { desk.send_appeal(appeal) } else { desk.send_correction(correction) }
     })
 
