@@ -2,10 +2,11 @@
 import json
 import random { Rng }
 import server/scenarios { Reply }
-import ./decisions { SetByAppeal }
+import ./decisions { NewGround, SetByAppeal }
+import ./grounds { Ground }
 import ./history { Reopened }
 import ./model { Amounts, Model, ModelDecision, ModelRuling, Reliance }
-import ./office { Appeal, Desk, decision_body }
+import ./office { Appeal, Correction, Desk, decision_body }
 import ./periods { Period, Rate }
 import ./samples { ground, month, quoting, rate }
 
@@ -14,6 +15,7 @@ pub type Comparison {
   rng: Rng,
   model: Model = Model {},
   versions_read: Map<Int, Int> = Map(),
+  rulings_shown: List<Text> = [],
   pub readonly outcomes: Set<Text> = Set(),  // Each kind of ruling and of refusal that has come up.
 }
 
@@ -26,9 +28,10 @@ pub fn Comparison.new(seed: u64) -> Comparison {
 }
 
 pub fn Comparison.take_step(edit self) {
-  match @rng.below(10) {
+  match @rng.below(12) {
     0 => @record()
     1..=3 => @appeal()
+    4..=5 => @correct()
     else => @review()
   }
 
@@ -47,6 +50,12 @@ pub fn Comparison.compare_decisions(self) {
   for id, _ in @model.decisions { @compare_decision(id) }
 }
 
+pub fn Comparison.compare_old_rulings(self) {
+  for at, shown in @rulings_shown {
+    expect @desks[0].reviewer.get("/rulings/{at + 1}").body == shown
+  }
+}
+
 // ## Choosing what to do
 
 fn Comparison.ids(self, is_wanted: fn(ModelDecision) -> Bool) -> List<Int> {
@@ -59,9 +68,9 @@ fn Comparison.choose(edit self, usual: [Int], others: [Int]) -> Int {
   choices[@rng.below(choices.size)]
 }
 
-// Its months may run over a gap in the earlier award, or past its end.
-fn Comparison.some_reliance(edit self, earlier: [Int]) -> Reliance {
-  on = @choose(earlier, @model.decisions.keys())
+// Its months may run over a gap in the award, or past its end.
+fn Comparison.some_reliance(edit self, in_case: [Int]) -> Reliance {
+  on = @choose(in_case, @model.decisions.keys())
   months = @model.decisions[on].kroner.keys()
   from = months[@rng.below(months.size)]
   var through = from
@@ -104,6 +113,11 @@ fn Comparison.usually_read(edit self, id: Int) {
   }
 }
 
+fn Comparison.quote(edit self, relies: [Reliance]) -> List<NewGround> {
+  for each in relies { @usually_read(each.on) }
+  relies.map(each => quoting(@versions_read[each.on], as_ground(each)))
+}
+
 fn Comparison.record(edit self) {
   desk = @desks[@rng.below(@desks.size)]
   earlier = @ids(each => each.case_id == desk.case_id)
@@ -115,12 +129,7 @@ fn Comparison.record(edit self) {
   months = List.filled_by(@rng.between(1, 5), n => first + n) + linked.filter(_ => @rng.chance(0.9))
   new = ModelDecision { case_id: desk.case_id, kroner: @some_amounts(months), relies }
 
-  for each in relies { @usually_read(each.on) }
-  relied_on = relies.map(each => {
-    quoting(@versions_read[each.on], ground(each.on, each.from, each.through, each.lag))
-  })
-
-  reply = desk.send_decision(decision_body(as_award(new.kroner), relied_on))
+  reply = desk.send_decision(decision_body(as_award(new.kroner), @quote(relies)))
   @model.check_new(new) catch refused { return @compare_refusal("decision", reply, refused.codes) }
   @model.decisions[reply.int_at("id")] = new
   @versions_read[reply.int_at("id")] = reply.int_at("version")
@@ -155,6 +164,31 @@ fn Comparison.review(edit self) {
   @compare_ruling(reply, id, outcome, ruling)
 }
 
+// Keeps most of a decision's grounds, and adds some from anywhere in its case.
+fn Comparison.correct(edit self) {
+  id = @choose([], @model.decisions.keys())
+  decision = @model.decisions[id]
+  in_case = @ids(each => each.case_id == decision.case_id)
+  drawn = List.filled_by(@rng.between(0, 8), _ => @some_reliance(in_case))
+  fitting = drawn.filter(each => {
+    each.months().all(number => decision.kroner.has(number + each.lag))
+      and (each.on != id or @rng.chance(0.1))
+  })
+
+  added = if @rng.chance(0.15) { drawn } else { fitting }
+  relies = added + decision.relies.filter(_ => @rng.chance(0.7))
+  @usually_read(id)
+  relied_on = @quote(relies)
+  reply = @desks[0].send_correction(Correction(id, @versions_read[id], relied_on))
+  ruling = @model.correct(id, relies) catch refused {
+    return @compare_refusal("correction", reply, refused.codes)
+  }
+
+  @compare_ruling(reply, id, "corrected", ruling)
+  if not ruling.reopened.is_empty() { @outcomes.add("corrected and reopened") }
+  if relies.any(each => each.on > id) { @outcomes.add("corrected to a later ground") }
+}
+
 // ## Comparing
 
 fn Comparison.compare_refusal(edit self, request: Str, reply: Reply, codes: [Text]) {
@@ -172,13 +206,16 @@ fn Comparison.compare_ruling(edit self, reply: Reply, id: Int, kind: Str, ruling
   expect amounts_in(json.decode<List<Rate>>(reply.json_at("after"))) == ruling.after
   expect months_in(json.decode<List<Period>>(reply.json_at("settled")))
     == ruling.settled.keys().sorted()
-  expect reply.json_at("follows") == json.encode(rulings_in(ruling.settled))
+  expect reply.json_at("follows") == json.encode(ruling.follows.keys().sorted())
+  expect reply.json_at("grounds_before") == json.encode(ruling.relied_before.map(as_ground))
+  expect reply.json_at("grounds_after") == json.encode(ruling.relies_after.map(as_ground))
   expect reply.json_at("overrides") == json.encode(ruling.overrides.keys().sorted())
 
   reopened = json.decode<List<Reopened>>(reply.json_at("reopened"))
   expect reopened.flat_map(each => months_in(each.months).map(number => (each.decision_id, number)))
     == ruling.reopened.keys().sorted()
   @compare_decision(id)
+  @rulings_shown.push(reply.body)
   @outcomes.add(if ruling.overrides.is_empty() { "{kind}" } else { "{kind} over an appeal" })
 }
 
@@ -186,6 +223,7 @@ fn Comparison.compare_decision(self, id: Int) {
   shown = @desks[0].reviewer.get("/decisions/{id}")
   expect amounts_in(json.decode<List<Rate>>(shown.json_at("award"))) == @model.decisions[id].kroner
   expect shown.int_at("version") == @model.decisions[id].version
+  expect shown.json_at("grounds") == json.encode(@model.decisions[id].relies.map(as_ground))
 
   appeals = @model.decisions[id].set_by_appeal
   expect json.decode<List<SetByAppeal>>(shown.json_at("set_by_appeal"))
@@ -196,7 +234,7 @@ fn Comparison.compare_decision(self, id: Int) {
 
 fn Comparison.compare_queue(self, desk: Desk) {
   var entries = desk.queue()
-  for id in @ids(each => each.case_id == desk.case_id) {
+  for id in @model.in_order(desk.case_id) {
     decision = @model.decisions[id]
     unsettled = decision.kroner.keys().filter(number => @model.may_change(id, number)).sorted()
     if unsettled.is_empty() { continue }
@@ -217,6 +255,10 @@ fn sorted_once(ids: [Int]) -> List<Int> { Set.of(ids).keys().sorted() }
 
 fn rulings_in(reopened_by: Map<Int, List<Int>>) -> List<Int> {
   sorted_once(reopened_by.values().flat_map(rulings => rulings))
+}
+
+fn as_ground(reliance: Reliance) -> Ground {
+  ground(reliance.on, reliance.from, reliance.through, reliance.lag)
 }
 
 fn as_award(amounts: Amounts) -> List<Rate> {

@@ -94,25 +94,34 @@ fn compare_with_model(seed: u64, steps: Int) -> Comparison {
   var comparison = Comparison(seed)
   for _ in 0..steps { comparison.take_step() }
   comparison.compare_decisions()
+  comparison.compare_old_rulings()
   comparison
 }
 
 test "the server agrees with a plain model, through appeals that overlap" (seed: u64) {
   set_time_limit(10m)
-  with_server(() => _ = compare_with_model(seed, steps: 30))
+  with_server(() => _ = compare_with_model(seed, steps: 36))
 }
 
 // This also shows that the random work isn't just refused.
 test "a long run against the model meets every kind of ruling and refusal" {
   set_time_limit(5m)
   with_server(() => {
-    expect compare_with_model(seed: 1, steps: 400).outcomes.keys().sorted() == [
+    expect compare_with_model(seed: 1, steps: 480).outcomes.keys().sorted() == [
       "amended",
       "amended over an appeal",
       "appeal: nothing_changed",
       "appeal: stale",
       "appeal: unknown_month",
       "confirmed",
+      "corrected",
+      "corrected and reopened",
+      "corrected to a later ground",
+      "correction: circular_grounds",
+      "correction: nothing_changed",
+      "correction: outside_award",
+      "correction: stale",
+      "correction: unknown_ground",
       "decision: outside_award",
       "decision: stale",
       "decision: unknown_ground",

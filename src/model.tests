@@ -11,6 +11,7 @@ pub data ModelDecision {
   relies: List<Reliance>,
   reopened_by: Map<Int, List<Int>> = Map(),  // For each reopened month, the rulings that did it.
   set_by_appeal: Map<Int, Int> = Map(),  // For each month that an appeal changed last, that ruling.
+  changed_by: Map<Int, List<Int>> = Map(),  // For each month, every ruling that has changed it.
   version: Int = 1,
   has_unread_news: Bool = false,
 }
@@ -20,7 +21,10 @@ pub data ModelRuling {
   after: Amounts = Map(),
   reopened: Set<(Int, Int)> = Set(),  // Decisions and months.
   settled: Map<Int, List<Int>> = Map(),
+  follows: Set<Int> = Set(),
   overrides: Set<Int> = Set(),
+  relied_before: List<Reliance> = [],
+  relies_after: List<Reliance> = [],
 }
 
 // The code of every rule that a request breaks. The server may give any one of them.
@@ -41,7 +45,7 @@ pub fn Reliance.months(self) -> List<Int> { List.filled_by(@through - @from + 1,
 
 fn Reliance.feeds(self, month: Int) -> Bool { @from <= month - @lag <= @through }
 
-// The earlier decisions whose review could still affect this month.
+// The other decisions whose review could still affect this month.
 pub fn Model.waits_for(self, id: Int, month: Int) -> List<Int> {
   @decisions[id].relies
     .filter(reliance => reliance.feeds(month) and @may_change(reliance.on, month - reliance.lag))
@@ -106,7 +110,51 @@ pub fn Model.review(edit self, id: Int, amounts: Amounts, named: [Int]) -> Model
 
   @decisions[id].set_by_appeal.retain((month, _) => not changed.has(month))
   settled = replace(edit @decisions[id].reopened_by, Map())
-  ModelRuling { ..@rule(id, amounts), settled, overrides }
+  follows = Set.of(settled.values().flat_map(rulings => rulings))
+  ModelRuling { ..@rule(id, amounts), settled, follows, overrides }
+}
+
+// Each has the decision that's relied on, its month, and this decision's month.
+fn ModelDecision.links(self) -> Set<(Int, Int, Int)> {
+  Set.of(@relies.flat_map(each => each.months().map(month => (each.on, month, month + each.lag))))
+}
+
+fn Model.leads_to(self, id: Int, goal: Int) -> Bool {
+  id == goal or @decisions[id].relies.any(reliance => @leads_to(reliance.on, goal))
+}
+
+pub fn Model.correct(edit self, id: Int, relies: [Reliance]) -> ModelRuling {
+  before = @decisions[id]
+  var after = ModelDecision { ..before, relies, version: before.version + 1, has_unread_news: true }
+  @check_new(after)
+  refuse_if_any([(before.has_unread_news, "stale")])
+  refuse_if_any([(relies.any(reliance => @leads_to(reliance.on, id)), "circular_grounds")])
+  refuse_if_any([(after.links() == before.links(), "nothing_changed")])
+
+  @ruling_count += 1
+  var ruling = ModelRuling { relied_before: before.relies, relies_after: relies }
+  for (on, source, month) in after.links().difference(before.links()) {
+    changed_by = @decisions[on].changed_by.get(source) else continue
+    ruling.follows.extend(changed_by)
+    ruling.reopened.add((id, month))
+    after.reopened_by.get_or_insert(month, []).push(@ruling_count)
+  }
+
+  @decisions[id] = after
+  ruling
+}
+
+pub fn Model.in_order(self, case_id: Int) -> List<Int> {
+  ids = @decisions.keys().filter(id => @decisions[id].case_id == case_id).sorted()
+  var taken = List<Int>()
+  while taken.size < ids.size {
+    lowest = ids.first_where(
+      id => not taken.has(id) and @decisions[id].relies.all(each => taken.has(each.on))
+    )
+    taken.push(lowest else panic("the model has a circle"))
+  }
+
+  taken
 }
 
 fn Model.rule(edit self, id: Int, amounts: Amounts) -> ModelRuling {
@@ -115,6 +163,7 @@ fn Model.rule(edit self, id: Int, amounts: Amounts) -> ModelRuling {
   for month in @decisions[id].months_changed_by(amounts) {
     ruling.before[month] = replace(edit @decisions[id].kroner[month], amounts[month])
     ruling.after[month] = amounts[month]
+    @decisions[id].changed_by.get_or_insert(month, []).push(@ruling_count)
     for later_id, later in @decisions {
       for reliance in later.relies {
         if reliance.on == id and reliance.months().has(month) {
