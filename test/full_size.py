@@ -7,6 +7,7 @@ import time
 import urllib.error
 import urllib.request
 from concurrent.futures import ThreadPoolExecutor
+from contextlib import contextmanager
 
 ADMIN = "an-admin-token-for-this-script"
 PORTS = [int(os.environ["PORT"]), int(os.environ["PORT"]) + 1]
@@ -54,12 +55,15 @@ class Case:
         self.token, self.months = token, months
         self.path = f"/cases/{call(token, '/cases', {'title': 'Sak'})['id']}"
 
-    def record(self, ground_ids, pieces=1):
+    def grounds(self, ground_ids, pieces):
         """Relies on every month of each of those decisions, in `pieces` grounds of equal length."""
         length = self.months // pieces
         periods = [period(first, first + length - 1) for first in range(0, self.months, length)]
         quoted = [{"decision_id": id, "version": self.version(id)} for id in ground_ids]
-        grounds = [{**ground, **each} for ground in quoted for each in periods]
+        return [{**ground, **each} for ground in quoted for each in periods]
+
+    def record(self, ground_ids, pieces=1):
+        grounds = self.grounds(ground_ids, pieces)
         body = {"title": "Ø" * 200, "award": award(self.months, 0), "grounds": grounds}
         return call(self.token, f"{self.path}/decisions", body)["id"]
 
@@ -70,6 +74,13 @@ class Case:
         body = {"version": self.version(id), "reason": "Å" * 4000}
         body["award"] = award(self.months, kroner)
         return call(self.token, f"/decisions/{id}/appeals", body, copy)
+
+    def draft_correction(self, id, ground_ids, pieces=1):
+        body = {"version": self.version(id), "reason": "Å" * 4000}
+        return f"/decisions/{id}/corrections", {**body, "grounds": self.grounds(ground_ids, pieces)}
+
+    def correct(self, id, ground_ids, pieces=1):
+        return send(self.token, *self.draft_correction(id, ground_ids, pieces))
 
     def queue(self):
         return call(self.token, f"{self.path}/queue")["items"]
@@ -95,18 +106,31 @@ def check_full_case(token, months, dependents, is_chain):
     assert case.queue()[0]["reopened"] == [period(0, months - 1)]
 
 
+def record_below_a_reopened_decision(case):
+    """It doesn't rely on the reopened month, but the database has to trace each month to see that."""
+    def record(months, grounds):
+        body = {"title": "Vedtak", "award": award(months, 0), "grounds": grounds}
+        return call(case.token, f"{case.path}/decisions", body)["id"]
+
+    root = record(1, [])
+    above = record(2, [{"decision_id": root, "version": 1, **period(0, 0)}])
+    appeal = {"version": 1, "reason": "Medhold", "award": award(1, 100)}
+    call(case.token, f"/decisions/{root}/appeals", appeal)
+    return record(case.months, [{"decision_id": above, "version": 2, **period(1, 1)}])
+
+
 def check_deepest_review(token, months, length, pieces):
     """Reviews the end of a full chain out of turn, so the database follows every ground back."""
     case = Case(token, months)
-    chain = [case.record([])]
+    chain = [record_below_a_reopened_decision(case)]
     while len(chain) < length:
         chain.append(case.record([chain[-1]], pieces))
     ends = [case.record([chain[-1]], pieces) for _ in range(2)]
     case.appeal(chain[-1], 100)
-    queue = case.queue()
+    above, *queue = case.queue()
     assert [entry["decision_id"] for entry in queue] == ends
     assert [case.amend(entry, 100)[0] for entry in reversed(queue)] == [201, 201]
-    assert case.queue() == []
+    assert case.queue() == [above]
 
 
 def check_many_overrides(token, months, appeals):
@@ -210,14 +234,26 @@ def wait_until_up(port):
     raise TimeoutError("the server didn't start")
 
 
-def main():
+@contextmanager
+def two_servers():
+    """Gives a reviewer's token, and afterward prints how long each route took."""
     settings = [{**os.environ, "PORT": str(port), "ADMIN_TOKEN": ADMIN} for port in PORTS]
     servers = [subprocess.Popen([os.environ["PROGRAM"]], env=env) for env in settings]
     try:
         for port in PORTS:
             wait_until_up(port)
         account = call(ADMIN, "/accounts", {"name": "ola", "role": "reviewer"})
-        token = call(ADMIN, f"/accounts/{account['id']}/token", {})["token"]
+        yield call(ADMIN, f"/accounts/{account['id']}/token", {})["token"]
+        for route, seconds in slowest.items():
+            print(f"{seconds:6.3f} s at most for {route}")
+    finally:
+        for server in servers:
+            server.terminate()
+            server.wait()
+
+
+def main():
+    with two_servers() as token:
         check_race(token)
         check_appeals_during_reviews(token)
         for _ in range(40):
@@ -228,12 +264,6 @@ def main():
         check_deepest_review(token, months=1200, length=19, pieces=200)
         check_deepest_review(token, months=25, length=998, pieces=1)
         check_many_overrides(token, months=1200, appeals=100)
-        for route, seconds in slowest.items():
-            print(f"{seconds:6.3f} s at most for {route}")
-    finally:
-        for server in servers:
-            server.terminate()
-            server.wait()
 
 
 if __name__ == "__main__":

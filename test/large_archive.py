@@ -112,6 +112,11 @@ def main():
     measure(token, f"/decisions/{supplement}/reviews", review)
     assert measure(token, "/cases?under_review=true")["items"] == []
 
+    corrections = f"/decisions/{supplement}/corrections"
+    lagged = [{"decision_id": pension, "version": 2, "lag": 1, **period(0, 4)}]
+    correction = measure(token, corrections, {"version": 4, "reason": "Grunn", "grounds": lagged})
+    assert measure(token, f"/rulings/{correction['id']}")["follows"] == [appeal["id"]]
+
     # Nor is other cases' open work read, even before Postgres has noticed how much there is.
     sql(without_triggers(f"update reopening set settled_by = null where ruling_id < {appeal['id']}"))
     measure(token, f"{in_case}/queue")
