@@ -10,9 +10,11 @@ pub type Casefile {
   // These leave out a decision with no link or reopened month, which can't affect the others'
   // order.
   reliances: Reliances,
-  pub readonly places: Places,
+  places: Places,
 }
   claim are_reliances_of(@reliances, @links)
+  claim every id: Int { @places.has(id) == @reliances.has(id) }
+  claim ordering.has_grounds_first(@reliances, @places)
   claim ordering.has_lowest_first(@reliances, @places)
   claim every month in @reopened { @places.has(month.decision_id) }
   // So the links form no circle.
@@ -64,7 +66,24 @@ pub fn check_for_circle(links: [Link]) fails Circle {
 
   claim if fails Circle(circle) { is_circle(circle.ids, links) }
 
-  _ = ordering.places_of(reliances_of([], links))
+  places = ordering.places_of(reliances_of([], links))
+  prove every ids: List<Int> { not is_circle(ids, links) } by {
+    order_rules_out_circle(places, links, ids)
+  }
+}
+
+proof fn order_rules_out_circle(places: Places, links: [Link], ids: [Int]) {
+  require every link in links {
+    ordering.precedes(places, link.source.decision_id, link.target.decision_id)
+  }
+
+  claim not is_circle(ids, links)
+
+  // The first of them relies on none of them.
+  if ids.min_by(id => places.get(id) else 0) is some(first) {
+    prove ids.has(first)
+    prove every id in ids { not ordering.precedes(places, id, first) }
+  }
 }
 
 spec fn are_reliances_of(reliances: Reliances, links: [Link]) -> Bool {
@@ -98,6 +117,25 @@ fn reliances_of(ids: [Int], links: [Link]) -> Reliances {
 
 pub spec fn Casefile.precedes(self, first_id: Int, second_id: Int) -> Bool {
   ordering.precedes(@places, first_id, second_id)
+}
+
+pub fn Casefile.in_order(self, ids: Set<Int>) -> List<Int> {
+  claim every id: Int { result.has(id) == ids.has(id) }
+  claim every later in 0..result.size {
+    every earlier in 0..later { @precedes(result[earlier], result[later]) }
+  }
+
+  placed = ids.keys().map(id => (@places[id], id)).sorted_by(each => each.0)
+  prove every each in placed { @places.get(each.1) == each.0 }
+  prove every later in 0..placed.size {
+    every earlier in 0..later { placed[earlier].1 != placed[later].1 }
+  }
+
+  prove every id, place in @places {
+    every other, other_place in @places { other == id or other_place != place }
+  }
+
+  placed.map(each => each.1)
 }
 
 // A review may still change a month that's reopened, or that relied on one through any chain.

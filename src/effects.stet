@@ -157,17 +157,19 @@ spec fn changes_links(case: Casefile, decision_id: Int, relied_on: [Ground]) -> 
   }
 }
 
-// There would be some decisions that each relied on one of them.
-spec fn closes_circle(case: Casefile, decision_id: Int, relied_on: [Ground]) -> Bool {
-  any ids: List<Int> {
-    not ids.is_empty() and every id in ids {
-      any link: Link {
-        is_linked_after(case, decision_id, relied_on, link)
-          and link.target.decision_id == id
-          and ids.has(link.source.decision_id)
-      }
+// Each of these decisions would rely on one of them.
+spec fn is_circle_after(case: Casefile, decision_id: Int, relied_on: [Ground], ids: [Int]) -> Bool {
+  not ids.is_empty() and every id in ids {
+    any link: Link {
+      is_linked_after(case, decision_id, relied_on, link)
+        and link.target.decision_id == id
+        and ids.has(link.source.decision_id)
     }
   }
+}
+
+spec fn closes_circle(case: Casefile, decision_id: Int, relied_on: [Ground]) -> Bool {
+  any ids: List<Int> { is_circle_after(case, decision_id, relied_on, ids) }
 }
 
 // The effect of replacing a decision's grounds. `changed` has those of the new grounds' months that
@@ -203,12 +205,53 @@ pub fn of_correction(
     }) and every month in result.reopened { month.decision_id == decision_id }
   }
 
-  links = grounds.links_of(relied_on, decision_id)
-  all_links = case.links.filter(link => link.target.decision_id != decision_id) + links
-  casefile.check_for_circle(all_links) catch _ { fail Refusal.circular_grounds }
-
+  if would_close_circle(case, decision_id, relied_on) { fail Refusal.circular_grounds }
   before = Set.of(case.links.filter(link => link.target.decision_id == decision_id))
-  if Set.of(links) == before { fail Refusal.same_links }
-  affected = links.filter(link => not before.has(link) and changed.has(link.source))
-  Effect { changes: Map(), reopened: Set.of(affected.map(link => link.target)) }
+  after = Set.of(grounds.links_of(relied_on, decision_id))
+  prove every link: Link {
+    before.has(link) == (case.links.has(link) and link.target.decision_id == decision_id)
+  }
+
+  prove every link: Link {
+    after.has(link) == grounds.describe(relied_on, decision_id, link)
+  }
+
+  if after == before { fail Refusal.same_links }
+  Effect { changes: Map(), reopened: reopened_by_added_links(before, after, changed) }
+}
+
+fn reopened_by_added_links(
+  before: Set<Link>,
+  after: Set<Link>,
+  changed: Set<AwardMonth>,
+) -> Set<AwardMonth> {
+  claim every month: AwardMonth {
+    result.has(month) == any link in after {
+      link.target == month and not before.has(link) and changed.has(link.source)
+    }
+  }
+
+  affected = after.keys().filter(link => not before.has(link) and changed.has(link.source))
+  Set.of(affected.map(link => link.target))
+}
+
+fn would_close_circle(case: Casefile, decision_id: Int, relied_on: [Ground]) -> Bool {
+  claim result == closes_circle(case, decision_id, relied_on)
+
+  others = case.links.filter(link => link.target.decision_id != decision_id)
+  links = others + grounds.links_of(relied_on, decision_id)
+  prove every link: Link {
+    links.has(link) == is_linked_after(case, decision_id, relied_on, link)
+  }
+
+  prove every ids: List<Int> {
+    casefile.is_circle(ids, links) == is_circle_after(case, decision_id, relied_on, ids)
+  }
+
+  casefile.check_for_circle(links) catch circle {
+    prove is_circle_after(case, decision_id, relied_on, circle.ids)
+    return true
+  }
+
+  false
 }

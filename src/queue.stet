@@ -38,7 +38,7 @@ pub fn items(case: Casefile) -> List<Item> {
 
   reopened = reopened_by_decision(case)
   waiting = waiting_by_decision(case)
-  ids = Set.of(reopened.keys() + waiting.keys()).keys().sorted_by(id => case.places[id])
+  ids = case.in_order(Set.of(reopened.keys() + waiting.keys()))
   prove every id: Int { ids.has(id) == (reopened.has(id) or waiting.has(id)) }
   queue = ids.map(decision_id => Item {
     decision_id,
