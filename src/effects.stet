@@ -240,9 +240,6 @@ fn would_close_circle(case: Casefile, decision_id: Int, relied_on: [Ground]) -> 
 
   others = case.links.filter(link => link.target.decision_id != decision_id)
   links = others + grounds.links_of(relied_on, decision_id)
-  prove every link: Link {
-    links.has(link) == is_linked_after(case, decision_id, relied_on, link)
-  }
 
   prove every ids: List<Int> {
     casefile.is_circle(ids, links) == is_circle_after(case, decision_id, relied_on, ids)

@@ -124,14 +124,7 @@ fn add_all(edit free: SortedMap<Int, ()>, ids: [Int]) {
   claim free.is_valid()
   claim every id: Int { free.has(id) == ((old free).has(id) or ids.has(id)) }
 
-  for at, id in ids {
-    invariant free.is_valid()
-    invariant every each: Int {
-      free.has(each) == ((old free).has(each) or ids[..at].has(each))
-    }
-
-    _ = free.put(id, ())
-  }
+  for id in ids { _ = free.put(id, ()) }
 }
 
 fn dependents_of(reliances: Reliances) -> Map<Int, Set<Int>> {
