@@ -6,7 +6,8 @@ that relied on it, and reopens only the affected months, in order.
 Caseworkers record decisions, and which months of earlier ones they relied on. An appeal *reopens*
 the months that relied directly on what it changed, and the months further down are *at risk*. A
 reviewer then confirms a decision, which clears its branch, or amends it, which reopens the months
-below. The service never works out an amount itself.
+below. A reviewer can also *correct* grounds that were forgotten or wrong. The service never works
+out an amount itself.
 
 ## Running it
 It needs Postgres 14 or later. Build it with `stet build`, and set DATABASE_URL to an empty database.
@@ -15,6 +16,8 @@ It needs Postgres 14 or later. Build it with `stet build`, and set DATABASE_URL 
     tmp/main &
 
 It listens on 127.0.0.1:8080, unless you set HOST or PORT. Several copies can share a database.
+When you upgrade from a build without corrections, stop its copies first, since they would take
+removed grounds for current ones. Such a build won't start on the upgraded database.
 
     api() { curl -s "127.0.0.1:8080$1" -H "Authorization: Bearer $TOKEN" ${2:+--json} ${2:+"$2"}; echo; }
     TOKEN=$ADMIN_TOKEN
@@ -35,6 +38,12 @@ It listens on 127.0.0.1:8080, unless you set HOST or PORT. Several copies can sh
       "award": [{"from": "2026-04", "through": "2026-06", "kroner": 700}]}'
     api /cases/1/queue    # It's empty.
 
+    api /cases/1/decisions '{"title": "Barnetillegg",
+      "award": [{"from": "2026-01", "through": "2026-12", "kroner": 1200}]}'
+    api /decisions/3/corrections '{"version": 1, "reason": "Glemt grunnlag",
+      "grounds": [{"decision_id": 1, "version": 2, "from": "2026-01", "through": "2026-12"}]}'
+    api /cases/1/queue    # Barnetillegg is ready, with March to May reopened.
+
 ## The API
 | Route | Who | What it does |
 |-|-|-|
@@ -47,17 +56,18 @@ It listens on 127.0.0.1:8080, unless you set HOST or PORT. Several copies can sh
 | `POST /decisions/:id/appeals` | reviewer | Records the amounts that an appeal set |
 | `GET /cases/:id/queue` | anyone | Lists the decisions to review in order, each `ready` or `waiting` |
 | `POST /decisions/:id/reviews` | reviewer | Records the outcome `confirmed`, or `amended` with an `award` |
-| `GET /cases/:id/rulings`, `GET /rulings/:id` | anyone | Lists the appeals and reviews, or shows what one changed, settled, reopened and overrode |
+| `POST /decisions/:id/corrections` | reviewer | Replaces the decision's whole list of `grounds`, which may be empty |
+| `GET /cases/:id/rulings`, `GET /rulings/:id` | anyone | Lists the appeals, reviews and corrections, or shows what one changed, settled, reopened and overrode |
 
 "Anyone" still needs a token, and only `GET /healthz` doesn't. Periods include both ends. Amounts
-are whole kroner a month, and negative for a deduction. A ground names months of the earlier
+are whole kroner a month, and negative for a deduction. A ground names months of another
 decision, and each was relied on for the month that's `lag` later.
 
-An appeal or a review quotes the decision's `version`, and each ground of a new decision quotes that
-of the decision that it relies on. A request gets 400 without one, and 409 `stale` if that decision
-has been ruled on or reopened since, in any month. The service takes the quoted version on trust: it
-can't tell whether the amounts were really worked out from that version. So after a 409, go over
-them again before you quote the new one.
+An appeal, a review or a correction quotes the decision's `version`, and each ground that's sent
+quotes that of the decision that it relies on. A request gets 400 without one, and 409 `stale` if
+that decision has been ruled on or reopened since, in any month. The service takes the quoted
+version on trust: it can't tell whether the amounts were really worked out from that version. So
+after a 409, go over them again before you quote the new one.
 
 A month is *set by* an appeal while that's the last ruling to have changed its amount. A decision's
 `set_by_appeal` lists each such appeal's `ruling_id` and `months`, oldest first. A review may change
@@ -65,6 +75,16 @@ such months, but its `overrides` has to list exactly the appeals that set them, 
 doesn't, and isn't refused for another reason, it gets 409 `wrong_overrides`. Leaving the list out
 names none. A ruling shows its `overrides` in rising order, and an appeal's is always empty. Rulings
 that were saved before this rule count too.
+
+A *link* is one month of a decision relying on one month of another. A link that a correction adds
+reopens its month if any ruling has ever changed the month that it relies on. The correction is a
+ruling of kind `corrected`, whose `follows` lists those rulings, and whose `grounds_before` and
+`grounds_after` have the two lists. After the 400s that a new decision's grounds get, its refusals
+are 409 `stale`, `circular_grounds`, `nothing_changed` if the links are the same, and `case_full`.
+
+A correction may name any decision in the case, even a later one, but no decision may come to rely
+on itself, in any months. The queue's order comes from repeatedly taking the case's lowest id whose
+grounds have all been taken.
 
 Lists other than the queue take `limit` and `after`, and return `next`. A write may be retried with
 the same `Idempotency-Key` header, though a token is issued anew each time. NOTES.md has the smaller
@@ -75,18 +95,23 @@ rules and the limits.
 - A decision can be reviewed only if it has reopened months, and no month that it relied on is
   reopened or at risk. The rules then allow a confirmation, or an amendment that changes only
   reopened months.
-- A ruling changes exactly the months that it gives a different amount, and reopens exactly the
-  months that relied on those, with each ground's lag added.
+- An appeal or a review changes exactly the months that it gives a different amount, and reopens
+  exactly the months that relied on those, with each ground's lag added.
+- A correction changes no amount, and reopens exactly the months that it newly links to changed
+  ones. Finding which months have ever been changed is only tested.
+- Once a correction's grounds and versions have been checked, the rules accept it exactly if it
+  changes a link and leaves no circle. Whether it then fits in its case is only tested.
 - A confirmation changes and reopens nothing. No review disturbs a month that was settled.
 - The queue shows exactly the months that are reopened or at risk, with each decision after its
-  grounds. A decision is `ready` exactly if it may be reviewed, and the first always is.
-  `waiting_for` names exactly the grounds that hold it up.
-- A ruling is for the decision and the amounts that were sent. Every route, including one that's
-  added later, has to put it through these rules before saving it.
+  grounds, in the order given above. A decision is `ready` exactly if it may be reviewed, and the
+  first always is. `waiting_for` names exactly the grounds that hold it up. That the saved grounds
+  form no circle is checked on every load.
+- A ruling is for the decision, and the amounts or grounds, that were sent. Every route, including
+  one that's added later, has to put it through these rules before saving it.
 - Only a review of a decision settles its months.
-- An appeal or a review is saved only if it quotes its decision's version, and a new decision only
-  if each ground quotes the version of the one that it relies on. A ruling raises the versions of
-  exactly its own decision and those that it reopens.
+- A ruling is saved only if it quotes its decision's version, and a new decision or a correction
+  only if each ground quotes the version of the one that it relies on. A ruling raises the versions
+  of exactly its own decision and those that it reopens.
 - A review is saved only if its `overrides` names exactly the appeals that set the months which it
   changes. Finding those appeals, and showing them on the review afterward, are only tested.
 - A caller who is signed in with another role doesn't pass the check for a reviewer.
@@ -102,30 +127,34 @@ these. The numbers are those of the rules in NOTES.md.
 
 | Rule | What's checked |
 |-|-|
-| 1 | No month that a reviewed decision relied on, through any chain of grounds, is still reopened |
-| 2 | A ruling reopens exactly the months linked to its changes. A ground is added only with its decision, links months that exist in one case, and is never edited or deleted |
-| 3 | A confirmation changes no amount, and every other ruling changes some |
+| 1 | No month that a reviewed decision relied on, through any chain of current grounds, is still reopened |
+| 2 | An appeal or a review reopens exactly the months linked to its changes. A ground is added only with its decision or a correction of it, and links months that exist in one case. It's never deleted or edited, except that a new correction marks all of its decision's as removed |
+| 3 | A confirmation changes no amount, and an appeal or an amendment changes some |
 | 4 | An amount is updated only with a recorded change under a reviewer's ruling, and each such change reaches the award. No month is added to an old decision, and no change to an old ruling. No award is deleted, and no ruling or change is edited or deleted |
 | 5 | A review changes only reopened months, and settles all of its decision's |
 | 6 | A reopened month is never moved or deleted. It's settled once, by a new review of its decision |
 | 7 | After a ruling, the version of each decision that it touched counts all the rulings that have touched it |
+| 10 | A correction reopens exactly the months that it newly links to changed ones |
+| 11 | A new decision relies only on earlier ones, and a corrected one doesn't rely on itself through any chain |
+| 12 | A correction changes no amount and settles no month |
 
-The checks in src/triggers.stet take no locks, so another program that writes to the database has to
-use serializable transactions, as the server does. No check looks back over rows that were saved
-before it was added.
+The checks in src/triggers.stet and src/correction_triggers.stet take no locks, so another program
+that writes to the database has to use serializable transactions, as the server does. No check looks
+back over rows that were saved before it was added.
 
 **Only tested:**
 - Whose a token is, which routes need which role, and that a ruling names the reviewer who sent it.
-- That a case is loaded whole, and that a decision and a ruling's amounts are stored as they were sent.
+- That a case is loaded whole, and that amounts and grounds are stored as they were sent.
 - That a quoted version is still current when its request is saved, if others come at once. That
   rests on serializable transactions. The database isn't told which version or appeals a request
   named, so rules 8 and 9 don't bind another program that writes to it, or an older build.
+- That requests which come at once form no circle and miss no change, which rests on the same.
 - Which refusal comes first.
 - What's shown of a decision or a ruling, the lists, and a queue entry's `title`, `version` and
   `reopened_by`.
 - That valid requests are accepted, the other limits, and the database's checks themselves.
 
 The tests compare the server with a plain model over two cases, send bad writes straight to the
-database, race appeals, reviews and new decisions on two copies, retry a review through crashes, and
-run full cases. They also count the rows that each route reads beside 10,000 finished cases, which
-needs psql.
+database, race rulings and new decisions on two copies, retry a review and a correction through
+crashes, and run full cases. They also count the rows that each route reads beside 10,000 finished
+cases, which needs psql.

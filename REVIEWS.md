@@ -18,9 +18,9 @@ review out of order, and no lost change.
    an admin who replaces a leaked token, in either way, wrongly believes that it's ended.
 
 ### For the owner to decide
-Each of these was tried, and could hurt someone. SPEC.md doesn't settle them. Since then, 1, 2
-and the version in 4 have been fixed, and NOTES.md states the rest of 4, the tokens in 5, and 6, 8
-and 10 as rules or limits.
+Each of these was tried, and could hurt someone. SPEC.md doesn't settle them. Since then, 1, 2, the
+grounds in 3 and the version in 4 have been fixed, and NOTES.md states the rest of 4, the tokens in
+5, and 6, 8 and 10 as rules or limits.
 1. **A review can undo an appeal.** A supplement is reopened, and then wins its own appeal, from 10
    to 50 kroner. A reviewer amends it back to 10, with no warning. The alternative is to refuse
    that, or to have the review name the appeal that it overrides.
