@@ -1,7 +1,13 @@
 # Notes
 
 ## Open questions
-None. REVIEWS.md has some smaller points that the owner hasn't taken up.
+- **May a list of confirmations skip a ground that's still unsettled?** The ticket confirms a listed
+  decision "whether the queue shows it as `ready` or `waiting`", but rule 1 forbids that if it waits
+  for a reopened decision that isn't listed, as when its case's C is sent without B. Rule 1 is kept:
+  such a request gets 409 `grounds_unsettled`, after the ticket's own refusals, and saves nothing. A
+  `waiting` decision is confirmed if the same request settles all that it waits for.
+
+REVIEWS.md has some smaller points that the owner hasn't taken up.
 
 ## Rules that must always hold
 1. A decision is reviewed only after its affected grounds are settled.
@@ -20,6 +26,9 @@ None. REVIEWS.md has some smaller points that the owner hasn't taken up.
 11. Grounds never form a circle, even when requests come at once, so each decision is queued after
     its grounds.
 12. A correction alters no amount and settles no month.
+13. A request's confirmations are all saved or none is, even through a crash or when requests come
+    at once.
+14. A list of confirmations alters no amount, and settles no month of a decision that isn't listed.
 
 ## Other rules
 - A reviewer records an appeal, and it takes effect at once. It doesn't wait for the queue, and it
@@ -34,6 +43,10 @@ None. REVIEWS.md has some smaller points that the owner hasn't taken up.
   that make no sense, as a review does.
 - A new decision gets `stale` after any 400, for any of its grounds, and ahead of `case_full`.
 - A review settles all of its decision's reopened months. Those that it doesn't amend are confirmed.
+- In a list of confirmations, a decision whose months are only at risk gets no ruling, but its
+  version is checked. It may wait for one that isn't listed, and then it stays in the queue.
+- A list's `grounds_unsettled` names the first entry that has reopened months and would still be
+  waiting if all the listed decisions were confirmed.
 - A month that's given the amount it already has isn't changed, so an appeal that repeats an amount
   doesn't set that month. An appeal or an amendment that changes no month is refused, so a lost
   appeal isn't recorded.
