@@ -138,6 +138,17 @@ pub fn Casefile.in_order(self, ids: Set<Int>) -> List<Int> {
   placed.map(each => each.1)
 }
 
+// The case as it would be if these decisions' reopened months were settled with no change.
+pub fn Casefile.after_confirming(self, ids: [Int]) -> Casefile {
+  claim identical(result, Casefile { ..self, reopened: result.reopened })
+  claim every month: AwardMonth {
+    result.reopened.has(month) == (@reopened.has(month) and not ids.has(month.decision_id))
+  }
+
+  left = @reopened.keys().filter(month => not ids.has(month.decision_id))
+  Casefile { ..self, reopened: Set.of(left) }
+}
+
 // A review may still change a month that's reopened, or that relied on one through any chain.
 pub spec fn Casefile.is_unsettled(self, month: AwardMonth) -> Bool {
   decreases @places.get(month.decision_id) else 0
