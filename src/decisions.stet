@@ -191,6 +191,38 @@ fn load_versions(edit tx: Tx, ids: [Int]) -> Map<Int, Int> {
   Map.of(found, each => (each.id, each.version))
 }
 
+// `version` is the decision's, as the sender read it.
+pub data Listed is Json { decision_id: Int, version: Int }
+
+// Fails with 400 unless each entry names a different decision in the case, and then with 409 unless
+// each quotes its current version.
+pub fn check_listed(edit tx: Tx, case_id: Int, listed: [Listed]) {
+  ids = listed.map(each => each.decision_id)
+  current = load_versions_in_case(edit tx, case_id, ids)
+  if ids.find_where(id => not current.has(id)) is some(at) {
+    fail error.bad_request("decisions[{at}] isn't in this case", code: "unknown_decision")
+  }
+
+  for at, id in ids {
+    error.check(
+      not ids[..at].has(id),
+      "decisions[{at}] repeats an earlier entry's decision",
+      code: "repeated_decision",
+    )
+  }
+
+  if listed.find_where(each => current[each.decision_id] != each.version) is some(at) {
+    fail error.conflict("decisions[{at}] has to quote the current version", code: "stale")
+  }
+}
+
+fn load_versions_in_case(edit tx: Tx, case_id: Int, ids: [Int]) -> Map<Int, Int> {
+  found = tx.all<CurrentVersion>(
+    "select id, version from {access.decisions()} where case_id = {case_id} and id = any({ids})"
+  )
+  Map.of(found, each => (each.id, each.version))
+}
+
 fn list_decisions(_: SignedIn<Text>, edit tx: Tx, case_id: Int, paging: Paging) -> Page<Decision> {
   cases.check_exists(edit tx, case_id)
   tx.page<Decision>(access.decisions().where("case_id = {case_id}"), "id", paging.page())

@@ -33,8 +33,8 @@ claim before rulings.settle(_, decision_id, review_id) inside db.change {
   }
 }
 
-// A review has to settle months, so no route can get around record_review's claims.
-claim never uses rulings.settle except [rulings.record_review]
+// A review has to settle months, so no route can get around these handlers' claims.
+claim never uses rulings.settle except [rulings.record_review, rulings.record_confirmations]
 
 // A decision's grounds are replaced only by a correction of it that has just been saved.
 claim before rulings.replace_grounds(_, decision_id, correction_id, relied_on) inside db.change {

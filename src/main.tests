@@ -63,7 +63,7 @@ test "an upgrade ends a token that the first admin was issued, and no other" {
   })
 }
 
-// Leaves a case with one review and one correction done, and another review ready.
+// Leaves a case with each kind of ruling done, and another review ready.
 fn set_up_office(name: Str) -> Customer {
   (caseworker, reviewer) = (hire("{name} caseworker", "caseworker"), hire(name, "reviewer"))
   desk = Desk { caseworker, reviewer, case_id: 0 }.with_new_case()
@@ -71,11 +71,16 @@ fn set_up_office(name: Str) -> Customer {
   _ = desk.appeal(pension, [rate(3, 5, 22_000)])
   _ = desk.amend(supplement, [rate(5, 5, 700)])
   _ = desk.correct(deduction, [ground(pension, 4, 6)])
+  _ = desk.confirm_all([deduction])
+  _ = desk.appeal(pension, [rate(4, 4, 21_000)])
   Customer {
     people: [reviewer, caseworker],
     staff: [admin()],
     staff_only: ["POST /accounts/*"],
-    refused: [(caseworker, "POST /decisions/*")],
+    refused: [
+      (caseworker, "POST /decisions/*"),
+      (caseworker, "POST /cases/:case_id/confirmations"),
+    ],
     never_changes: [([caseworker], "select * from ruling")],
   }
 }

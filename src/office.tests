@@ -5,7 +5,7 @@ import server/db { Schema }
 import server/scenarios { Reply, TestClient, as_user }
 import server/test_db
 import ./database
-import ./decisions { NewGround, SetByAppeal }
+import ./decisions { Listed, NewGround, SetByAppeal }
 import ./grounds { Ground }
 import ./main
 import ./periods { Period, Rate }
@@ -121,6 +121,17 @@ pub fn Desk.confirm(self, id: Int) -> Reply { @review(id, @version(id), "confirm
 
 pub fn Desk.amend(self, id: Int, award: [Rate], overrides: [Int] = []) -> Reply {
   @review(id, @version(id), "amended", award, overrides)
+}
+
+// Each entry has a decision and the version that's quoted for it.
+pub fn Desk.send_confirmations(self, entries: [(Int, Int)]) -> Reply {
+  listed = entries.map(((decision_id, version)) => Listed { decision_id, version })
+  body = json.object().put("reason", "Ingen virkning").put("decisions", listed).finish()
+  @reviewer.post("/cases/{@case_id}/confirmations", body)
+}
+
+pub fn Desk.confirm_all(self, ids: [Int]) -> Reply {
+  @send_confirmations(ids.map(id => (id, @version(id))))
 }
 
 // A correction that has been written, and can be sent later or more than once.

@@ -10,7 +10,8 @@ import server/verbs { Verbs }
 import ./access { Reviewer }
 import ./casefile { Casefile }
 import ./cases
-import ./decisions { GroundList }
+import ./confirmations { ListRefusal }
+import ./decisions { GroundList, Listed }
 import ./effects { Change, Effect, Refusal, Verdict }
 import ./grounds { AwardMonth, Ground }
 import ./history { FullRuling, Kind }
@@ -20,6 +21,9 @@ pub fn add_routes(edit router: http.Router<Text>) {
   router.change("POST /decisions/:id/appeals", record_appeal)
   router.change("POST /decisions/:id/reviews", record_review)
   router.change("POST /decisions/:id/corrections", record_correction)
+
+  // With `change`, a repeat would get 409 if the reply was over 1 MiB, as a long list's can be.
+  router.change_then("POST /cases/:case_id/confirmations", record_confirmations, show_confirmations)
 }
 
 type Reason = Text
@@ -121,6 +125,58 @@ fn record_review(reviewer: Reviewer, edit tx: Tx, id: Int, new: NewReview) -> Cr
   ruling_id = save(edit tx, ruling, effect)
   settle(edit tx, id, ruling_id)
   Created(history.load_ruling(edit tx, ruling_id))
+}
+
+type DecisionList = List<Listed> where 1 <= it.size <= 200
+
+data NewConfirmations is Json { reason: Reason, decisions: DecisionList }
+
+// Returns the new rulings' ids.
+fn record_confirmations(
+  reviewer: Reviewer,
+  edit tx: Tx,
+  case_id: Int,
+  new: NewConfirmations,
+) -> http.Noted<db.NoNote, List<Int>> {
+  cases.check_exists(edit tx, case_id)
+  decisions.check_listed(edit tx, case_id, new.decisions)
+
+  case = cases.load(edit tx, case_id)
+  listed = new.decisions.map(each => each.decision_id)
+  confirmed = confirmations.in_turn(case, listed) catch refusal { fail as_list_error(refusal) }
+
+  var ruling_ids = List<Int>()
+  for decision_id in confirmed {
+    ruling = NewRuling {
+      decision_id,
+      kind: :confirmed,
+      reason: new.reason,
+      reviewer_id: reviewer.id,
+    }
+
+    ruling_id = save(edit tx, ruling, Effect { changes: Map(), reopened: Set() })
+    settle(edit tx, decision_id, ruling_id)
+    ruling_ids.push(ruling_id)
+  }
+
+  http.Noted { note: (), reply: ruling_ids }
+}
+
+fn as_list_error(refusal: ListRefusal) -> error.Error {
+  match refusal {
+    :not_queued(at) => error.conflict("decisions[{at}] isn't in the queue", code: "not_reopened")
+    :none_reopened => error.conflict("no listed decision has reopened months", code: "not_reopened")
+    :still_waiting(at) => error.conflict(
+      "decisions[{at}] waits for a reopened decision that isn't listed",
+      code: "grounds_unsettled",
+    )
+  }
+}
+
+data Confirmations is Json { items: List<FullRuling> }
+
+fn show_confirmations(_: Reviewer, edit tx: Tx, ruling_ids: List<Int>) -> Created<Confirmations>? {
+  Created(Confirmations { items: ruling_ids.map(id => history.load_ruling(edit tx, id)) })
 }
 
 data NewCorrection is Json { version: Int, reason: Reason, grounds: GroundList }
