@@ -69,6 +69,7 @@ pub const each_ground: Sql = """
   """
 
 // A ruling does all that it should, and no more. This runs just before the commit.
+// confirmation_triggers.stet has since replaced its function.
 pub const each_ruling: Sql = """
   create or replace function verify_ruling() returns trigger language plpgsql
   set enable_seqscan = off set jit = off set plan_cache_mode = force_generic_plan as $$

@@ -2,6 +2,7 @@
 import server/db
 import server/db_rules
 import server/idempotency_sql
+import ./confirmation_triggers
 import ./correction_triggers
 import ./triggers
 
@@ -216,5 +217,8 @@ pub Migrations is db.Schema {
     ),
     db_rules.drop("ground_is_final"),
     db.step("verify_each_correction", correction_triggers.each_correction),
+
+    db.step("verify_each_settling", confirmation_triggers.each_settling),
+    db.step("leave_waiting_to_verify_settling", confirmation_triggers.each_ruling),
   ]
 }

@@ -624,3 +624,35 @@ test "the database has a review wait for a ground that was recorded later" {
     confirmation().save()
   })
 }
+
+// Saves a confirmation of each decision, and then settles each group's months in one statement.
+fn confirm_by_hand(edit tx: db.Tx, groups: [List<Int>]) {
+  for id in groups.flat_map(ids => ids) {
+    _ = ByHand { decision_id: id, kind: "confirmed", new_versions: [id] }.write(edit tx)
+  }
+
+  for ids in groups {
+    tx.execute("""
+      update {access.reopenings()} set settled_by = (
+        select max(ruling.id) from {access.rulings()} where ruling.decision_id = reopening.decision_id)
+      where decision_id = any({ids}) and settled_by is null
+      """)
+  }
+}
+
+test "the database takes several reviews together only if they leave none of them waiting" {
+  after_an_appeal(desk => {
+    ready = desk.record([rate(1, 1, 50)], [ground(pension, 1, 1)])
+    below = desk.record([rate(1, 6, 50)], [ground(pension, 1, 1), ground(deduction, 6, 6)])
+    _ = desk.appeal(pension, [rate(1, 1, 0)])
+
+    with db.Pool = db.new_pool(), db.Db = test_db.of_scene() {
+      rule = "review_waits_for_its_grounds"
+      expect_refusal(rule, tx => confirm_by_hand(edit tx, [[ready, below]]))
+      expect_refusal(rule, tx => confirm_by_hand(edit tx, [[below], [supplement]]))
+      db.transaction(tx => confirm_by_hand(edit tx, [[supplement, ready, below]]))
+    }
+
+    expect desk.queue().is_empty()
+  })
+}

@@ -27,9 +27,13 @@ claim before rulings.save(_, ruling, effect) inside db.change {
 claim before rulings.save(_, ruling, _) inside db.change { rulings.was_up_to_date(ruling) }
 
 // A decision's months are settled only by a review of it that has just been saved.
-claim before rulings.settle(_, decision_id, review_id) inside db.change {
-  any rulings.save(_, ruling, _) returned id {
-    id == review_id and ruling.decision_id == decision_id and ruling.kind is :confirmed | :amended
+claim before rulings.settle(_, reviews) inside db.change {
+  every review in reviews {
+    any rulings.save(_, ruling, _) returned id {
+      id == review.ruling_id
+        and ruling.decision_id == review.decision_id
+        and ruling.kind is :confirmed | :amended
+    }
   }
 }
 

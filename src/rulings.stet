@@ -109,7 +109,11 @@ fn record_review(reviewer: Reviewer, edit tx: Tx, id: Int, new: NewReview) -> Cr
   }
 
   claim before effects.of_review(_, _, given) { new.asks_for(given) }
-  claim if succeeds { save.calls.size == 1 and settle(decision_id: id) called }
+  claim if succeeds {
+    save.calls.size == 1 and any settle(_, reviews) returned _ {
+      any review in reviews { review.decision_id == id }
+    }
+  }
 
   decision = decisions.find(edit tx, id)
   verdict = new.verdict()
@@ -123,7 +127,7 @@ fn record_review(reviewer: Reviewer, edit tx: Tx, id: Int, new: NewReview) -> Cr
   kind: Kind = if verdict is :confirmed { :confirmed } else { :amended }
   ruling = NewRuling { decision_id: id, kind, reason: new.reason, reviewer_id: reviewer.id }
   ruling_id = save(edit tx, ruling, effect)
-  settle(edit tx, id, ruling_id)
+  settle(edit tx, [Review { decision_id: id, ruling_id }])
   Created(history.load_ruling(edit tx, ruling_id))
 }
 
@@ -145,7 +149,7 @@ fn record_confirmations(
   listed = new.decisions.map(each => each.decision_id)
   confirmed = confirmations.in_turn(case, listed) catch refusal { fail as_list_error(refusal) }
 
-  var ruling_ids = List<Int>()
+  var reviews = List<Review>()
   for decision_id in confirmed {
     ruling = NewRuling {
       decision_id,
@@ -155,11 +159,11 @@ fn record_confirmations(
     }
 
     ruling_id = save(edit tx, ruling, Effect { changes: Map(), reopened: Set() })
-    settle(edit tx, decision_id, ruling_id)
-    ruling_ids.push(ruling_id)
+    reviews.push(Review { decision_id, ruling_id })
   }
 
-  http.Noted { note: (), reply: ruling_ids }
+  settle(edit tx, reviews)
+  http.Noted { note: (), reply: reviews.map(review => review.ruling_id) }
 }
 
 fn as_list_error(refusal: ListRefusal) -> error.Error {
@@ -343,10 +347,16 @@ fn raise_versions(edit tx: Tx, ids: Set<Int>) {
   tx.execute("update {access.decisions()} set version = version + 1 where id = any({ids})")
 }
 
-fn settle(edit tx: Tx, decision_id: Int, review_id: Int) {
+pub data Review { decision_id: Int, ruling_id: Int }
+
+// This is one statement, since the database follows the decisions' grounds back after each.
+fn settle(edit tx: Tx, reviews: [Review]) {
+  decision_ids = reviews.map(review => review.decision_id)
+  ruling_ids = reviews.map(review => review.ruling_id)
   tx.execute("""
-    update {access.reopenings()} set settled_by = {review_id}
-    where decision_id = {decision_id} and settled_by is null
+    update {access.reopenings()}
+    set settled_by = ({ruling_ids}::int8[])[array_position({decision_ids}::int8[], decision_id)]
+    where decision_id = any({decision_ids}) and settled_by is null
     """)
 }
 

@@ -14,12 +14,14 @@ PORTS = [int(os.environ["PORT"]), int(os.environ["PORT"]) + 1]
 slowest = {}
 
 
-def send(token, path, body=None, copy=0):
+def send(token, path, body=None, copy=0, key=None):
     request = urllib.request.Request(
         f"http://127.0.0.1:{PORTS[copy]}{path}",
         data=None if body is None else json.dumps(body).encode(),
         headers={"Authorization": f"Bearer {token}", "Content-Type": "application/json"},
     )
+    if key is not None:
+        request.add_header("Idempotency-Key", key)
     began = time.monotonic()
     try:
         response = urllib.request.urlopen(request, timeout=60)

@@ -116,10 +116,15 @@ def main():
     lagged = [{"decision_id": pension, "version": 2, "lag": 1, **period(0, 4)}]
     correction = measure(token, corrections, {"version": 4, "reason": "Grunn", "grounds": lagged})
     assert measure(token, f"/rulings/{correction['id']}")["follows"] == [appeal["id"]]
+    listed = {"reason": "Grunn", "decisions": [{"decision_id": supplement, "version": 5}]}
+    measure(token, f"{in_case}/confirmations", listed)
 
     # Nor is other cases' open work read, even before Postgres has noticed how much there is.
     sql(without_triggers(f"update reopening set settled_by = null where ruling_id < {appeal['id']}"))
-    measure(token, f"{in_case}/queue")
+    measure(token, f"/decisions/{pension}/appeals", {**ruling, "version": 2, "award": award(6, 200)})
+    [entry] = measure(token, f"{in_case}/queue")["items"]
+    listed["decisions"][0]["version"] = entry["version"]
+    measure(token, f"{in_case}/confirmations", listed)
     assert not too_costly, too_costly
 
 
