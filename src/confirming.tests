@@ -1,7 +1,8 @@
 // Lists of confirmations, through the server.
 import json
 import keys
-import server/scenarios { Reply }
+import tasks
+import server/scenarios { Reply, wait }
 import ./office { Desk, admin, test_keys, with_server }
 import ./samples { ground, period, rate }
 
@@ -190,5 +191,76 @@ test "a list that's sent again gets its first answer under its key, and is stale
     expect confirmed_by(first) == [b, c, e] and again.status() == 201 and again.body == first.body
     expect_refusal(desk.send_confirmations(as_read), 409, "stale", at: 0)
     expect ruling_ids(desk).size == 4
+  })
+}
+
+test "a list that races with an appeal is saved whole or not at all, and never settles the appeal" {
+  after_the_appeal(desk => {
+    appeal = desk.draft_appeal(a, [rate(6, 6, 21_000)])
+    (appeals_turn, head_start) = (each(0, 1), each(0s, 1s))
+    replies = tasks.map_index(2, turn => {
+      wait(head_start * turn)
+      if turn == appeals_turn { desk.send_appeal(appeal) } else { desk.send_confirmations(as_read) }
+    })
+
+    expect replies[appeals_turn].status() == 201
+    reply = replies[1 - appeals_turn]
+    is_saved = reply.status() == 201
+    if is_saved {
+      expect confirmed_by(reply) == [b, c, e]
+    } else {
+      expect_refusal(reply, 409, "stale", at: 0)
+    }
+
+    left = period(if is_saved { 6 } else { 3 }, 6)
+    expect desk.queue().map(entry => (entry.decision_id, entry.reopened))
+      == [(b, [left]), (c, [left]), (d, []), (e, [left])]
+    expect ruling_ids(desk).size == if is_saved { 5 } else { 2 }
+  })
+}
+
+test "of two lists at once that share a decision, one is saved whole and the other not at all" {
+  after_the_appeal(desk => {
+    lasts = each([c, e], [e, c])
+    replies = tasks.map_index(2, turn => desk.send_confirmations([(b, 2), (lasts[turn], 2)]))
+
+    winner = if replies[0].status() == 201 { 0 } else { 1 }
+    expect confirmed_by(replies[winner]) == [b, lasts[winner]]
+    expect_refusal(replies[1 - winner], 409, "stale", at: 0)
+    expect desk.version(lasts[1 - winner]) == 2 and ruling_ids(desk).size == 3
+  })
+}
+
+test "a list that races with an amendment doesn't settle what that passes on" {
+  after_the_appeal(desk => {
+    (reviews_turn, head_start) = (each(0, 1), each(0s, 1s))
+    statuses = tasks.map_index(2, turn => {
+      wait(head_start * turn)
+      if turn == reviews_turn {
+        return desk.review(b, 2, "amended", [rate(4, 4, 0)]).status()
+      }
+
+      desk.send_confirmations(as_read).status()
+    })
+
+    expect statuses.sorted() == [201, 409]
+    expect desk.queue().map(entry => entry.decision_id)
+      == if statuses[reviews_turn] == 201 { [c, d, e] } else { [] }
+  })
+}
+
+test "a list is saved whole or not at all whatever fails, and once if it's retried" {
+  set_time_limit(5m)
+  after_the_appeal(desk => {
+    before = desk.queue()
+    retrying = Desk { ..desk, reviewer: desk.reviewer.with_header("idempotency-key", "k") }
+
+    first = simulate(() => retrying.send_confirmations(as_read))
+    saved = ruling_ids(desk).size - 1
+    expect saved == 3 or (saved == 0 and first.end is not :status(201) and desk.queue() == before)
+
+    expect confirmed_by(retrying.send_confirmations(as_read)) == [b, c, e]
+    expect desk.queue().is_empty() and ruling_ids(desk).size == 4
+    expect [b, c, d, e].map(id => desk.version(id)) == [3, 3, 1, 3]
   })
 }
