@@ -28,10 +28,11 @@ pub fn Comparison.new(seed: u64) -> Comparison {
 }
 
 pub fn Comparison.take_step(edit self) {
-  match @rng.below(12) {
+  match @rng.below(14) {
     0 => @record()
     1..=3 => @appeal()
     4..=5 => @correct()
+    6..=7 => @confirm_all()
     else => @review()
   }
 
@@ -164,6 +165,32 @@ fn Comparison.review(edit self) {
   @compare_ruling(reply, id, outcome, ruling)
 }
 
+// Sends most of a queue in any order, and now and then one more decision from anywhere.
+fn Comparison.confirm_all(edit self) {
+  desk = @desks[@rng.below(@desks.size)]
+  queued = @model.in_order(desk.case_id).filter(id => @model.is_queued(id))
+  var listed = queued.filter(_ => @rng.chance(0.7))
+  if listed.is_empty() or @rng.chance(0.2) { listed.push(@choose([], @model.decisions.keys())) }
+  @rng.shuffle(edit listed)
+  for id in listed { @usually_read(id) }
+
+  waiting = desk.queue().filter(entry => entry.status == :waiting).map(entry => entry.decision_id)
+  reply = desk.send_confirmations(listed.map(id => (id, @versions_read[id])))
+  rulings = @model.confirm_all(desk.case_id, listed) catch refused {
+    return @compare_refusal("list", reply, refused.codes)
+  }
+
+  expect reply.status() == 201 and reply.int_at("items.size") == rulings.size
+  for at, (id, ruling) in rulings {
+    shown = desk.reviewer.get("/rulings/{@rulings_shown.size + 1}")
+    expect reply.json_at("items.{at}") == shown.body
+    @compare_shown_ruling(shown, id, "confirmed", ruling)
+    @outcomes.add(if waiting.has(id) { "listed while waiting" } else { "listed while ready" })
+  }
+
+  if rulings.size < listed.size { @outcomes.add("listed while only at risk") }
+}
+
 // Keeps most of a decision's grounds, and adds some from anywhere in its case.
 fn Comparison.correct(edit self) {
   id = @choose([], @model.decisions.keys())
@@ -195,12 +222,24 @@ fn Comparison.compare_refusal(edit self, request: Str, reply: Reply, codes: [Tex
   expect reply.status() != 201
   code = reply.text_at("code")
   is_malformed = code is "unknown_ground" | "outside_award" | "unknown_month"
+    or code is "unknown_decision" | "repeated_decision"
   expect codes.has(code) and reply.status() == if is_malformed { 400 } else { 409 }
   @outcomes.add("{request}: {code}")
 }
 
 fn Comparison.compare_ruling(edit self, reply: Reply, id: Int, kind: Str, ruling: ModelRuling) {
   expect reply.status() == 201 and reply.int_at("id") == @model.ruling_count
+  @compare_shown_ruling(reply, id, kind, ruling)
+  @outcomes.add(if ruling.overrides.is_empty() { "{kind}" } else { "{kind} over an appeal" })
+}
+
+fn Comparison.compare_shown_ruling(
+  edit self,
+  reply: Reply,
+  id: Int,
+  kind: Str,
+  ruling: ModelRuling,
+) {
   expect reply.int_at("decision_id") == id and reply.text_at("kind") == kind
   expect amounts_in(json.decode<List<Rate>>(reply.json_at("before"))) == ruling.before
   expect amounts_in(json.decode<List<Rate>>(reply.json_at("after"))) == ruling.after
@@ -216,7 +255,6 @@ fn Comparison.compare_ruling(edit self, reply: Reply, id: Int, kind: Str, ruling
     == ruling.reopened.keys().sorted()
   @compare_decision(id)
   @rulings_shown.push(reply.body)
-  @outcomes.add(if ruling.overrides.is_empty() { "{kind}" } else { "{kind} over an appeal" })
 }
 
 fn Comparison.compare_decision(self, id: Int) {

@@ -105,14 +105,14 @@ fn compare_with_model(seed: u64, steps: Int) -> Comparison {
 
 test "the server agrees with a plain model, through appeals that overlap" (seed: u64) {
   set_time_limit(10m)
-  with_server(() => _ = compare_with_model(seed, steps: 36))
+  with_server(() => _ = compare_with_model(seed, steps: 42))
 }
 
 // This also shows that the random work isn't just refused.
 test "a long run against the model meets every kind of ruling and refusal" {
   set_time_limit(5m)
   with_server(() => {
-    expect compare_with_model(seed: 1, steps: 480).outcomes.keys().sorted() == [
+    expect compare_with_model(seed: 1, steps: 560).outcomes.keys().sorted() == [
       "amended",
       "amended over an appeal",
       "appeal: nothing_changed",
@@ -130,6 +130,14 @@ test "a long run against the model meets every kind of ruling and refusal" {
       "decision: outside_award",
       "decision: stale",
       "decision: unknown_ground",
+      "list: grounds_unsettled",
+      "list: not_reopened",
+      "list: repeated_decision",
+      "list: stale",
+      "list: unknown_decision",
+      "listed while only at risk",
+      "listed while ready",
+      "listed while waiting",
       "overturned",
       "review: grounds_unsettled",
       "review: month_not_reopened",

@@ -114,6 +114,27 @@ pub fn Model.review(edit self, id: Int, amounts: Amounts, named: [Int]) -> Model
   ModelRuling { ..@rule(id, amounts), settled, follows, overrides }
 }
 
+pub fn Model.is_queued(self, id: Int) -> Bool {
+  @decisions[id].kroner.any((month, _) => @may_change(id, month))
+}
+
+// Reviews the listed decisions one at a time, and keeps the result only if every review is allowed.
+pub fn Model.confirm_all(edit self, case_id: Int, listed: [Int]) -> List<(Int, ModelRuling)> {
+  refuse_if_any([(listed.any(id => @decisions[id].case_id != case_id), "unknown_decision")])
+  refuse_if_any([(Set.of(listed).size < listed.size, "repeated_decision")])
+  refuse_if_any([(listed.any(id => @decisions[id].has_unread_news), "stale")])
+  reopened = listed.filter(id => not @decisions[id].reopened_by.is_empty())
+  refuse_if_any([(reopened.is_empty() or listed.any(id => not @is_queued(id)), "not_reopened")])
+
+  var trial = copy self, rulings = List<(Int, ModelRuling)>()
+  for id in @in_order(case_id) {
+    if reopened.has(id) { rulings.push((id, trial.review(id, Map(), []))) }
+  }
+
+  self = trial
+  rulings
+}
+
 // Each has the decision that's relied on, its month, and this decision's month.
 fn ModelDecision.links(self) -> Set<(Int, Int, Int)> {
   Set.of(@relies.flat_map(each => each.months().map(month => (each.on, month, month + each.lag))))
