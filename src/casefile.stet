@@ -138,12 +138,19 @@ pub fn Casefile.in_order(self, ids: Set<Int>) -> List<Int> {
   placed.map(each => each.1)
 }
 
+pub spec fn Casefile.has_grounds_of(self, other: Casefile) -> Bool {
+  identical(@links, other.links) and identical(@places, other.places)
+}
+
+pub spec fn Casefile.is_after_confirming(self, earlier: Casefile, ids: [Int]) -> Bool {
+  @has_grounds_of(earlier) and every month: AwardMonth {
+    @reopened.has(month) == (earlier.reopened.has(month) and not ids.has(month.decision_id))
+  }
+}
+
 // The case as it would be if these decisions' reopened months were settled with no change.
 pub fn Casefile.after_confirming(self, ids: [Int]) -> Casefile {
-  claim identical(result, Casefile { ..self, reopened: result.reopened })
-  claim every month: AwardMonth {
-    result.reopened.has(month) == (@reopened.has(month) and not ids.has(month.decision_id))
-  }
+  claim result.is_after_confirming(self, ids)
 
   left = @reopened.keys().filter(month => not ids.has(month.decision_id))
   Casefile { ..self, reopened: Set.of(left) }
@@ -154,6 +161,32 @@ pub spec fn Casefile.is_unsettled(self, month: AwardMonth) -> Bool {
   decreases @places.get(month.decision_id) else 0
 
   @reopened.has(month) or any link in @links { link.target == month and @is_unsettled(link.source) }
+}
+
+// Whether a month is unsettled depends only on its own decision and those before it.
+pub proof fn later_months_are_ignored(
+  case: Casefile,
+  other: Casefile,
+  limit: Int,
+  month: AwardMonth,
+) {
+  require case.has_grounds_of(other) and case.precedes(month.decision_id, limit)
+  require every each: AwardMonth {
+    if case.precedes(each.decision_id, limit) {
+      case.reopened.has(each) == other.reopened.has(each)
+    }
+  }
+
+  claim case.is_unsettled(month) == other.is_unsettled(month)
+  decreases case.places.get(month.decision_id) else 0
+
+  prove every link in case.links {
+    if link.target == month {
+      case.is_unsettled(link.source) == other.is_unsettled(link.source)
+    }
+  } by {
+    if link.target == month { later_months_are_ignored(case, other, limit, link.source) }
+  }
 }
 
 pub spec fn Casefile.is_ready_for_review(self, decision_id: Int) -> Bool {

@@ -194,9 +194,17 @@ fn load_versions(edit tx: Tx, ids: [Int]) -> Map<Int, Int> {
 // `version` is the decision's, as the sender read it.
 pub data Listed is Json { decision_id: Int, version: Int }
 
+pub spec fn were_listed_at_current(case_id: Int, listed: [Listed]) -> Bool {
+  any load_versions_in_case(_, id, _) returned current {
+    id == case_id and every each in listed { current.get(each.decision_id) == each.version }
+  }
+}
+
 // Fails with 400 unless each entry names a different decision in the case, and then with 409 unless
 // each quotes its current version.
 pub fn check_listed(edit tx: Tx, case_id: Int, listed: [Listed]) {
+  claim if succeeds { were_listed_at_current(case_id, listed) }
+
   ids = listed.map(each => each.decision_id)
   current = load_versions_in_case(edit tx, case_id, ids)
   if ids.find_where(id => not current.has(id)) is some(at) {

@@ -20,7 +20,7 @@ import ./worklist
 // These claims cover every route, including any that's added later.
 // A ruling is saved only as the rules decided it, in the same request.
 claim before rulings.save(_, ruling, effect) inside db.change {
-  rulings.was_decided(ruling, effect)
+  rulings.was_decided(ruling, effect) or rulings.is_next_in_list(ruling, effect)
 }
 
 // No ruling of any kind is saved without the test for a stale version.
@@ -28,13 +28,7 @@ claim before rulings.save(_, ruling, _) inside db.change { rulings.was_up_to_dat
 
 // A decision's months are settled only by a review of it that has just been saved.
 claim before rulings.settle(_, reviews) inside db.change {
-  every review in reviews {
-    any rulings.save(_, ruling, _) returned id {
-      id == review.ruling_id
-        and ruling.decision_id == review.decision_id
-        and ruling.kind is :confirmed | :amended
-    }
-  }
+  every review in reviews { rulings.was_saved(review) }
 }
 
 // A review has to settle months, so no route can get around these handlers' claims.

@@ -135,6 +135,10 @@ type DecisionList = List<Listed> where 1 <= it.size <= 200
 
 data NewConfirmations is Json { reason: Reason, decisions: DecisionList }
 
+spec fn NewConfirmations.lists(self, decision_id: Int) -> Bool {
+  any each in @decisions { each.decision_id == decision_id }
+}
+
 // Returns the new rulings' ids.
 fn record_confirmations(
   reviewer: Reviewer,
@@ -142,6 +146,39 @@ fn record_confirmations(
   case_id: Int,
   new: NewConfirmations,
 ) -> http.Noted<db.NoNote, List<Int>> {
+  claim before save(_, saved, effect) {
+    saved.reviewer_id == reviewer.id
+      and saved.reason == new.reason
+      and saved.kind is :confirmed
+      and effect.changes.is_empty()
+      and effect.reopened.is_empty()
+  }
+
+  claim before save(_, saved, _) {
+    decisions.were_listed_at_current(case_id, new.decisions) and new.lists(saved.decision_id)
+  }
+
+  claim before settle(_, settled) {
+    every review in settled { new.lists(review.decision_id) }
+  }
+
+  claim before confirmations.in_turn(given, ids) {
+    ids == new.decisions.map(each => each.decision_id)
+      and any cases.load(_, id) returned loaded { id == case_id and identical(loaded, given) }
+  }
+
+  // They're saved in turn, and none is left out.
+  claim before save(_, saved, _) {
+    any confirmations.in_turn(_, _) returned ids { ids.get(save.calls.size) == saved.decision_id }
+  }
+
+  claim if succeeds {
+    any confirmations.in_turn(_, _) returned ids {
+      save.calls.size == ids.size
+        and any settle(_, settled) returned _ { settled.map(review => review.decision_id) == ids }
+    }
+  }
+
   cases.check_exists(edit tx, case_id)
   decisions.check_listed(edit tx, case_id, new.decisions)
 
@@ -150,7 +187,12 @@ fn record_confirmations(
   confirmed = confirmations.in_turn(case, listed) catch refusal { fail as_list_error(refusal) }
 
   var reviews = List<Review>()
-  for decision_id in confirmed {
+  for turn, decision_id in confirmed {
+    invariant save.calls.size == turn and reviews.size == turn
+    invariant every at, review in reviews { review.decision_id == confirmed[at] }
+    invariant every review in reviews { was_saved(review) }
+    invariant every earlier in confirmed[..turn] { was_confirmed(earlier) }
+
     ruling = NewRuling {
       decision_id,
       kind: :confirmed,
@@ -158,7 +200,11 @@ fn record_confirmations(
       reviewer_id: reviewer.id,
     }
 
-    ruling_id = save(edit tx, ruling, Effect { changes: Map(), reopened: Set() })
+    effect = Effect { changes: Map(), reopened: Set() }
+    prove confirmed.has(decision_id) and new.lists(decision_id)
+    prove was_up_to_date(ruling)
+    prove is_next_in_list(ruling, effect)
+    ruling_id = save(edit tx, ruling, effect)
     reviews.push(Review { decision_id, ruling_id })
   }
 
@@ -282,6 +328,25 @@ pub spec fn was_decided(ruling: NewRuling, effect: Effect) -> Bool {
   }
 }
 
+// The ruling confirms the decision whose turn it is, in a list that the rules took for a case as it
+// was loaded.
+pub spec fn is_next_in_list(ruling: NewRuling, effect: Effect) -> Bool {
+  ruling.kind is :confirmed
+    and effect.changes.is_empty()
+    and effect.reopened.is_empty()
+    and any confirmations.in_turn(case, _) returned ids {
+      (any cases.load(_, _) returned loaded { identical(loaded, case) }) and any turn, id in ids {
+        id == ruling.decision_id and every earlier in ids[..turn] { was_confirmed(earlier) }
+      }
+    }
+}
+
+spec fn was_confirmed(decision_id: Int) -> Bool {
+  any save(_, ruling, _) returned _ {
+    ruling.decision_id == decision_id and ruling.kind is :confirmed
+  }
+}
+
 // The rules took these grounds for this decision, on its own case as that was loaded.
 pub spec fn were_accepted(decision_id: Int, relied_on: [Ground]) -> Bool {
   any effects.of_correction(case, id, given, _) returned _ {
@@ -299,10 +364,13 @@ spec fn was_loaded_for(decision_id: Int, case: Casefile) -> Bool {
 
 // A quoted version was checked against the ruling's own decision.
 pub spec fn was_up_to_date(ruling: NewRuling) -> Bool {
-  any decisions.find(_, id) returned found {
+  (any decisions.find(_, id) returned found {
     id == ruling.decision_id
       and any decisions.Decision.check_version(checked, _) returned _ { identical(checked, found) }
-  }
+  })
+    or any decisions.check_listed(_, _, listed) returned _ {
+      any each in listed { each.decision_id == ruling.decision_id }
+    }
 }
 
 // Saves a ruling together with all that it does, and returns its id.
@@ -348,6 +416,14 @@ fn raise_versions(edit tx: Tx, ids: Set<Int>) {
 }
 
 pub data Review { decision_id: Int, ruling_id: Int }
+
+pub spec fn was_saved(review: Review) -> Bool {
+  any save(_, ruling, _) returned id {
+    id == review.ruling_id
+      and ruling.decision_id == review.decision_id
+      and ruling.kind is :confirmed | :amended
+  }
+}
 
 // This is one statement, since the database follows the decisions' grounds back after each.
 fn settle(edit tx: Tx, reviews: [Review]) {
