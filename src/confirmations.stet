@@ -72,7 +72,6 @@ pub fn in_turn(case: Casefile, listed: [Int]) -> List<Int> {
 
   prove every id in confirmed { listed.has(id) and not is_waiting(after, id) }
   prove every turn, id in confirmed { is_ready_after(case, confirmed[..turn], id) } by {
-    prove confirmed.has(id)
     prove every before: Casefile {
       if before.is_after_confirming(case, confirmed[..turn]) { before.is_ready_for_review(id) }
     } by {
@@ -132,7 +131,6 @@ fn reopened_among(case: Casefile, items: [Item], listed: [Int]) -> List<Int> {
     item_is_queued(case, item)
   }
 
-  prove every month in case.reopened { case.is_unsettled(month) }
   items
     .filter(item => listed.has(item.decision_id) and not item.reopened.is_empty())
     .map(item => item.decision_id)
