@@ -65,3 +65,5 @@ REVIEWS.md has some smaller points that the owner hasn't taken up.
   it. A title has up to 200 characters, and a reason 4,000.
 - Many reviews at once in a very large case may be turned away with 500 or 503, and should be sent
   again.
+- A list of confirmations takes longer for each unreviewed appeal on its months. If a full case has
+  dozens on every month, a long list may run out of time with a 5xx, and should be sent in parts.

@@ -43,6 +43,9 @@ removed grounds for current ones. Such a build won't start on the upgraded datab
     api /decisions/3/corrections '{"version": 1, "reason": "Glemt grunnlag",
       "grounds": [{"decision_id": 1, "version": 2, "from": "2026-01", "through": "2026-12"}]}'
     api /cases/1/queue    # Barnetillegg is ready, with March to May reopened.
+    api /cases/1/confirmations '{"reason": "Ingen virkning",
+      "decisions": [{"decision_id": 3, "version": 2}]}'
+    api /cases/1/queue    # It's empty.
 
 ## The API
 | Route | Who | What it does |
@@ -56,6 +59,7 @@ removed grounds for current ones. Such a build won't start on the upgraded datab
 | `POST /decisions/:id/appeals` | reviewer | Records the amounts that an appeal set |
 | `GET /cases/:id/queue` | anyone | Lists the decisions to review in order, each `ready` or `waiting` |
 | `POST /decisions/:id/reviews` | reviewer | Records the outcome `confirmed`, or `amended` with an `award` |
+| `POST /cases/:id/confirmations` | reviewer | Confirms 1 to 200 `decisions` from the queue with one `reason`, all or none |
 | `POST /decisions/:id/corrections` | reviewer | Replaces the decision's whole list of `grounds`, which may be empty |
 | `GET /cases/:id/rulings`, `GET /rulings/:id` | anyone | Lists the appeals, reviews and corrections, or shows what one changed, settled, reopened and overrode |
 
@@ -68,6 +72,18 @@ quotes that of the decision that it relies on. A request gets 400 without one, a
 that decision has been ruled on or reopened since, in any month. The service takes the quoted
 version on trust: it can't tell whether the amounts were really worked out from that version. So
 after a 409, go over them again before you quote the new one.
+
+A list of confirmations has a `decision_id` and its `version` in each entry, in any order. Each
+listed decision that has reopened months gets an ordinary ruling of kind `confirmed`, and the
+answer's `items` has those in the queue's order. One that's only at risk gets none. A `waiting`
+decision is confirmed only if the list settles all that it waits for, so a whole queue or the start
+of one is never refused for waiting. The refusals come in this order, and name the first entry at
+fault, as in `decisions[2]`:
+1. 400 `unknown_decision`, for a decision that isn't in the case.
+2. 400 `repeated_decision`.
+3. 409 `stale`.
+4. 409 `not_reopened`, for a decision that isn't in the queue, or if none has reopened months.
+5. 409 `grounds_unsettled`, for a reopened decision that waits for a reopened one that isn't listed.
 
 A month is *set by* an appeal while that's the last ruling to have changed its amount. A decision's
 `set_by_appeal` lists each such appeal's `ruling_id` and `months`, oldest first. A review may change
@@ -102,6 +118,10 @@ rules and the limits.
 - Once a correction's grounds and versions have been checked, the rules accept it exactly if it
   changes a link and leaves no circle. Whether it then fits in its case is only tested.
 - A confirmation changes and reopens nothing. No review disturbs a month that was settled.
+- Once a list's entries and versions have been checked, the rules accept it exactly if each decision
+  is in the queue, some have reopened months, and none of those would still be waiting afterward.
+  Exactly those are confirmed, in the queue's order, and each could have been reviewed alone in its
+  turn. The rulings have the sender's name and reason, and change and reopen nothing.
 - The queue shows exactly the months that are reopened or at risk, with each decision after its
   grounds, in the order given above. A decision is `ready` exactly if it may be reviewed, and the
   first always is. `waiting_for` names exactly the grounds that hold it up. That the saved grounds
@@ -127,7 +147,7 @@ these. The numbers are those of the rules in NOTES.md.
 
 | Rule | What's checked |
 |-|-|
-| 1 | No month that a reviewed decision relied on, through any chain of current grounds, is still reopened |
+| 1 | No month that a reviewed decision relied on, through any chain of current grounds, is still reopened. A list's decisions are checked together, once all of their months are settled |
 | 2 | An appeal or a review reopens exactly the months linked to its changes. A ground is added only with its decision or a correction of it, and links months that exist in one case. It's never deleted or edited, except that a new correction marks all of its decision's as removed |
 | 3 | A confirmation changes no amount, and an appeal or an amendment changes some |
 | 4 | An amount is updated only with a recorded change under a reviewer's ruling, and each such change reaches the award. No month is added to an old decision, and no change to an old ruling. No award is deleted, and no ruling or change is edited or deleted |
@@ -138,9 +158,9 @@ these. The numbers are those of the rules in NOTES.md.
 | 11 | A new decision relies only on earlier ones, and a corrected one doesn't rely on itself through any chain |
 | 12 | A correction changes no amount and settles no month |
 
-The checks in src/triggers.stet and src/correction_triggers.stet take no locks, so another program
-that writes to the database has to use serializable transactions, as the server does. No check looks
-back over rows that were saved before it was added.
+The checks in src/triggers.stet, src/correction_triggers.stet and src/confirmation_triggers.stet
+take no locks, so another program that writes to the database has to use serializable transactions,
+as the server does. No check looks back over rows that were saved before it was added.
 
 **Only tested:**
 - Whose a token is, which routes need which role, and that a ruling names the reviewer who sent it.
@@ -149,12 +169,15 @@ back over rows that were saved before it was added.
   rests on serializable transactions. The database isn't told which version or appeals a request
   named, so rules 8 and 9 don't bind another program that writes to it, or an older build.
 - That requests which come at once form no circle and miss no change, which rests on the same.
-- Which refusal comes first.
+- That a list of confirmations is saved whole or not at all, which rests on its being one
+  transaction, and that the statement which settles its months touches no other decision's. The
+  database isn't told which decisions were listed.
+- Which refusal comes first, and which entry of a list it names.
 - What's shown of a decision or a ruling, the lists, and a queue entry's `title`, `version` and
   `reopened_by`.
 - That valid requests are accepted, the other limits, and the database's checks themselves.
 
 The tests compare the server with a plain model over two cases, send bad writes straight to the
-database, race rulings and new decisions on two copies, retry a review and a correction through
-crashes, and run full cases. They also count the rows that each route reads beside 10,000 finished
-cases, which needs psql.
+database, race rulings and new decisions on two copies, retry a review, a list of confirmations and
+a correction through crashes, and run full cases. They also count the rows that each route reads
+beside 10,000 finished cases, which needs psql.
