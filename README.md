@@ -121,7 +121,7 @@ rules and the limits.
 - Once a list's entries and versions have been checked, the rules accept it exactly if each decision
   is in the queue, some have reopened months, and none of those would still be waiting afterward.
   Exactly those are confirmed, in the queue's order, and each could have been reviewed alone in its
-  turn. The rulings have the sender's name and reason, and change and reopen nothing.
+  turn. The rulings have the reason that was sent, and change and reopen nothing.
 - The queue shows exactly the months that are reopened or at risk, with each decision after its
   grounds, in the order given above. A decision is `ready` exactly if it may be reviewed, and the
   first always is. `waiting_for` names exactly the grounds that hold it up. That the saved grounds
