@@ -45,3 +45,43 @@ grounds in 3 and the version in 4 have been fixed, and NOTES.md states the rest 
    decision that psql was adding while its ground was appealed was saved, and wasn't reopened.
 10. **Reviewers in one case take turns.** Twenty at once in a full case all succeeded, within 5 s.
     With 30 unreviewed appeals on all of its months, 11 of the 20 got 500 or 503.
+
+## 2027-01-08, a second review, after corrections and lists of confirmations
+**I found no bug.** I read the code and the claims, and ran two copies of the built server on
+Postgres 15.
+- They agreed with a model of my own through 20,000 random decisions, appeals, amendments,
+  corrections and lists in 250 cases, with lags and with gaps in the awards. I compared each queue,
+  ruling and refusal, and which entry a list's refusal named.
+- I tried odd text and ids, the years 0000 and 9999, strangers and wrong roles, reused keys, and 16
+  repeats at once. I raced lists with appeals, amendments and corrections, and had up to 32 reviewers
+  send lists at once. Five kills cut off a list of 200, and each left all of it or none.
+- The largest cases had 16,666 dependents of one decision, 200 decisions that each relied on all
+  before them, and awards of 1,200 months. After one appeal, a list sent alone took under a second.
+
+### For the owner to decide
+Each of these was tried. Most follow from a rule or a gap that README.md or NOTES.md names.
+1. **Correcting a wrong ground may reopen nothing.** A supplement was recorded as relying on a
+   decision of 20,000 kroner, and is corrected to rely on one of 5,000. No ruling has changed that
+   one, so the queue stays empty. If the supplement was worked out from the wrong amount, it can
+   only be put right by calling the change an appeal.
+2. **A mistaken confirmation can't be taken back,** and one request now makes up to 200. Amending
+   one of those decisions afterward gets 409 `not_reopened`, so that too has to be called an appeal.
+3. **An appeal doesn't protect a month that already had its amount.** An award is 10 kroner through
+   June and 50 from July, and an appeal grants 50 for the year. A review that lowers June has to
+   name the appeal, but one that lowers July to 10 is saved with no warning.
+4. **A correction can take a decision out of its turn.** C waits for B. A reviewer removes that
+   ground and confirms C, and amending B then leaves C alone. The correction is on record, and
+   putting the ground back does reopen C.
+5. **Work in another case can keep a long list from being saved.** A full case had 200 dependents of
+   124 months, with 12 unreviewed appeals on every month. Such a list takes 6 s alone. While a
+   colleague saved a ruling every 2 s in a small, unrelated case, it got 503 five times out of five,
+   after 24 to 30 s, and saved nothing. Parts of 50 worked, and so did a whole list with 8 appeals.
+   NOTES.md only warns of "dozens".
+6. **A list that runs out of time may have been saved.** With 60 appeals in such a case, it got 500
+   "it may have been done" after 30 s, and all 200 were confirmed. A retry under its key got 201.
+   NOTES.md only says to send it in parts.
+7. **The queue can't be sent "just as I read it".** A list of the queue's own entries gets 400 for
+   `title`, so a client has to cut each down to `decision_id` and `version`. Sending a waiting
+   decision without its reopened ground gets 409, which is the open question in NOTES.md.
+8. **A retry of a very wide appeal doesn't get its first answer.** One that reopened 16,666 decisions
+   answered with 1.2 MB, and its retry got 409 `already_done`, where a list's would get 201.
