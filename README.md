@@ -108,39 +108,51 @@ rules and the limits.
 
 ## What's proved, and what isn't
 **Proved,** for any case as it was loaded from the database:
-- A decision can be reviewed only if it has reopened months, and no month that it relied on is
-  reopened or at risk. The rules then allow a confirmation, or an amendment that changes only
-  reopened months.
-- An appeal or a review changes exactly the months that it gives a different amount, and reopens
+
+*Appeals and reviews*
+- An appeal or a review changes exactly the months that it gives a different amount. It reopens
   exactly the months that relied on those, with each ground's lag added.
-- A correction changes no amount, and reopens exactly the months that it newly links to changed
-  ones. Finding which months have ever been changed is only tested.
-- Once a correction's grounds and versions have been checked, the rules accept it exactly if it
-  changes a link and leaves no circle. Whether it then fits in its case is only tested.
-- A confirmation changes and reopens nothing. No review disturbs a month that was settled.
-- Once a list's entries and versions have been checked, the rules accept it exactly if each decision
-  is in the queue, some have reopened months, and none of those would still be waiting afterward.
-  Exactly those are confirmed, in the queue's order, and each could have been reviewed alone in its
-  turn. The rulings have the reason that was sent, and change and reopen nothing.
-- The queue shows exactly the months that are reopened or at risk, with each decision after its
-  grounds, in the order given above. A decision is `ready` exactly if it may be reviewed, and the
-  first always is. `waiting_for` names exactly the grounds that hold it up. That the saved grounds
-  form no circle is checked on every load.
-- A ruling is for the decision, and the amounts or grounds, that were sent. Every route, including
-  one that's added later, has to put it through these rules before saving it.
-- Only a review of a decision settles its months.
-- A ruling is saved only if it quotes its decision's version, and a new decision or a correction
-  only if each ground quotes the version of the one that it relies on. A ruling raises the versions
-  of exactly its own decision and those that it reopens.
+- A decision can be reviewed only if it has reopened months, and no month that it relied on is
+  reopened or at risk. It may then be confirmed, or amended in its reopened months.
+- A confirmation changes and reopens nothing. An amendment reopens only months that were already
+  reopened or at risk.
 - A review is saved only if its `overrides` names exactly the appeals that set the months which it
   changes. Finding those appeals, and showing them on the review afterward, are only tested.
-- A caller who is signed in with another role doesn't pass the check for a reviewer.
-- Turning periods into months, or back, adds no month, loses none, and keeps each amount. A list of
-  periods is accepted exactly if each runs forward, none overlap, and they hold 1 to 1,200 months.
 
-**Loading and saving aren't proved.** The proofs cover what's decided in between. They don't show
-that the whole case was loaded, or that all that was decided gets saved. The database checks much of
-that, and the rest is tested.
+*Lists of confirmations*
+- A list that passes the first three refusals above is accepted exactly if all of its decisions are
+  in the queue, at least one has reopened months, and none with reopened months would still be
+  waiting afterward. Refusing a repeated decision is only tested.
+- Exactly the listed decisions that have reopened months are confirmed, in the queue's order and
+  with the reason that was sent. Each could have been reviewed alone in its turn.
+
+*Corrections*
+- A correction with valid grounds and current versions is accepted exactly if it adds or removes a
+  link, and forms no circle. It also has to fit in its case, which is only tested.
+- A correction changes no amount, and reopens exactly the months that it newly links to changed
+  ones. Finding which months have ever been changed is only tested.
+
+*The queue*
+- The queue shows exactly the months that are reopened or at risk, with each decision after its
+  grounds, in the order given above. That the saved grounds form no circle is checked on every load.
+- A decision is `ready` exactly if it may be reviewed, and the first always is. `waiting_for` names
+  exactly the decisions that hold it up.
+
+*Requests*
+- A ruling is for the decision, and the amounts or grounds, that were sent.
+- No route, even one that's added later, can save a ruling unless the rules above have worked out
+  what it changes and reopens. Only a review of a decision settles its months.
+- A ruling is saved only if it quotes its decision's version. A new decision or a correction is saved
+  only if each ground quotes the version of the decision that it relies on.
+- A ruling raises the versions of exactly its own decision and those that it reopens.
+- The check for a reviewer lets in no other role.
+- Turning periods into months, or back, adds no month, loses none, and keeps each amount. An award's
+  periods are accepted exactly if each runs forward, none overlap, and they hold 1 to 1,200 months.
+
+**No SQL is proved.** The proofs cover what's decided between loading a case and saving it. They
+don't show that the whole case was loaded, or that amounts, reopened and settled months, and versions
+are then saved as decided. The database checks much of that, and the rest is tested. Likewise,
+"accepted" above means that the rules allow it. That the request then gets 201 is only tested.
 
 **Checked by the database on each write,** which gets 500 and saves nothing if it breaks one of
 these. The numbers are those of the rules in NOTES.md.
@@ -173,9 +185,9 @@ as the server does. No check looks back over rows that were saved before it was 
   transaction, and that the statement which settles its months touches no other decision's. The
   database isn't told which decisions were listed.
 - Which refusal comes first, and which entry of a list it names.
-- What's shown of a decision or a ruling, the lists, and a queue entry's `title`, `version` and
-  `reopened_by`.
-- That valid requests are accepted, the other limits, and the database's checks themselves.
+- What's shown in any answer but the queue, including the `items` of a list of confirmations. In the
+  queue, each entry's `title`, `version` and `reopened_by`.
+- The other limits, and the database's checks themselves.
 
 The tests compare the server with a plain model over two cases, send bad writes straight to the
 database, race rulings and new decisions on two copies, retry a review, a list of confirmations and
