@@ -85,3 +85,51 @@ Each of these was tried. Most follow from a rule or a gap that README.md or NOTE
    decision without its reopened ground gets 409, which is the open question in NOTES.md.
 8. **A retry of a very wide appeal doesn't get its first answer.** One that reopened 16,666 decisions
    answered with 1.2 MB, and its retry got 409 `already_done`, where a list's would get 201.
+
+## 2027-01-08, a third review, of upgrades, outages and backlogs
+**I found two bugs, both in how long it takes to list a large agency's cases.** I saw no wrong answer
+and no lost data. I ran the built server on Postgres 15, with its default planner and autovacuum.
+- I upgraded databases that four older builds had filled, with kills during the migrations and with
+  three copies starting at once. I restored a backup, and gave the months a Norwegian collation.
+- I cut 4,000 connections to the database, some in a commit's reply, while six reviewers retried
+  under their keys. Each write was saved once. I also had 40 reviewers work in separate cases.
+- I tried misspelled and repeated fields, odd numbers and cursors, a retry with a new token, and
+  README.md's example. Long histories stayed fast: 50 appeals and lists in a nearly full case, 2,000
+  rulings in a small one, and 100 corrections of 200 grounds.
+
+### Bugs
+Both use 50,000 cases. In each, two decisions rely on all 24 months of a third, and an appeal has
+changed all of those months. I loaded the cases by SQL, as test/large_archive.py does.
+1. **After a wave of appeals, listing the finished cases stalls everyone.** Start with every case
+   reviewed, and run `vacuum analyze`. Then send an appeal for all 24 months in each of the 4,000
+   oldest cases. `GET /cases?under_review=false` took 23 s for its first page. When 20 asked at once,
+   all got 504, and someone else's `GET /decisions/1` waited 30 s. With the appeals in 4,000 random
+   cases, a page took 1.5 s, and the first 100 of the 460 pages took 148 s.
+
+   A page should take a fraction of a second, as it does before the appeals (3 ms), or after
+   `analyze reopening` is run by hand (0.14 s). Autovacuum didn't do that in the minutes that I
+   watched, since under a tenth of the rows had changed. It also shows in a smaller database that
+   only the API had written to: with 10,000 cases and appeals in the oldest 900, the first page went
+   from 5 ms to 0.9 s.
+2. **Listing a large backlog takes minutes.** Leave all 50,000 cases under review, as a judgment that
+   overturns a whole practice might. Each page of `GET /cases?under_review=true` took 0.45 s, even
+   with `limit=1` and just after `vacuum analyze`, and following `next` to the end took 230 s. When 60
+   reviewers asked for the first page at once, the last waited 10 to 13 s, and someone else's
+   `GET /decisions/1` waited 3 to 7 s.
+
+   It's the only way to find work, and the whole list should take seconds: the same 500 pages take
+   0.5 s with no filter. It takes a very large backlog to matter, since 5,000 cases took 3 s.
+
+### For the owner to decide
+Each of these was tried.
+1. **A retry after a day records a decision twice.** README.md says that a write may be retried under
+   its key, but not that a key lasts 24 hours. I aged one by SQL, and the retry added a second
+   decision, which can't be withdrawn.
+2. **Restoring a backup brings back tokens that were ended since.** A reviewer's replaced token
+   recorded an appeal after the restore, and the new one got 401. README.md doesn't say to issue
+   those tokens again.
+3. **Two benefits can't rely on each other in different months.** B's January to June rely on A's.
+   Correcting A's August to December to rely on B's July to November gets 409 `circular_grounds`, as
+   README.md says, though no month would rely on itself. An appeal of B's July then reopens nothing.
+4. **`GET /healthz` answers 200 while the database can't be reached,** and other requests get 503. So
+   a monitor that watches only that route misses the outage.
