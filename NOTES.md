@@ -1,13 +1,7 @@
 # Notes
 
 ## Open questions
-- **May a list of confirmations skip a ground that's still unsettled?** The ticket confirms a listed
-  decision "whether the queue shows it as `ready` or `waiting`", but rule 1 forbids that if it waits
-  for a reopened decision that isn't listed, as when its case's C is sent without B. Rule 1 is kept:
-  such a request gets 409 `grounds_unsettled`, after the ticket's own refusals, and saves nothing. A
-  `waiting` decision is confirmed if the same request settles all that it waits for.
-
-REVIEWS.md has some smaller points that the owner hasn't taken up.
+None. REVIEWS.md has some smaller points that the owner hasn't taken up.
 
 ## Rules that must always hold
 1. A decision is reviewed only after its affected grounds are settled.
@@ -43,6 +37,8 @@ REVIEWS.md has some smaller points that the owner hasn't taken up.
   that make no sense, as a review does.
 - A new decision gets `stale` after any 400, for any of its grounds, and ahead of `case_full`.
 - A review settles all of its decision's reopened months. Those that it doesn't amend are confirmed.
+- A list of confirmations that skips an unsettled ground gets 409 `grounds_unsettled`, and saves
+  nothing. A `waiting` decision is confirmed if the same list settles all that it waits for.
 - In a list of confirmations, a decision whose months are only at risk gets no ruling, but its
   version is checked. It may wait for one that isn't listed, and then it stays in the queue.
 - A list's `grounds_unsettled` names the first entry that has reopened months and would still be
