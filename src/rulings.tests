@@ -238,6 +238,25 @@ test "appeals still set their months after those are reopened and confirmed" {
   })
 }
 
+// Returns a pension and its supplement, which is 900 kroner through June and 1,500 from July.
+fn record_rising_supplement(desk: Desk) -> (Int, Int) {
+  pension = desk.record([rate(1, 12, 20_000)])
+  (pension, desk.record([rate(1, 6, 900), rate(7, 12, 1500)], [ground(pension, 1, 12)]))
+}
+
+test "a review doesn't take away an amount that an appeal granted without having to change it" {
+  with_server(() => {
+    desk = Desk()
+    (pension, supplement) = record_rising_supplement(desk)
+    _ = desk.appeal(supplement, [rate(1, 12, 1500)])
+    _ = desk.appeal(pension, [rate(1, 12, 22_000)])
+
+    refused = desk.amend(supplement, [rate(7, 12, 900)])
+    expect refused.status() == 409 and refused.text_at("code") == "wrong_overrides"
+    expect desk.award(supplement) == [rate(1, 12, 1500)]
+  })
+}
+
 test "a review's other refusals come ahead of wrong_overrides" {
   with_server(() => {
     desk = Desk()
