@@ -14,7 +14,8 @@ None. REVIEWS.md has some smaller points that the owner hasn't taken up.
 7. A reviewer never settles a change that came after they read the decision.
 8. No appeal, correction or new decision is saved on a version that's out of date, even when
    requests come at once.
-9. No review changes an amount that an appeal set unless its record names that appeal.
+9. No review changes an amount that an appeal granted unless its record names that appeal, whether
+   or not the appeal had to change that month.
 10. No change is missed: if a month relies on one that changed before a correction linked them, or
     that changes afterward, it's reopened.
 11. Grounds never form a circle, even when requests come at once, so each decision is queued after
@@ -43,9 +44,10 @@ None. REVIEWS.md has some smaller points that the owner hasn't taken up.
   version is checked. It may wait for one that isn't listed, and then it stays in the queue.
 - A list's `grounds_unsettled` names the first entry that has reopened months and would still be
   waiting if all the listed decisions were confirmed.
-- A month that's given the amount it already has isn't changed, so an appeal that repeats an amount
-  doesn't set that month. An appeal or an amendment that changes no month is refused, so a lost
-  appeal isn't recorded.
+- A month that's given the amount it already has isn't changed, though an appeal does set it. So it
+  reopens nothing, then or through a later correction.
+- An appeal or an amendment that changes no month is refused, so a lost appeal isn't recorded, and
+  sets nothing.
 - A reopened month stays reopened even if a second appeal puts its ground back as it was, or a
   correction removes its link.
 - A reviewer corrects a decision's grounds by replacing the whole list, and doesn't wait for the

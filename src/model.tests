@@ -10,8 +10,8 @@ pub data ModelDecision {
   kroner: Amounts,
   relies: List<Reliance>,
   reopened_by: Map<Int, List<Int>> = Map(),  // For each reopened month, the rulings that did it.
-  set_by_appeal: Map<Int, Int> = Map(),  // For each month that an appeal changed last, that ruling.
-  changed_by: Map<Int, List<Int>> = Map(),  // For each month, every ruling that has changed it.
+  set_by_appeal: Map<Int, Int> = Map(),      // For each month that an appeal granted, that ruling.
+  changed_by: Map<Int, List<Int>> = Map(),   // For each month, every ruling that has changed it.
   version: Int = 1,
   has_unread_news: Bool = false,
 }
@@ -88,7 +88,7 @@ pub fn Model.overturn(edit self, id: Int, amounts: Amounts) -> ModelRuling {
   ])
 
   ruling = @rule(id, amounts)
-  for month, _ in ruling.after { @decisions[id].set_by_appeal[month] = @ruling_count }
+  for month, _ in amounts { @decisions[id].set_by_appeal[month] = @ruling_count }
   ruling
 }
 
