@@ -85,7 +85,8 @@ fault, as in `decisions[2]`:
 4. 409 `not_reopened`, for a decision that isn't in the queue, or if none has reopened months.
 5. 409 `grounds_unsettled`, for a reopened decision that waits for a reopened one that isn't listed.
 
-A month is *set by* an appeal while that's the last ruling to have changed its amount. A decision's
+Every month in an appeal's `award` is *set by* that appeal, even one that already had its amount,
+until a later appeal names the month or a review changes its amount. A decision's
 `set_by_appeal` lists each such appeal's `ruling_id` and `months`, oldest first. A review may change
 such months, but its `overrides` has to list exactly the appeals that set them, in any order. If it
 doesn't, and isn't refused for another reason, it gets 409 `wrong_overrides`. Leaving the list out

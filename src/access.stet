@@ -109,6 +109,10 @@ pub type AwardChanges {}
 AwardChanges is tables.Shared { name = "award_change" }
 pub fn award_changes() -> sql.Writable<AwardChanges, sql.Everyone> { AwardChanges.rows() }
 
+pub type UnchangedMonths {}
+UnchangedMonths is tables.Shared { name = "unchanged_month" }
+pub fn unchanged_months() -> sql.Writable<UnchangedMonths, sql.Everyone> { UnchangedMonths.rows() }
+
 pub type Reopenings {}
 Reopenings is tables.Shared { name = "reopening" }
 pub fn reopenings() -> sql.Writable<Reopenings, sql.Everyone> { Reopenings.rows() }

@@ -220,5 +220,21 @@ pub Migrations is db.Schema {
 
     db.step("verify_each_settling", confirmation_triggers.each_settling),
     db.step("leave_waiting_to_verify_settling", confirmation_triggers.each_ruling),
+
+    // These are the months that an appeal set without changing them. An older build would let a
+    // review alter them with no warning, so it must not start.
+    db.step(
+      "create_unchanged_month",
+      """
+        create table unchanged_month (
+          ruling_id bigint not null,
+          decision_id bigint not null,
+          month text not null,
+          kroner bigint not null,
+          primary key (ruling_id, month),
+          foreign key (decision_id, ruling_id) references ruling (decision_id, id));
+        create index unchanged_by_month on unchanged_month (decision_id, month, ruling_id)
+        """,
+    ).block_rollback(),
   ]
 }

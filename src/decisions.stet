@@ -58,13 +58,20 @@ pub fn load_changed_months(edit tx: Tx, ids: [Int]) -> Set<AwardMonth> {
 
 data AppealedMonth is Row { month: YearMonth, ruling_id: Int }
 
-// Returns the months whose amounts were last changed by an appeal, each with that appeal's id.
+// Returns each month that an appeal has named and no review has changed since, with the last such
+// appeal's id.
 pub fn load_set_by_appeal(edit tx: Tx, id: Int) -> Map<YearMonth, Int> {
-  // With a join, Postgres might compare each month with each of the decision's rulings.
+  // With a join, Postgres might compare each month with each of the decision's rulings. `offset 0`
+  // has it find each month's ruling just once.
   appealed = tx.all<AppealedMonth>("""
-    select month, ruling_id from {access.awards()}
-    where decision_id = {id} and ruling_id is not null
-      and (select ruling.kind from {access.rulings()} where ruling.id = award.ruling_id) = 'overturned'
+    select month, ruling_id from (
+      select award.month, greatest(award.ruling_id, (
+        select max(unchanged.ruling_id) from {access.unchanged_months()} unchanged
+        where unchanged.decision_id = award.decision_id and unchanged.month = award.month
+      )) as ruling_id
+      from {access.awards()} where award.decision_id = {id} offset 0) latest
+    where ruling_id is not null
+      and (select ruling.kind from {access.rulings()} where ruling.id = latest.ruling_id) = 'overturned'
     """)
 
   Map.of(appealed, each => (each.month, each.ruling_id))

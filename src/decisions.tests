@@ -35,7 +35,7 @@ test "a decision is shown as it was recorded" {
   })
 }
 
-test "a month is set by the last appeal that changed it, and the oldest appeal is shown first" {
+test "a month is set by the last appeal that named it, and the oldest appeal is shown first" {
   with_server(() => {
     desk = Desk()
     pension = desk.record([rate(1, 12, 20_000)])
@@ -47,8 +47,10 @@ test "a month is set by the last appeal that changed it, and the oldest appeal i
     // This repeats April's amount, and takes the second appeal's only month.
     third =
       desk.appeal(pension, [rate(1, 1, 0), rate(4, 4, 22_000), rate(6, 6, 20_000)]).int_at("id")
-    expect desk.set_by_appeal(pension)
-      == [(first, [period(4, 5), period(7, 8)]), (third, [period(1, 1), period(6, 6)])]
+    expect desk.set_by_appeal(pension) == [
+      (first, [period(5, 5), period(7, 8)]),
+      (third, [period(1, 1), period(4, 4), period(6, 6)]),
+    ]
   })
 }
 

@@ -11,6 +11,8 @@ pub data Effect {
   changes: Map<YearMonth, Change>,
   // The months that relied on those, or that a correction has linked to earlier changes.
   reopened: Set<AwardMonth>,
+  // The months that an appeal sets though they already have its amount, with their kroner.
+  unchanged: Map<YearMonth, Int> = Map(),
 }
 
 pub type Refusal =
@@ -64,10 +66,11 @@ spec fn Effect.reopens_exactly(self, case: Casefile, decision_id: Int) -> Bool {
 }
 
 // The effect of giving some of a decision's months new amounts. The others keep theirs.
-pub fn of_new_amounts(case: Casefile, decision_id: Int, amounts: Map<YearMonth, Int>) -> Effect {
+fn of_new_amounts(case: Casefile, decision_id: Int, amounts: Map<YearMonth, Int>) -> Effect {
   claim succeeds == is_new_award(case, decision_id, amounts)
   claim if succeeds { result.changes_exactly(case, decision_id, amounts) }
   claim if succeeds { result.reopens_exactly(case, decision_id) }
+  claim if succeeds { result.unchanged.is_empty() }
 
   var changes = Map<YearMonth, Change>()
   for month, after in amounts {
@@ -80,6 +83,27 @@ pub fn of_new_amounts(case: Casefile, decision_id: Int, amounts: Map<YearMonth, 
     link => link.source.decision_id == decision_id and changes.has(link.source.month)
   )
   Effect { changes, reopened: Set.of(affected.map(link => link.target)) }
+}
+
+// An appeal sets every month that it names, whether or not it has to change it.
+pub fn of_appeal(case: Casefile, decision_id: Int, amounts: Map<YearMonth, Int>) -> Effect {
+  claim succeeds == is_new_award(case, decision_id, amounts)
+  claim if succeeds { result.changes_exactly(case, decision_id, amounts) }
+  claim if succeeds { result.reopens_exactly(case, decision_id) }
+  claim if succeeds {
+    every month, kroner in result.unchanged {
+      amounts.get(month) == kroner and case.kroner.get(AwardMonth { decision_id, month }) == kroner
+    }
+  }
+
+  // Nothing that it granted is left off its record.
+  claim if succeeds {
+    every month, _ in amounts { result.changes.has(month) != result.unchanged.has(month) }
+  }
+
+  effect = of_new_amounts(case, decision_id, amounts)
+  repeated = amounts.keys().filter(month => not effect.changes.has(month))
+  Effect { ..effect, unchanged: Map.of(repeated, month => (month, amounts[month])) }
 }
 
 pub type Verdict = confirmed | amended(Map<YearMonth, Int>)
@@ -99,6 +123,7 @@ spec fn Verdict.fits(self, case: Casefile, decision_id: Int) -> Bool {
 pub fn of_review(case: Casefile, decision_id: Int, verdict: Verdict) -> Effect {
   claim succeeds == (case.is_ready_for_review(decision_id) and verdict.fits(case, decision_id))
   claim if succeeds { result.reopens_exactly(case, decision_id) }
+  claim if succeeds { result.unchanged.is_empty() }
   claim if succeeds {
     match verdict {
       :confirmed => result.changes.is_empty() and result.reopened.is_empty()
@@ -184,7 +209,7 @@ pub fn of_correction(
   claim succeeds
     == (changes_links(case, decision_id, relied_on)
       and not closes_circle(case, decision_id, relied_on))
-  claim if succeeds { result.changes.is_empty() }
+  claim if succeeds { result.changes.is_empty() and result.unchanged.is_empty() }
   claim if succeeds {
     every month: AwardMonth {
       result.reopened.has(month) == any link: Link {

@@ -7,6 +7,13 @@ test "only a month whose amount differs reopens others, and only those that reli
   expect effect.reopened == Set.of([award_month(2, 1), award_month(3, 2)])
 }
 
+test "an appeal sets the months that already have its amounts, and a review doesn't" {
+  (case, amounts) = (diamond([(1, 1)]), by_month([rate(1, 1, 150), rate(2, 2, 100)]))
+  review = of_review(case, 1, :amended(amounts))
+  expect review.unchanged.is_empty()
+  expect of_appeal(case, 1, amounts) == Effect { ..review, unchanged: by_month([rate(2, 2, 100)]) }
+}
+
 test "a change to a month that nothing relied on reopens nothing" {
   expect of_new_amounts(diamond([]), 1, by_month([rate(3, 3, 0)])).reopened.is_empty()
 }

@@ -110,15 +110,19 @@ fn load_earlier_changes(edit tx: Tx, correction_id: Int, months: [AwardMonth]) -
     """)
 }
 
-// These aren't stored, but follow from the recorded changes, since a month's rulings have rising
-// ids.
+// These aren't stored, but follow from which ruling had last changed or set each month, since a
+// month's rulings have rising ids.
 fn load_overrides(edit tx: Tx, review_id: Int) -> List<Int> {
   tx.all<Int>("""
     select id from {access.rulings()} where kind = 'overturned' and id = any(array(
-      select (
+      select greatest((
         select max(earlier.ruling_id) from {access.award_changes()} earlier
         where earlier.decision_id = own.decision_id and earlier.month = own.month
-          and earlier.ruling_id < own.ruling_id)
+          and earlier.ruling_id < own.ruling_id
+      ), (
+        select max(earlier.ruling_id) from {access.unchanged_months()} earlier
+        where earlier.decision_id = own.decision_id and earlier.month = own.month
+          and earlier.ruling_id < own.ruling_id))
       from {access.award_changes()} own where own.ruling_id = {review_id}))
     order by id
     """)

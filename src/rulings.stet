@@ -42,7 +42,7 @@ fn record_appeal(reviewer: Reviewer, edit tx: Tx, id: Int, new: NewAppeal) -> Cr
   }
 
   claim before save(_, _, _) { was_found_at(id, new.version) }
-  claim before effects.of_new_amounts(_, _, given) { periods.agree(new.award, given) }
+  claim before effects.of_appeal(_, _, given) { periods.agree(new.award, given) }
   claim if succeeds { save.calls.size == 1 and save never failed }
 
   decision = decisions.find(edit tx, id)
@@ -50,7 +50,7 @@ fn record_appeal(reviewer: Reviewer, edit tx: Tx, id: Int, new: NewAppeal) -> Cr
   decision.check_version(new.version)
 
   case = cases.load(edit tx, decision.case_id)
-  effect = effects.of_new_amounts(case, id, amounts) catch refusal { fail as_error(refusal) }
+  effect = effects.of_appeal(case, id, amounts) catch refusal { fail as_error(refusal) }
   ruling = NewRuling {
     decision_id: id,
     kind: :overturned,
@@ -308,12 +308,13 @@ fn as_error(refusal: Refusal) -> error.Error {
 
 pub data NewRuling { decision_id: Int, kind: Kind, reason: Text, reviewer_id: Int }
 data ChangeRow is Row { ruling_id: Int, decision_id: Int, month: YearMonth, change: Change }
+data UnchangedRow is Row { ruling_id: Int, decision_id: Int, month: YearMonth, kroner: Int }
 data ReopeningRow is Row { ruling_id: Int, reopened: AwardMonth }
 
 // The effect is what the rules gave for this ruling, on its own case as that was loaded.
 pub spec fn was_decided(ruling: NewRuling, effect: Effect) -> Bool {
   match ruling.kind {
-    :overturned => any effects.of_new_amounts(case, id, _) returned decided {
+    :overturned => any effects.of_appeal(case, id, _) returned decided {
       id == ruling.decision_id and was_loaded_for(id, case) and identical(decided, effect)
     }
     :confirmed | :amended => any effects.of_review(case, id, verdict) returned decided {
@@ -334,6 +335,7 @@ pub spec fn is_next_in_list(ruling: NewRuling, effect: Effect) -> Bool {
   ruling.kind is :confirmed
     and effect.changes.is_empty()
     and effect.reopened.is_empty()
+    and effect.unchanged.is_empty()
     and any confirmations.in_turn(case, _) returned ids {
       (any cases.load(_, _) returned loaded { identical(loaded, case) }) and any turn, id in ids {
         id == ruling.decision_id and every earlier in ids[..turn] { was_confirmed(earlier) }
@@ -400,6 +402,11 @@ fn save(edit tx: Tx, ruling: NewRuling, effect: Effect) -> Int {
       where award_change.ruling_id = {ruling_id} and award_change.month = award.month)
     where decision_id = {decision_id} and month = any({effect.changes.keys()})
     """)
+
+  _ = tx.insert_all(
+    access.unchanged_months(),
+    effect.unchanged.map((month, kroner) => UnchangedRow { ruling_id, decision_id, month, kroner }),
+  )
 
   _ = tx.insert_all(
     access.reopenings(),
