@@ -86,12 +86,15 @@ fault, as in `decisions[2]`:
 5. 409 `grounds_unsettled`, for a reopened decision that waits for a reopened one that isn't listed.
 
 Every month in an appeal's `award` is *set by* that appeal, even one that already had its amount,
-until a later appeal names the month or a review changes its amount. A decision's
-`set_by_appeal` lists each such appeal's `ruling_id` and `months`, oldest first. A review may change
-such months, but its `overrides` has to list exactly the appeals that set them, in any order. If it
-doesn't, and isn't refused for another reason, it gets 409 `wrong_overrides`. Leaving the list out
-names none. A ruling shows its `overrides` in rising order, and an appeal's is always empty. Rulings
-that were saved before this rule count too.
+until a later appeal names the month or a review changes its amount. A decision's `set_by_appeal`
+lists each such appeal's `ruling_id` and `months`, oldest first. A review may change such months,
+but its `overrides` has to list exactly the appeals that set them, in any order. If it doesn't, and
+isn't refused for another reason, it gets 409 `wrong_overrides`. Leaving the list out names none. A
+ruling shows its `overrides` in rising order, and an appeal's is always empty.
+
+A ruling's `before` and `after` have the months that it changed. An appeal's `unchanged` has the
+rest of its award, in the same form, and any other ruling's is empty. An appeal that was saved by a
+build without `unchanged` sets only the months that it changed, and shows no others.
 
 A *link* is one month of a decision relying on one month of another. A link that a correction adds
 reopens its month if any ruling has ever changed the month that it relies on. The correction is a

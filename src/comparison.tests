@@ -243,6 +243,7 @@ fn Comparison.compare_shown_ruling(
   expect reply.int_at("decision_id") == id and reply.text_at("kind") == kind
   expect amounts_in(json.decode<List<Rate>>(reply.json_at("before"))) == ruling.before
   expect amounts_in(json.decode<List<Rate>>(reply.json_at("after"))) == ruling.after
+  expect amounts_in(json.decode<List<Rate>>(reply.json_at("unchanged"))) == ruling.unchanged
   expect months_in(json.decode<List<Period>>(reply.json_at("settled")))
     == ruling.settled.keys().sorted()
   expect reply.json_at("follows") == json.encode(ruling.follows.keys().sorted())

@@ -9,7 +9,7 @@ import server/http { SignedIn }
 import server/row_ids { Id }
 import server/verbs { Verbs }
 import ./access { Rulings }
-import ./cases { Paging }
+import ./cases { AwardRow, Paging }
 import ./grounds { AwardMonth, Ground }
 import ./periods { Period, Rate }
 
@@ -42,6 +42,7 @@ pub data FullRuling is Json {
   overrides: List<Int>,  // The appeals that had set the months which a review changed.
   before: List<Rate>,
   after: List<Rate>,
+  unchanged: List<Rate>,  // The months that an appeal named and that already had their amount.
   reopened: List<Reopened>,
   grounds_before: List<Ground> = [],
   grounds_after: List<Ground> = [],
@@ -69,6 +70,7 @@ pub fn load_ruling(edit tx: Tx, id: Int) -> FullRuling {
     overrides: if ruling.kind is :amended { load_overrides(edit tx, id) } else { [] },
     before: periods.as_rates(Map.of(changes, change => (change.month, change.before))),
     after: periods.as_rates(Map.of(changes, change => (change.month, change.after))),
+    unchanged: if ruling.kind is :overturned { load_unchanged(edit tx, id) } else { [] },
     reopened: reopened.group_by(each => each.decision_id).map((decision_id, group) => {
       Reopened { decision_id, months: periods.covering(group.map(each => each.month)) }
     }),
@@ -85,6 +87,12 @@ pub fn load_ruling(edit tx: Tx, id: Int) -> FullRuling {
     grounds_before,
     grounds_after,
   }
+}
+
+fn load_unchanged(edit tx: Tx, appeal_id: Int) -> List<Rate> {
+  months =
+    tx.all<AwardRow>("select * from {access.unchanged_months()} where ruling_id = {appeal_id}")
+  periods.as_rates(Map.of(months, each => (each.month, each.kroner)))
 }
 
 // Returns the months that a correction's added links rely on.

@@ -98,3 +98,46 @@ test "after an upgrade, an old decision can be corrected, and old changes count"
     expect desk.queue() is [only] and only.reopened_by == [7, 8] and only.version == 9
   })
 }
+
+test "after an upgrade, an old appeal sets only the months that it changed" {
+  // Ruling 1 granted the supplement 1,500 kroner for the year, which it already had from July.
+  // Ruling 2 changed the pension, and so reopened all of the supplement. The triggers need all of
+  // this in one statement.
+  inserts: List<Sql> = [
+    """
+      do $$ begin
+      insert into account (name, role) values ('berit', 'reviewer');
+      insert into casefile (title, room_used) values ('x', 36), ('y', 0);
+      insert into decision (case_id, title, recorded_by, version) values (1, 'x', 2, 2), (1, 'x', 2, 3);
+      insert into ground (dependent_id, ground_id, first_month, last_month, lag)
+      values (2, 1, '2026-01', '2026-12', 0);
+      insert into award
+      select id, to_char(n, 'FM"2026-"00'), case when id = 1 then 20000 when n <= 6 then 900 else 1500 end
+      from decision, generate_series(1, 12) n;
+      insert into ruling (decision_id, kind, reason, reviewer_id)
+      values (2, 'overturned', 'x', 2), (1, 'overturned', 'x', 2);
+      insert into award_change select 1, 2, month, kroner, 1500 from award where kroner = 900;
+      insert into award_change select 2, 1, month, kroner, 22000 from award where decision_id = 1;
+      update award set kroner = after, ruling_id = change.ruling_id from award_change change
+      where change.decision_id = award.decision_id and change.month = award.month;
+      insert into reopening select 2, 2, month from award where decision_id = 2;
+      end $$
+      """,
+  ]
+
+  test_db.run(main.main, database.Migrations.steps[..40], inserts: inserts, () => {
+    desk = Desk { ..Desk(), case_id: 1 }  // This opens a third case.
+    expect desk.caseworker.get("/rulings/1").json_at("unchanged") == "[]"
+    expect desk.set_by_appeal(2) == [(1, [period(1, 6)])]
+    expect desk.cases(under_review: true) == [1] and desk.cases(under_review: false) == [2, 3]
+
+    review = desk.amend(2, [rate(7, 7, 900)])
+    expect review.status() == 201 and review.json_at("overrides") == "[]"
+    expect desk.cases(under_review: true).is_empty()
+    expect desk.cases(under_review: false) == [1, 2, 3]
+
+    _ = desk.appeal(2, [rate(7, 7, 900), rate(8, 8, 1600)])
+    expect desk.set_by_appeal(2) == [(1, [period(1, 6)]), (4, [period(7, 8)])]
+    expect desk.caseworker.get("/rulings/3").body == review.body
+  })
+}

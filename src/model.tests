@@ -19,6 +19,7 @@ pub data ModelDecision {
 pub data ModelRuling {
   before: Amounts = Map(),
   after: Amounts = Map(),
+  unchanged: Amounts = Map(),
   reopened: Set<(Int, Int)> = Set(),  // Decisions and months.
   settled: Map<Int, List<Int>> = Map(),
   follows: Set<Int> = Set(),
@@ -87,8 +88,12 @@ pub fn Model.overturn(edit self, id: Int, amounts: Amounts) -> ModelRuling {
     (decision.months_changed_by(amounts).is_empty(), "nothing_changed"),
   ])
 
-  ruling = @rule(id, amounts)
-  for month, _ in amounts { @decisions[id].set_by_appeal[month] = @ruling_count }
+  var ruling = @rule(id, amounts)
+  for month, kroner in amounts {
+    @decisions[id].set_by_appeal[month] = @ruling_count
+    if decision.kroner[month] == kroner { ruling.unchanged[month] = kroner }
+  }
+
   ruling
 }
 

@@ -47,6 +47,11 @@ pub fn Desk.new() -> Desk {
 
 pub fn Desk.with_new_case(self) -> Desk { Desk { ..self, case_id: open_case(@caseworker) } }
 
+pub fn Desk.cases(self, under_review: Bool) -> List<Int> {
+  listed = @reviewer.get("/cases?under_review={under_review}")
+  List.filled_by(listed.int_at("items.size"), at => listed.int_at("items.{at}.id"))
+}
+
 pub fn decision_body(award: [Rate], relied_on: [NewGround]) -> Text {
   json.object().put("title", "Vedtak").put("award", award).put("grounds", relied_on).finish()
 }

@@ -257,6 +257,65 @@ test "a review doesn't take away an amount that an appeal granted without having
   })
 }
 
+test "an appeal's unchanged months reopen nothing, and a review that names it may change them" {
+  with_server(() => {
+    desk = Desk()
+    (pension, supplement) = record_rising_supplement(desk)
+    below = desk.record([rate(1, 12, 100)], [ground(supplement, 1, 12)])
+    appeal = desk.appeal(supplement, [rate(1, 12, 1500)])
+    expect appeal.json_at("after") == json.encode([rate(1, 6, 1500)])
+    expect appeal.json_at("unchanged") == json.encode([rate(7, 12, 1500)])
+    expect appeal.json_at("reopened")
+      == json.encode([Reopened { decision_id: below, months: [period(1, 6)] }])
+    expect desk.set_by_appeal(supplement) == [(1, [period(1, 12)])]
+
+    _ = desk.appeal(pension, [rate(1, 12, 22_000)])
+    review = desk.amend(supplement, [rate(7, 12, 900)], overrides: [1])
+    expect review.status() == 201 and review.json_at("overrides") == "[1]"
+    expect review.json_at("reopened")
+      == json.encode([Reopened { decision_id: below, months: [period(7, 12)] }])
+    expect desk.set_by_appeal(supplement) == [(1, [period(1, 6)])]
+    expect desk.caseworker.get("/rulings/1").body == appeal.body
+  })
+}
+
+test "a later appeal takes over a month whose amount it repeats" {
+  with_server(() => {
+    desk = Desk()
+    (pension, supplement) = record_rising_supplement(desk)
+    _ = desk.appeal(supplement, [rate(1, 12, 1500)])
+    later = desk.appeal(supplement, [rate(11, 11, 1500), rate(12, 12, 1600)])
+    expect later.json_at("unchanged") == json.encode([rate(11, 11, 1500)])
+    expect desk.set_by_appeal(supplement) == [(1, [period(1, 10)]), (2, [period(11, 12)])]
+
+    _ = desk.appeal(pension, [rate(1, 12, 22_000)])
+    november = [rate(11, 11, 900)]
+    expect desk.amend(supplement, november, overrides: [1]).text_at("code") == "wrong_overrides"
+    expect desk.amend(supplement, november, overrides: [1, 2]).text_at("code") == "wrong_overrides"
+    review = desk.amend(supplement, november, overrides: [2])
+    expect review.status() == 201 and review.json_at("overrides") == "[2]"
+  })
+}
+
+test "an unchanged month stays set through a refused appeal and a review, and is no change to link to" {
+  with_server(() => {
+    desk = Desk()
+    (pension, supplement) = record_rising_supplement(desk)
+    _ = desk.appeal(supplement, [rate(1, 12, 1500)])
+    refused = desk.appeal(supplement, [rate(7, 7, 1500)])
+    expect refused.status() == 409 and refused.text_at("code") == "nothing_changed"
+    expect desk.set_by_appeal(supplement) == [(1, [period(1, 12)])]
+
+    _ = desk.appeal(pension, [rate(1, 12, 22_000)])
+    review = desk.amend(supplement, [rate(1, 1, 900), rate(2, 12, 1500)], overrides: [1])
+    expect review.status() == 201 and review.json_at("unchanged") == "[]"
+    expect desk.set_by_appeal(supplement) == [(1, [period(2, 12)])]
+
+    correction = desk.correct(desk.record([rate(1, 12, 50)]), [ground(supplement, 7, 12)])
+    expect ["reopened", "follows", "unchanged"].all(field => correction.json_at(field) == "[]")
+  })
+}
+
 test "a review's other refusals come ahead of wrong_overrides" {
   with_server(() => {
     desk = Desk()
