@@ -2,6 +2,7 @@
 import server/db
 import server/db_rules
 import server/idempotency_sql
+import ./appeal_triggers
 import ./confirmation_triggers
 import ./correction_triggers
 import ./triggers
@@ -236,5 +237,8 @@ pub Migrations is db.Schema {
         create index unchanged_by_month on unchanged_month (decision_id, month, ruling_id)
         """,
     ).block_rollback(),
+    db_rules.on_update("unchanged_month_is_final", "unchanged_month", "false"),
+    db_rules.on_delete("unchanged_month_is_kept", "unchanged_month", "false"),
+    db.step("verify_each_unchanged_month", appeal_triggers.each_unchanged_month),
   ]
 }

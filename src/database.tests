@@ -79,9 +79,10 @@ fn expect_refusal_of(rule: Str, statement: sql.Statement) {
 data ByHand {
   decision_id: Int,
   kind: Text,
-  changed: List<Int> = [],          // Months, each of which is recorded as rising by a krone.
-  awarded: List<Int> = [],          // The months that do rise.
-  reopened: List<(Int, Int)> = [],  // Decisions and months.
+  changed: List<Int> = [],           // Months, each of which is recorded as rising by a krone.
+  awarded: List<Int> = [],           // The months that do rise.
+  unchanged: List<(Int, Int)> = [],  // Months and kroner.
+  reopened: List<(Int, Int)> = [],   // Decisions and months.
   settled: List<Int> = [],
   new_versions: List<Int>,  // Decisions.
   under_old_ruling: Int? = none,
@@ -101,6 +102,13 @@ fn ByHand.write(self, edit tx: db.Tx) -> Int {
     select {id}, award.decision_id, award.month, award.kroner, award.kroner + 1 from {access.awards()}
     where award.decision_id = {@decision_id} and award.month = any({@changed.map(month)})
     """)
+
+  for (number, kroner) in @unchanged {
+    tx.execute("""
+      insert into {access.unchanged_months()} (ruling_id, decision_id, month, kroner)
+      values ({id}, {@decision_id}, {month(number)}, {kroner})
+      """)
+  }
 
   if @removes_grounds {
     tx.execute("""
@@ -197,6 +205,32 @@ test "the database adds no change to an old ruling, and no change misses its awa
     ByHand { ..second_appeal(), awarded: [11] }.expect_refusal("changes_reach_the_award")
     second_appeal().save()
     expect desk.award(pension).last() == rate(11, 12, 20_001)
+  })
+}
+
+test "the database takes an unchanged month only with a new appeal, at its own amount, and keeps it" {
+  after_an_appeal(desk => {
+    rule = "unchanged_month_comes_with_its_appeal"
+    ByHand { ..amendment(), unchanged: [(5, 900)] }.expect_refusal(rule)
+    expect_refusal_of(rule, """
+      insert into {access.unchanged_months()} (ruling_id, decision_id, month, kroner)
+      values (1, {pension}, '2026-10', 20000)
+      """)
+
+    // Another amount, a month that isn't in the award, and one that the appeal changes.
+    for wrong in [(10, 20_001), (13, 20_000), (11, 20_000), (11, 20_001)] {
+      ByHand { ..second_appeal(), unchanged: [wrong] }.expect_refusal(
+        "unchanged_month_keeps_its_amount"
+      )
+    }
+
+    id = ByHand { ..second_appeal(), unchanged: [(10, 20_000)] }.save()
+    expect_refusal_of(
+      "unchanged_month_is_final",
+      "update {access.unchanged_months()} set kroner = 7",
+    )
+    expect_refusal_of("unchanged_month_is_kept", "delete from {access.unchanged_months()}")
+    expect desk.set_by_appeal(pension) == [(1, [period(3, 4)]), (id, [period(10, 12)])]
   })
 }
 
