@@ -38,6 +38,10 @@ def sql(statement):
     return subprocess.run(command, check=True, text=True, stdout=subprocess.PIPE).stdout.strip()
 
 
+def all_tables():
+    return sql("select string_agg(relname, ',') from pg_stat_user_tables")
+
+
 def without_triggers(statements):
     def set_triggers(verb):
         return "".join(f"alter table {table} {verb} trigger user;" for table in TABLES)
