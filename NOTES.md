@@ -24,6 +24,8 @@ None. REVIEWS.md has some smaller points that the owner hasn't taken up.
 13. A request's confirmations are all saved or none is, even through a crash or when requests come
     at once.
 14. A list of confirmations alters no amount, and settles no month of a decision that isn't listed.
+15. A case is listed as under review exactly while its queue isn't empty, and as finished otherwise,
+    even when requests come at once.
 
 ## Other rules
 - A reviewer records an appeal, and it takes effect at once. It doesn't wait for the queue, and it

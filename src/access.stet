@@ -77,6 +77,11 @@ pub Cases is row_ids.Table {
 
 pub fn cases() -> sql.Writable<Cases, sql.Everyone> { Cases.rows() }
 
+// Triggers keep these, so no route writes to them.
+pub type CaseStatuses {}
+CaseStatuses is tables.Shared { name = "case_status" }
+pub fn case_statuses() -> sql.Rows<CaseStatuses> { CaseStatuses.rows().read_only() }
+
 pub type Decisions {}
 Decisions is tables.Shared { name = "decision" }
 

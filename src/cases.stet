@@ -38,27 +38,15 @@ fn open_case(_: SignedIn<Text>, edit tx: Tx, new: NewCase) -> Created<Case> {
 data Filter is http.Query { under_review: Bool? = none }
 
 fn list_cases(_: SignedIn<Text>, filter: Filter, paging: Paging) -> Page<Case> {
-  var rows = access.cases()
-  if filter.under_review is some(wanted) {
-    // Most cases are finished, so `array` has Postgres start from the reopened months.
-    rows = rows.where(
-      if wanted {
-        """
-          id = any(array(
-            select distinct decision.case_id from {access.decisions()} where decision.id = any(array(
-              select distinct reopening.decision_id from {access.reopenings()}
-              where reopening.settled_by is null))))
-          """
-      } else {
-        """
-          not exists (
-            select 1 from {access.decisions()}
-            join {access.reopenings()} on reopening.decision_id = decision.id
-            where decision.case_id = casefile.id and reopening.settled_by is null)
-          """
-      }
-    )
-  }
+  under_review = filter.under_review else return db.page<Case>(access.cases(), "id", paging.page())
+
+  // `+ 0` leaves case_by_status as the only index in the list's order, and the title isn't joined.
+  // So Postgres reads just the page, however far out its statistics are.
+  rows: sql.Rows<Case> = """
+    select case_status.case_id + 0 as id,
+      (select casefile.title from {access.cases()} where casefile.id = case_status.case_id) as title
+    from {access.case_statuses()} where case_status.is_under_review = {under_review}
+    """
 
   db.page<Case>(rows, "id", paging.page())
 }

@@ -37,14 +37,11 @@ pub fn Comparison.take_step(edit self) {
   }
 
   for desk in @desks { @compare_queue(desk) }
-  under_review = @desks[0].reviewer.get("/cases?under_review=true")
-  expect List.filled_by(
-    under_review.int_at("items.size"),
-    at => under_review.int_at("items.{at}.id"),
-  )
-    == sorted_once(
-      @ids(each => not each.reopened_by.is_empty()).map(id => @model.decisions[id].case_id)
-    )
+  queued = @model.decisions.keys().filter(id => @model.is_queued(id))
+  under_review = sorted_once(queued.map(id => @model.decisions[id].case_id))
+  expect @desks[0].cases(under_review: true) == under_review
+  expect @desks[0].cases(under_review: false)
+    == @desks.map(desk => desk.case_id).filter(id => not under_review.has(id))
 }
 
 pub fn Comparison.compare_decisions(self) {

@@ -5,6 +5,7 @@ import server/idempotency_sql
 import ./appeal_triggers
 import ./confirmation_triggers
 import ./correction_triggers
+import ./status_triggers
 import ./triggers
 
 pub type Migrations {}
@@ -239,6 +240,31 @@ pub Migrations is db.Schema {
     ).block_rollback(),
     db_rules.on_update("unchanged_month_is_final", "unchanged_month", "false"),
     db_rules.on_delete("unchanged_month_is_kept", "unchanged_month", "false"),
-    db.step("verify_each_unchanged_month", appeal_triggers.each_unchanged_month),
+    db.step("verify_that_appeals_are_new", appeal_triggers.parents_are_new),
+    db.step("verify_each_appeal", appeal_triggers.each_appeal),
+
+    // As a column of casefile, the status would have rulings conflict with requests that only read
+    // their case or its neighbors. A foreign key would have new cases conflict with each other, so
+    // case_is_kept stands in for one.
+    db.step(
+      "create_case_status",
+      """
+        create table case_status (case_id bigint primary key, is_under_review boolean not null);
+        create index case_by_status on case_status (is_under_review, (case_id + 0))
+        """,
+    ),
+    db_rules.on_delete("case_is_kept", "casefile", "false"),
+    db.step("create_status_helpers", status_triggers.helpers),
+    db.step("add_status_with_each_case", status_triggers.each_case),
+    db.step("update_status_with_each_reopening", status_triggers.each_reopening),
+
+    // This comes after the triggers, so that it misses nothing that's saved while it runs.
+    db.step(
+      "fill_case_status",
+      """
+        insert into case_status select id, has_reopened_months(id) from casefile order by id
+        on conflict do nothing
+        """,
+    ),
   ]
 }

@@ -237,6 +237,7 @@ test "the database takes an unchanged month only with a new appeal, at its own a
 test "the database keeps a decision's grounds, and its case, as they were recorded" {
   after_an_appeal(desk => {
     other_case = desk.with_new_case().case_id
+    expect_refusal_of("case_is_kept", "delete from {access.cases()} where id = {other_case}")
     expect_refusal_of("ground_is_kept", "delete from {access.grounds()}")
     expect_refusal_of("only_a_new_correction_removes", "update {access.grounds()} set lag = 0")
     expect_refusal_of(

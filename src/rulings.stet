@@ -392,6 +392,11 @@ fn save(edit tx: Tx, ruling: NewRuling, effect: Effect) -> Int {
     values ({decision_id}, {ruling.kind}, {ruling.reason}, {ruling.reviewer_id}) returning id
     """))
 
+  _ = tx.insert_all(
+    access.unchanged_months(),
+    effect.unchanged.map((month, kroner) => UnchangedRow { ruling_id, decision_id, month, kroner }),
+  )
+
   changes =
     effect.changes.map((month, change) => ChangeRow { ruling_id, decision_id, month, change })
   _ = tx.insert_all(access.award_changes(), changes)
@@ -403,18 +408,15 @@ fn save(edit tx: Tx, ruling: NewRuling, effect: Effect) -> Int {
     where decision_id = {decision_id} and month = any({effect.changes.keys()})
     """)
 
-  _ = tx.insert_all(
-    access.unchanged_months(),
-    effect.unchanged.map((month, kroner) => UnchangedRow { ruling_id, decision_id, month, kroner }),
-  )
-
+  // Reopening or settling months locks the case's status. Every ruling locks its decisions before
+  // that, so that two can't deadlock.
+  touched = Set.of(effect.reopened.map(month => month.decision_id) + [decision_id])
+  raise_versions(edit tx, touched)
   _ = tx.insert_all(
     access.reopenings(),
     effect.reopened.map(reopened => ReopeningRow { ruling_id, reopened }),
   )
 
-  touched = Set.of(effect.reopened.map(month => month.decision_id) + [decision_id])
-  raise_versions(edit tx, touched)
   ruling_id
 }
 

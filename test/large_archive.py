@@ -43,10 +43,13 @@ def all_tables():
 
 
 def without_triggers(statements):
+    """Turns off the triggers that check a write, and leaves those that keep each case's status."""
     def set_triggers(verb):
         return "".join(f"alter table {table} {verb} trigger user;" for table in TABLES)
 
-    return f"{set_triggers('disable')} {statements}; {set_triggers('enable')}"
+    keep_status = """alter table reopening
+        enable trigger status_follows_reopening, enable trigger status_follows_settling"""
+    return f"{set_triggers('disable')} {keep_status}; {statements}; {set_triggers('enable')}"
 
 
 @contextmanager
