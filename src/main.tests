@@ -2,7 +2,7 @@
 import sql
 import server/access_test { Customer }
 import server/request_search
-import server/scenarios { TestClient, anonymous }
+import server/scenarios { TestClient, anonymous, set_peer, wait }
 import server/test_db
 import ./comparison { Comparison }
 import ./office { Desk, admin, hire, test_keys, with_server, with_token }
@@ -60,6 +60,15 @@ test "an upgrade ends a token that the first admin was issued, and no other" {
     expect with_token("per", "the token of per").get("/cases").status() == 200
     expect admin().get("/cases").status() == 200
     expect with_token("holder", "the second token").get("/cases").status() == 401
+  })
+}
+
+test "/healthz needs no token, and shows that the database is down" {
+  with_server(() => {
+    expect anonymous().get("/healthz").status() == 200
+    set_peer("sql", :down)
+    wait(5s)
+    expect anonymous().get("/healthz").status() == 503
   })
 }
 
