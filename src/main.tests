@@ -2,7 +2,7 @@
 import sql
 import server/access_test { Customer }
 import server/request_search
-import server/scenarios { TestClient, anonymous, set_peer, wait }
+import server/scenarios { TestClient, anonymous, becomes_true, set_peer, wait }
 import server/test_db
 import ./comparison { Comparison }
 import ./office { Desk, admin, hire, test_keys, with_server, with_token }
@@ -69,6 +69,31 @@ test "/healthz needs no token, and shows that the database is down" {
     set_peer("sql", :down)
     wait(5s)
     expect anonymous().get("/healthz").status() == 503
+  })
+}
+
+// The time includes the wait for each answer.
+fn expect_health_within_10s(status: Int) {
+  began = Clock.monotonic()
+  expect becomes_true(10s, () => anonymous().get("/healthz").status() == status)
+  expect Clock.monotonic() - began <= 10s
+}
+
+test "/healthz follows the database within 10 s, however it's lost and for however long" {
+  with_server(() => {
+    kari = hire("kari", "caseworker")
+    expect_health_within_10s(200)
+
+    set_peer("sql", each(:down, :drop, :stall))
+    expect_health_within_10s(503)
+    for _ in 0..each(0, 10) {
+      expect kari.get("/cases").status() >= 500 and anonymous().get("/healthz").status() == 503
+      wait(5s)
+    }
+
+    set_peer("sql", :ok)
+    expect_health_within_10s(200)
+    expect kari.get("/cases").status() == 200
   })
 }
 
