@@ -62,10 +62,11 @@ removed grounds for current ones. Such a build won't start on the upgraded datab
 | `POST /cases/:id/confirmations` | reviewer | Confirms 1 to 200 `decisions` from the queue with one `reason`, all or none |
 | `POST /decisions/:id/corrections` | reviewer | Replaces the decision's whole list of `grounds`, which may be empty |
 | `GET /cases/:id/rulings`, `GET /rulings/:id` | anyone | Lists the appeals, reviews and corrections, or shows what one changed, settled, reopened and overrode |
+| `GET /healthz` | no token | Answers 200, or 503 while the database can't be reached or takes over 3 s to answer |
 
-"Anyone" still needs a token, and only `GET /healthz` doesn't. Periods include both ends. Amounts
-are whole kroner a month, and negative for a deduction. A ground names months of another
-decision, and each was relied on for the month that's `lag` later.
+"Anyone" still needs a token. Periods include both ends. Amounts are whole kroner a month, and
+negative for a deduction. A ground names months of another decision, and each was relied on for the
+month that's `lag` later.
 
 An appeal, a review or a correction quotes the decision's `version`, and each ground that's sent
 quotes that of the decision that it relies on. A request gets 400 without one, and 409 `stale` if

@@ -5,6 +5,7 @@ import cores
 import keys
 import settings
 import system
+import tasks
 import server/config
 import server/db { Db, Tx }
 import server/http
@@ -65,7 +66,13 @@ fn add_routes(edit router: http.Router<Text>) {
   rulings.add_routes(edit router)
   worklist.add_routes(edit router)
   history.add_routes(edit router)
-  router.health("/healthz", () => true)
+  router.health("/healthz", can_reach_database)
+}
+
+// A database that has gone silent has to show within 10 s, like one that refuses connections.
+fn can_reach_database() -> Bool {
+  _ = tasks.limit_waits(3s, () => db.one<Int>("select 1")) catch _ { return false }
+  true
 }
 
 // HOSTS lists the names that the server answers to, and DATABASE_URL names the database.
