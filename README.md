@@ -107,8 +107,12 @@ A correction may name any decision in the case, even a later one, but no decisio
 on itself, in any months. The queue's order comes from repeatedly taking the case's lowest id whose
 grounds have all been taken.
 
-Lists other than the queue take `limit` and `after`, and return `next`. A write may be retried with
-the same `Idempotency-Key` header, though a token is issued anew each time. NOTES.md has the smaller
+A write may be retried with the same `Idempotency-Key` header, and gets its first answer, though a
+token is issued anew each time. **A key lasts 24 hours.** After that the request counts as a new
+one, and would record a second decision, which can't be withdrawn. So before any later retry, look
+at what was saved, as with `GET /cases/:id/decisions`.
+
+Lists other than the queue take `limit` and `after`, and return `next`. NOTES.md has the smaller
 rules and the limits.
 
 ## What's proved, and what isn't

@@ -1,6 +1,6 @@
 import keys
 import tasks
-import server/scenarios
+import server/scenarios { move_clock }
 import ./office { Desk, decision_body, test_keys, with_server }
 import ./samples { ground, period, quoting, rate }
 
@@ -178,5 +178,23 @@ test "a decision has up to 200 grounds, and none has a negative lag" {
         """
       expect desk.caseworker.post("/cases/1/decisions", body).status() == status
     }
+  })
+}
+
+test "a decision that's sent again under its key is recorded once, until the key is 24 hours old" {
+  with_server(() => {
+    desk = Desk()
+    retrying = Desk { ..desk, caseworker: desk.caseworker.with_header("idempotency-key", "k") }
+    first = retrying.try_record([rate(1, 12, 20_000)])
+
+    move_clock(23h)
+    again = retrying.try_record([rate(1, 12, 20_000)])
+    expect again.status() == 201 and again.body == first.body
+    expect desk.caseworker.get("/cases/1/decisions").int_at("items.size") == 1
+
+    move_clock(59m)
+    expect retrying.record([rate(1, 12, 20_000)]) == 1
+    move_clock(2m)
+    expect retrying.record([rate(1, 12, 20_000)]) == 2
   })
 }
