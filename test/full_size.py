@@ -158,6 +158,23 @@ def check_many_overrides(token, months, appeals):
     assert call(token, f"/decisions/{id}")["set_by_appeal"] == []
 
 
+def check_most_unchanged_months(token, months, appeals):
+    """Each appeal names the whole of the longest award, and changes only its first month."""
+    case = Case(token, months)
+    root = case.record([])
+    id, repeated = case.record([root]), award(months, 0)[1:]
+    for version in range(1, appeals + 1):
+        body = {"version": version, "reason": "Medhold", "award": award(1, version) + repeated}
+        last = call(token, f"/decisions/{id}/appeals", body)
+        assert last["unchanged"] == repeated
+    case.appeal(root, 100)
+    set_by_appeal = [{"ruling_id": last["id"], "months": [period(0, months - 1)]}]
+    assert call(token, f"/decisions/{id}")["set_by_appeal"] == set_by_appeal
+
+    status, review = case.amend(case.queue()[0], 100, overrides=[last["id"]])
+    assert status == 201 and review["overrides"] == [last["id"]], review
+
+
 def check_race(token):
     """Eight reviewers empty one queue. Each decision is reviewed once, after its grounds."""
     case = Case(token, 6)
@@ -266,6 +283,7 @@ def main():
         check_deepest_review(token, months=1200, length=19, pieces=200)
         check_deepest_review(token, months=25, length=998, pieces=1)
         check_many_overrides(token, months=1200, appeals=100)
+        check_most_unchanged_months(token, months=1200, appeals=20)
 
 
 if __name__ == "__main__":
