@@ -50,6 +50,8 @@ None. REVIEWS.md has some smaller points that the owner hasn't taken up.
   reopens nothing, then or through a later correction.
 - An appeal or an amendment that changes no month is refused, so a lost appeal isn't recorded, and
   sets nothing.
+- A retry under a key from before an upgrade may get its first answer as it was, without a field
+  that has since been added, such as `unchanged`.
 - A reopened month stays reopened even if a second appeal puts its ground back as it was, or a
   correction removes its link.
 - A reviewer corrects a decision's grounds by replacing the whole list, and doesn't wait for the

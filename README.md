@@ -16,8 +16,9 @@ It needs Postgres 14 or later. Build it with `stet build`, and set DATABASE_URL 
     tmp/main &
 
 It listens on 127.0.0.1:8080, unless you set HOST or PORT. Several copies can share a database.
-When you upgrade from a build without corrections, stop its copies first, since they would take
-removed grounds for current ones. Such a build won't start on the upgraded database.
+When you upgrade from a build whose rulings have no `unchanged`, stop its copies first, since they
+would let a review undo part of an appeal. Such a build won't start on the upgraded database. The
+upgrade takes about 3 s for 50,000 cases.
 
     api() { curl -s "127.0.0.1:8080$1" -H "Authorization: Bearer $TOKEN" ${2:+--json} ${2:+"$2"}; echo; }
     TOKEN=$ADMIN_TOKEN
@@ -53,7 +54,7 @@ removed grounds for current ones. Such a build won't start on the upgraded datab
 | `POST /accounts` | admin | Adds a `caseworker`, a `reviewer` or an `admin` |
 | `POST /accounts/:id/token` | admin | Issues a token, which ends the account's last one. Account 1 gets 409, since its token is ADMIN_TOKEN |
 | `GET /accounts` | anyone | Lists the staff |
-| `POST /cases`, `GET /cases` | anyone | Opens a case, or lists them. `?under_review=true` finds those with a queue |
+| `POST /cases`, `GET /cases` | anyone | Opens a case, or lists them. `?under_review=true` finds those with a queue, and `false` the rest |
 | `POST /cases/:id/decisions`, `GET /cases/:id/decisions` | anyone | Records a decision, or lists them |
 | `GET /decisions/:id` | anyone | Shows a decision, with its grounds, its award as it stands, and the months that appeals set |
 | `POST /decisions/:id/appeals` | reviewer | Records the amounts that an appeal set |
@@ -121,6 +122,8 @@ rules and the limits.
 *Appeals and reviews*
 - An appeal or a review changes exactly the months that it gives a different amount. It reopens
   exactly the months that relied on those, with each ground's lag added.
+- Each other month that an appeal names is in its `unchanged`, with the amount that was sent, and no
+  other kind of ruling has such months. Saving and showing them are only tested.
 - A decision can be reviewed only if it has reopened months, and no month that it relied on is
   reopened or at risk. It may then be confirmed, or amended in its reopened months.
 - A confirmation changes and reopens nothing. An amendment reopens only months that were already
@@ -175,13 +178,17 @@ these. The numbers are those of the rules in NOTES.md.
 | 5 | A review changes only reopened months, and settles all of its decision's |
 | 6 | A reopened month is never moved or deleted. It's settled once, by a new review of its decision |
 | 7 | After a ruling, the version of each decision that it touched counts all the rulings that have touched it |
+| 9 | An unchanged month comes only with a new appeal, and has the amount that its award keeps. It's never edited or deleted |
 | 10 | A correction reopens exactly the months that it newly links to changed ones |
 | 11 | A new decision relies only on earlier ones, and a corrected one doesn't rely on itself through any chain |
 | 12 | A correction changes no amount and settles no month |
 
-The checks in src/triggers.stet, src/correction_triggers.stet and src/confirmation_triggers.stet
-take no locks, so another program that writes to the database has to use serializable transactions,
-as the server does. No check looks back over rows that were saved before it was added.
+For rule 15, the database itself works out whether a case is under review, whenever its months are
+reopened or settled, and no case is ever deleted.
+
+The checks in src/triggers.stet and src/*_triggers.stet take no locks, so another program that
+writes to the database has to use serializable transactions, as the server does. No check looks back
+over rows that were saved before it was added.
 
 **Only tested:**
 - Whose a token is, which routes need which role, and that a ruling names the reviewer who sent it.
@@ -193,6 +200,8 @@ as the server does. No check looks back over rows that were saved before it was 
 - That a list of confirmations is saved whole or not at all, which rests on its being one
   transaction, and that the statement which settles its months touches no other decision's. The
   database isn't told which decisions were listed.
+- That each case is in the right list, even when requests come at once, and how fast the lists are.
+- That `/healthz` follows the database, and how long an `Idempotency-Key` lasts.
 - Which refusal comes first, and which entry of a list it names.
 - What's shown in any answer but the queue, including the `items` of a list of confirmations. In the
   queue, each entry's `title`, `version` and `reopened_by`.
@@ -201,4 +210,5 @@ as the server does. No check looks back over rows that were saved before it was 
 The tests compare the server with a plain model over two cases, send bad writes straight to the
 database, race rulings and new decisions on two copies, retry a review, a list of confirmations and
 a correction through crashes, and run full cases. They also count the rows that each route reads
-beside 10,000 finished cases, which needs psql.
+beside 10,000 finished cases, and that the lists of cases read with few, many or all under review,
+which needs psql. slow/large_backlog.py, which is run by hand, times those lists with 50,000 cases.

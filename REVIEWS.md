@@ -60,6 +60,7 @@ Postgres 15.
 
 ### For the owner to decide
 Each of these was tried. Most follow from a rule or a gap that README.md or NOTES.md names.
+Since then, 3 has been fixed, and the owner has kept the 409 in 7 as a rule.
 1. **Correcting a wrong ground may reopen nothing.** A supplement was recorded as relying on a
    decision of 20,000 kroner, and is corrected to rely on one of 5,000. No ruling has changed that
    one, so the queue stays empty. If the supplement was worked out from the wrong amount, it can
@@ -97,7 +98,7 @@ and no lost data. I ran the built server on Postgres 15, with its default planne
   README.md's example. Long histories stayed fast: 50 appeals and lists in a nearly full case, 2,000
   rulings in a small one, and 100 corrections of 200 grounds.
 
-### Bugs
+### Bugs, both since fixed
 Both use 50,000 cases. In each, two decisions rely on all 24 months of a third, and an appeal has
 changed all of those months. I loaded the cases by SQL, as test/large_archive.py does.
 1. **After a wave of appeals, listing the finished cases stalls everyone.** Start with every case
@@ -121,7 +122,7 @@ changed all of those months. I loaded the cases by SQL, as test/large_archive.py
    0.5 s with no filter. It takes a very large backlog to matter, since 5,000 cases took 3 s.
 
 ### For the owner to decide
-Each of these was tried.
+Each of these was tried. Since then, README.md has come to state 1, and 4 has been fixed.
 1. **A retry after a day records a decision twice.** README.md says that a write may be retried under
    its key, but not that a key lasts 24 hours. I aged one by SQL, and the retry added a second
    decision, which can't be withdrawn.
