@@ -31,6 +31,14 @@ def put_under_review(case_ids):
     sql(without_triggers(change))
 
 
+def remove_dead_rows(tables):
+    """The first page would count their index entries. Another session can hold them back briefly."""
+    while True:
+        sql(f"vacuum (index_cleanup) {tables}")
+        if sql("select sum(n_dead_tup) from pg_stat_user_tables") == "0":
+            return
+
+
 def pages(path):
     after = ""
     while after is not None:
@@ -62,7 +70,7 @@ def main():
 
     for under_review in spreads():
         put_under_review(under_review)
-        sql(f"vacuum (index_cleanup) {tables}")  # Or the first page would count dead index entries.
+        remove_dead_rows(tables)
         check_lists(under_review, "old statistics")
         sql(f"analyze {tables}")
         check_lists(under_review, "fresh statistics")
