@@ -18,7 +18,8 @@ It needs Postgres 14 or later. Build it with `stet build`, and set DATABASE_URL 
 It listens on 127.0.0.1:8080, unless you set HOST or PORT. Several copies can share a database.
 When you upgrade from a build whose rulings have no `unchanged`, stop its copies first, since they
 would let a review undo part of an appeal. Such a build won't start on the upgraded database. The
-upgrade takes about 3 s for 50,000 cases.
+upgrade takes about 3 s for 50,000 cases. A retry under a key from before an upgrade may get its
+first answer without a field that has since been added, such as `unchanged`.
 
     api() { curl -s "127.0.0.1:8080$1" -H "Authorization: Bearer $TOKEN" ${2:+--json} ${2:+"$2"}; echo; }
     TOKEN=$ADMIN_TOKEN
@@ -173,17 +174,17 @@ these. The numbers are those of the rules in NOTES.md.
 |-|-|
 | 1 | No month that a reviewed decision relied on, through any chain of current grounds, is still reopened. A list's decisions are checked together, once all of their months are settled |
 | 2 | An appeal or a review reopens exactly the months linked to its changes. A ground is added only with its decision or a correction of it, and links months that exist in one case. It's never deleted or edited, except that a new correction marks all of its decision's as removed |
+| 2 | A correction reopens exactly the months that it newly links to changed ones |
 | 3 | A confirmation changes no amount, and an appeal or an amendment changes some |
 | 4 | An amount is updated only with a recorded change under a reviewer's ruling, and each such change reaches the award. No month is added to an old decision, and no change to an old ruling. No award is deleted, and no ruling or change is edited or deleted |
 | 5 | A review changes only reopened months, and settles all of its decision's |
 | 6 | A reopened month is never moved or deleted. It's settled once, by a new review of its decision |
 | 7 | After a ruling, the version of each decision that it touched counts all the rulings that have touched it |
-| 9 | An unchanged month comes only with a new appeal, and has the amount that its award keeps. It's never edited or deleted |
-| 10 | A correction reopens exactly the months that it newly links to changed ones |
-| 11 | A new decision relies only on earlier ones, and a corrected one doesn't rely on itself through any chain |
-| 12 | A correction changes no amount and settles no month |
+| 8 | An unchanged month comes only with a new appeal, and has the amount that its award keeps. It's never edited or deleted |
+| 9 | A new decision relies only on earlier ones, and a corrected one doesn't rely on itself through any chain |
+| 10 | A correction changes no amount and settles no month |
 
-For rule 15, the database itself works out whether a case is under review, whenever its months are
+For rule 12, the database itself works out whether a case is under review, whenever its months are
 reopened or settled, and no case is ever deleted.
 
 The checks in src/triggers.stet and src/*_triggers.stet take no locks, so another program that
@@ -195,7 +196,7 @@ over rows that were saved before it was added.
 - That a case is loaded whole, and that amounts and grounds are stored as they were sent.
 - That a quoted version is still current when its request is saved, if others come at once. That
   rests on serializable transactions. The database isn't told which version or appeals a request
-  named, so rules 8 and 9 don't bind another program that writes to it, or an older build.
+  named, so rules 7 and 8 don't bind another program that writes to it, or an older build.
 - That requests which come at once form no circle and miss no change, which rests on the same.
 - That a list of confirmations is saved whole or not at all, which rests on its being one
   transaction, and that the statement which settles its months touches no other decision's. The
