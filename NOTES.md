@@ -25,6 +25,7 @@
 ### Staff
 - An admin is trusted with the tokens that they issue. The admin's own token can't rule, but nothing
   stops an admin from using a reviewer's.
+- Restoring a backup brings back tokens that were ended since, so those accounts need new ones.
 - A reviewer may review a decision that they recorded, or whose appeal or correction they recorded.
 
 ### Grounds
@@ -44,6 +45,8 @@
 - A change counts even if it's put back. The months that it reopened stay reopened, even if their
   links are removed. A link that a correction adds to it reopens its month, even if the change came
   before that decision was recorded.
+- No month can be reopened by hand. A mistaken confirmation, or an amount that came from a wrong
+  ground, may have to be put right as an appeal.
 - A ruling can't add months to a decision, so record the months of a refused claim as 0 kroner.
 - In a list of confirmations, a decision that's only at risk has its version checked too. It may
   wait for one that isn't listed, and then it stays in the queue.
@@ -57,5 +60,7 @@
   it. A title has up to 200 characters, and a reason 4,000.
 - Many reviews at once in a very large case may be turned away with 500 or 503, and should be sent
   again.
-- A list of confirmations takes longer for each unreviewed appeal on its months. If a full case has
-  dozens on every month, a long list may run out of time with a 5xx, and should be sent in parts.
+- A list of confirmations takes longer for each unreviewed appeal on its months. With 12 on each
+  month of a full case, a list of 200 got 503 while a colleague wrote to another case. After a 5xx,
+  retry under the same key before you send the list in parts, since it may have been saved.
+- A retry of an appeal whose answer was over 1 MiB gets 409 `already_done`.
