@@ -20,19 +20,15 @@ const p = 1
 // The whole queue, at its versions after the appeal.
 const as_read: List<(Int, Int)> = [(b, 2), (c, 2), (d, 1), (e, 2)]
 
-fn record_year(desk: Desk, kroner: Int, relied_on: [Int] = []) -> Int {
-  desk.record([rate(1, 12, kroner)], relied_on.map(id => ground(id, 1, 12)))
-}
-
 // Leaves b and e ready, c reopened but waiting for b, and d only at risk.
 fn after_the_appeal(scene: fn(Desk)) {
   with_server(() => {
     desk = Desk()
-    expect record_year(desk, 20_000) == a
-    expect record_year(desk, 900, [a]) == b
-    expect record_year(desk, 100, [a, b]) == c
-    expect record_year(desk, 50, [c]) == d
-    expect record_year(desk, 50, [a]) == e
+    expect desk.record_year(20_000) == a
+    expect desk.record_year(900, [a]) == b
+    expect desk.record_year(100, [a, b]) == c
+    expect desk.record_year(50, [c]) == d
+    expect desk.record_year(50, [a]) == e
     expect desk.appeal(a, [rate(3, 5, 22_000)]).int_at("id") == p
     expect desk.queue().map(entry => (entry.decision_id, entry.version)) == as_read
     scene(desk)
@@ -53,7 +49,8 @@ fn ruling_ids(desk: Desk) -> List<Int> {
   each_ruling(desk.caseworker.get("/cases/{desk.case_id}/rulings"), "id")
 }
 
-fn expect_refusal(reply: Reply, status: Int, code: Str, at: Int? = none) {
+// `at` is the entry that the refusal has to name, or none if it's about the whole list.
+fn expect_refused_list(reply: Reply, status: Int, code: Str, at: Int? = none) {
   expect reply.status() == status and reply.text_at("code") == code
   expect reply.contains(if at is some(index) { "decisions[{index}]" } else { "no listed decision" })
 }
@@ -90,7 +87,7 @@ test "confirming part of a queue leaves the rest as it was" {
 test "one stale entry refuses a whole list, and a confirmation keeps what an appeal set" {
   after_the_appeal(desk => {
     q = desk.appeal(e, [rate(1, 1, 60)]).int_at("id")
-    expect_refusal(desk.send_confirmations(as_read), 409, "stale", at: 3)
+    expect_refused_list(desk.send_confirmations(as_read), 409, "stale", at: 3)
     expect ruling_ids(desk) == [p, q]
 
     expect confirmed_by(desk.send_confirmations(as_read[..3] + [(e, 3)])) == [b, c, e]
@@ -102,16 +99,16 @@ test "one stale entry refuses a whole list, and a confirmation keeps what an app
 test "a decision that was only at risk when it was read isn't confirmed once it's reopened" {
   after_the_appeal(desk => {
     _ = desk.appeal(c, [rate(1, 1, 0)])
-    expect_refusal(desk.send_confirmations([(b, 2), (c, 3), (d, 1)]), 409, "stale", at: 2)
+    expect_refused_list(desk.send_confirmations([(b, 2), (c, 3), (d, 1)]), 409, "stale", at: 2)
   })
 }
 
 test "a list has only decisions in the queue, and at least one with reopened months" {
   after_the_appeal(desk => {
     before = desk.queue()
-    expect_refusal(desk.confirm_all([b, a]), 409, "not_reopened", at: 1)
-    expect_refusal(desk.send_confirmations([(b, 2), (a, 1)]), 409, "stale", at: 1)
-    expect_refusal(desk.confirm_all([d]), 409, "not_reopened")
+    expect_refused_list(desk.confirm_all([b, a]), 409, "not_reopened", at: 1)
+    expect_refused_list(desk.send_confirmations([(b, 2), (a, 1)]), 409, "stale", at: 1)
+    expect_refused_list(desk.confirm_all([d]), 409, "not_reopened")
     expect desk.queue() == before and before[0].status == :ready
   })
 }
@@ -119,9 +116,9 @@ test "a list has only decisions in the queue, and at least one with reopened mon
 test "a waiting decision isn't confirmed unless the list settles all that it waits for" {
   after_the_appeal(desk => {
     before = desk.queue()
-    expect_refusal(desk.confirm_all([c]), 409, "grounds_unsettled", at: 0)
-    expect_refusal(desk.confirm_all([e, d, c]), 409, "grounds_unsettled", at: 2)
-    expect_refusal(desk.confirm_all([c, a]), 409, "not_reopened", at: 1)
+    expect_refused_list(desk.confirm_all([c]), 409, "grounds_unsettled", at: 0)
+    expect_refused_list(desk.confirm_all([e, d, c]), 409, "grounds_unsettled", at: 2)
+    expect_refused_list(desk.confirm_all([c, a]), 409, "not_reopened", at: 1)
     expect desk.queue() == before and ruling_ids(desk) == [p]
 
     // One that's only at risk isn't reviewed, so it may go on waiting.
@@ -131,15 +128,15 @@ test "a waiting decision isn't confirmed unless the list settles all that it wai
 
 test "a list names each decision once, and only those of its case" {
   after_the_appeal(desk => {
-    elsewhere = record_year(desk.with_new_case(), 50)
-    expect_refusal(desk.confirm_all([b, e, b]), 400, "repeated_decision", at: 2)
-    expect_refusal(desk.confirm_all([b, b, elsewhere]), 400, "unknown_decision", at: 2)
+    elsewhere = desk.with_new_case().record_year(50)
+    expect_refused_list(desk.confirm_all([b, e, b]), 400, "repeated_decision", at: 2)
+    expect_refused_list(desk.confirm_all([b, b, elsewhere]), 400, "unknown_decision", at: 2)
 
     // These come ahead of a stale version, and name the first entry that's at fault.
     repeating = [(a, 1), (e, 2), (e, 1), (a, 1)]
-    expect_refusal(desk.send_confirmations(repeating), 400, "repeated_decision", at: 2)
+    expect_refused_list(desk.send_confirmations(repeating), 400, "repeated_decision", at: 2)
     unknown = [(a, 1), (elsewhere + 1, 1), (elsewhere, 1)]
-    expect_refusal(desk.send_confirmations(unknown), 400, "unknown_decision", at: 1)
+    expect_refused_list(desk.send_confirmations(unknown), 400, "unknown_decision", at: 1)
     expect ruling_ids(desk) == [p]
   })
 }
@@ -173,8 +170,8 @@ test "a list needs a reviewer, a case, a reason and 1 to 200 entries with versio
 test "a list is confirmed in the queue's order where that isn't the order of the ids" {
   with_server(() => {
     desk = Desk()
-    (first, appealed) = (record_year(desk, 50), record_year(desk, 20_000))
-    last = record_year(desk, 900, [appealed])
+    (first, appealed) = (desk.record_year(50), desk.record_year(20_000))
+    last = desk.record_year(900, [appealed])
     _ = desk.correct(first, [ground(appealed, 1, 12), ground(last, 1, 12)])
     _ = desk.appeal(appealed, [rate(3, 5, 22_000)])
 
@@ -185,11 +182,11 @@ test "a list is confirmed in the queue's order where that isn't the order of the
 
 test "a list that's sent again gets its first answer under its key, and is stale without one" {
   after_the_appeal(desk => {
-    retrying = Desk { ..desk, reviewer: desk.reviewer.with_header("idempotency-key", "k") }
+    retrying = desk.with_key("k")
     first = retrying.send_confirmations(as_read)
     again = retrying.send_confirmations(as_read)
     expect confirmed_by(first) == [b, c, e] and again.status() == 201 and again.body == first.body
-    expect_refusal(desk.send_confirmations(as_read), 409, "stale", at: 0)
+    expect_refused_list(desk.send_confirmations(as_read), 409, "stale", at: 0)
     expect ruling_ids(desk).size == 4
   })
 }
@@ -209,7 +206,7 @@ test "a list that races with an appeal is saved whole or not at all, and never s
     if is_saved {
       expect confirmed_by(reply) == [b, c, e]
     } else {
-      expect_refusal(reply, 409, "stale", at: 0)
+      expect_refused_list(reply, 409, "stale", at: 0)
     }
 
     left = period(if is_saved { 6 } else { 3 }, 6)
@@ -226,7 +223,7 @@ test "of two lists at once that share a decision, one is saved whole and the oth
 
     winner = if replies[0].status() == 201 { 0 } else { 1 }
     expect confirmed_by(replies[winner]) == [b, lasts[winner]]
-    expect_refusal(replies[1 - winner], 409, "stale", at: 0)
+    expect_refused_list(replies[1 - winner], 409, "stale", at: 0)
     expect desk.version(lasts[1 - winner]) == 2 and ruling_ids(desk).size == 3
   })
 }
@@ -253,7 +250,7 @@ test "a list is saved whole or not at all whatever fails, and once if it's retri
   set_time_limit(5m)
   after_the_appeal(desk => {
     before = desk.queue()
-    retrying = Desk { ..desk, reviewer: desk.reviewer.with_header("idempotency-key", "k") }
+    retrying = desk.with_key("k")
 
     first = simulate(() => retrying.send_confirmations(as_read))
     saved = ruling_ids(desk).size - 1

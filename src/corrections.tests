@@ -1,4 +1,3 @@
-// Corrections, through the server. The decisions a to e are those of the ticket's cases.
 import json
 import keys
 import tasks
@@ -14,10 +13,6 @@ with Keys, keys.KeyChecks = test_keys()
 
 fn all_of(id: Int) -> List<Ground> { [ground(id, 1, 12)] }
 
-fn record_year(desk: Desk, kroner: Int, relied_on: [Ground] = []) -> Int {
-  desk.record([rate(1, 12, kroner)], relied_on)
-}
-
 fn reopened(ruling: Reply) -> List<(Int, List<Period>)> {
   json.decode<List<Reopened>>(ruling.json_at("reopened"))
     .map(each => (each.decision_id, each.months))
@@ -27,8 +22,8 @@ fn refusal(reply: Reply) -> (Int, Text) { (reply.status(), reply.text_at("code")
 
 // Ruling 1 is an appeal against a. Returns a, b, c and the correction that then links b to a.
 fn add_forgotten_ground(desk: Desk) -> (Int, Int, Int, Reply) {
-  (a, b) = (record_year(desk, 20_000), record_year(desk, 900))
-  c = record_year(desk, 100, all_of(b))
+  (a, b) = (desk.record_year(20_000), desk.record_year(900))
+  c = desk.record_year(100, [b])
   expect desk.appeal(a, [rate(3, 5, 22_000)]).int_at("id") == 1
   (a, b, c, desk.correct(b, [ground(a, 1, 11, lag: 1)]))
 }
@@ -104,10 +99,10 @@ test "a removed link leaves its month reopened, and carries no later change" {
 test "a correction may name a later decision, which is then reviewed first" {
   with_server(() => {
     desk = Desk()
-    b = record_year(desk, 900)
-    c = record_year(desk, 100, all_of(b))
-    a = record_year(desk, 20_000)
-    (d, e) = (record_year(desk, 50, all_of(a)), record_year(desk, 50, all_of(a)))
+    b = desk.record_year(900)
+    c = desk.record_year(100, [b])
+    a = desk.record_year(20_000)
+    (d, e) = (desk.record_year(50, [a]), desk.record_year(50, [a]))
     expect reopened(desk.correct(b, all_of(d))).is_empty()
 
     _ = desk.appeal(a, [rate(3, 5, 22_000)])
@@ -122,9 +117,9 @@ test "a correction may name a later decision, which is then reviewed first" {
 test "a correction's refusals come in order, and save nothing" {
   with_server(() => {
     desk = Desk()
-    (a, b) = (record_year(desk, 20_000), record_year(desk, 900))
-    c = record_year(desk, 100, all_of(b))
-    elsewhere = record_year(desk.with_new_case(), 50)
+    (a, b) = (desk.record_year(20_000), desk.record_year(900))
+    c = desk.record_year(100, [b])
+    elsewhere = desk.with_new_case().record_year(50)
 
     for circular in [ground(c, 1, 1, lag: 1), ground(b, 1, 1, lag: 1)] {
       expect refusal(desk.correct(b, [circular])) == (409, "circular_grounds")
@@ -156,7 +151,7 @@ test "a correction's refusals come in order, and save nothing" {
 test "a correction needs a reviewer, a version, a reason and a list of up to 200 grounds" {
   with_server(() => {
     desk = Desk()
-    (a, b) = (record_year(desk, 20_000), record_year(desk, 900))
+    (a, b) = (desk.record_year(20_000), desk.record_year(900))
     for other in [desk.caseworker, admin()] {
       expect Desk { ..desk, reviewer: other }.correct(b, all_of(a)).status() == 403
     }
@@ -182,8 +177,8 @@ test "a correction needs a reviewer, a version, a reason and a list of up to 200
 test "a month that's linked to a reopened one is only at risk" {
   with_server(() => {
     desk = Desk()
-    a = record_year(desk, 20_000)
-    (d, b) = (record_year(desk, 50, all_of(a)), record_year(desk, 900))
+    a = desk.record_year(20_000)
+    (d, b) = (desk.record_year(50, [a]), desk.record_year(900))
     _ = desk.appeal(a, [rate(3, 5, 22_000)])
 
     correction = desk.correct(b, all_of(d))
@@ -201,9 +196,9 @@ test "a month that's linked to a reopened one is only at risk" {
 test "a change counts each time it's linked, even if it was put back before the decision was recorded" {
   with_server(() => {
     desk = Desk()
-    a = record_year(desk, 20_000)
+    a = desk.record_year(20_000)
     for kroner in [22_000, 20_000] { _ = desk.appeal(a, [rate(3, 5, kroner)]) }
-    b = record_year(desk, 900)
+    b = desk.record_year(900)
     own_appeal = desk.appeal(b, [rate(4, 4, 1500)]).int_at("id")
 
     correction = desk.correct(b, all_of(a))
@@ -219,9 +214,9 @@ test "a change counts each time it's linked, even if it was put back before the 
 test "of two corrections at once that would close a circle, only one is saved" {
   with_server(() => {
     desk = Desk()
-    a = record_year(desk, 20_000)
-    (d, b) = (record_year(desk, 50, all_of(a)), record_year(desk, 900))
-    c = record_year(desk, 100, all_of(b))
+    a = desk.record_year(20_000)
+    (d, b) = (desk.record_year(50, [a]), desk.record_year(900))
+    c = desk.record_year(100, [b])
     drafts = [desk.draft_correction(b, all_of(d)), desk.draft_correction(a, all_of(c))]
 
     first = each(0, 1)
@@ -236,7 +231,7 @@ test "of two corrections at once that would close a circle, only one is saved" {
 test "a correction that races with an appeal is either refused or reopened" {
   with_server(() => {
     desk = Desk()
-    (a, b) = (record_year(desk, 20_000), record_year(desk, 900))
+    (a, b) = (desk.record_year(20_000), desk.record_year(900))
     correction = desk.draft_correction(b, all_of(a))
     appeal = desk.draft_appeal(a, [rate(3, 5, 22_000)])
 
@@ -260,10 +255,10 @@ test "a retried correction is saved once and whole, whatever fails" {
   set_time_limit(5m)
   with_server(() => {
     desk = Desk()
-    a = record_year(desk, 20_000)
-    b = record_year(desk, 900, [ground(a, 12, 12)])
+    a = desk.record_year(20_000)
+    b = desk.record([rate(1, 12, 900)], [ground(a, 12, 12)])
     _ = desk.appeal(a, [rate(3, 5, 22_000)])
-    retrying = Desk { ..desk, reviewer: desk.reviewer.with_header("idempotency-key", "k") }
+    retrying = desk.with_key("k")
     correction = desk.draft_correction(b, all_of(a))
 
     _ = simulate(() => retrying.send_correction(correction))

@@ -184,7 +184,7 @@ test "a decision has up to 200 grounds, and none has a negative lag" {
 test "a decision that's sent again under its key is recorded once, until the key is 24 hours old" {
   with_server(() => {
     desk = Desk()
-    retrying = Desk { ..desk, caseworker: desk.caseworker.with_header("idempotency-key", "k") }
+    retrying = desk.with_key("k")
     first = retrying.try_record([rate(1, 12, 20_000)])
 
     move_clock(23h)

@@ -47,6 +47,15 @@ pub fn Desk.new() -> Desk {
 
 pub fn Desk.with_new_case(self) -> Desk { Desk { ..self, case_id: open_case(@caseworker) } }
 
+// The same desk, with each of its requests sent under this Idempotency-Key.
+pub fn Desk.with_key(self, key: Str) -> Desk {
+  Desk {
+    caseworker: @caseworker.with_header("idempotency-key", key),
+    reviewer: @reviewer.with_header("idempotency-key", key),
+    case_id: @case_id,
+  }
+}
+
 pub fn Desk.cases(self, under_review: Bool) -> List<Int> {
   listed = @reviewer.get("/cases?under_review={under_review}")
   List.filled_by(listed.int_at("items.size"), at => listed.int_at("items.{at}.id"))
@@ -72,6 +81,11 @@ pub fn Desk.try_record(self, award: [Rate], relied_on: [Ground] = []) -> Reply {
 // Returns the new decision's id.
 pub fn Desk.record(self, award: [Rate], relied_on: [Ground] = []) -> Int {
   @try_record(award, relied_on).int_at("id")
+}
+
+// Records an award for months 1 to 12, which relies on the same months of each of these decisions.
+pub fn Desk.record_year(self, kroner: Int, ground_ids: [Int] = []) -> Int {
+  @record([rate(1, 12, kroner)], ground_ids.map(id => ground(id, 1, 12)))
 }
 
 pub fn Desk.award(self, id: Int) -> List<Rate> {

@@ -62,7 +62,7 @@ test "an old appeal gets its first answer under its key, and 400 with no version
   with_server(() => {
     desk = Desk()
     pension = desk.record([rate(1, 12, 20_000)])
-    retrying = Desk { ..desk, reviewer: desk.reviewer.with_header("idempotency-key", "k") }
+    retrying = desk.with_key("k")
     first = Appeal(pension, 1, [rate(3, 5, 22_000)])
     answer = retrying.send_appeal(first)
     expect desk.send_appeal(Appeal(pension, 2, [rate(3, 5, 23_000)])).status() == 201
@@ -435,7 +435,7 @@ test "a retried review is saved once and whole, whatever fails" {
     desk = Desk()
     (pension, supplement, deduction) = desk.record_chain()
     _ = desk.appeal(pension, [rate(1, 12, 22_000)])
-    retrying = Desk { ..desk, reviewer: desk.reviewer.with_header("idempotency-key", "k") }
+    retrying = desk.with_key("k")
     seen = desk.version(supplement)
 
     _ = simulate(() => retrying.review(supplement, seen, "amended", [rate(2, 13, 700)]))
