@@ -3,7 +3,7 @@ import json
 import keys
 import tasks
 import server/scenarios { Reply, wait }
-import ./office { Desk, admin, test_keys, with_server }
+import ./office { Desk, admin, item_fields, test_keys, with_server }
 import ./samples { ground, period, rate }
 
 with scenarios
@@ -35,18 +35,13 @@ fn after_the_appeal(scene: fn(Desk)) {
   })
 }
 
-// Returns one field of each ruling in a list.
-fn each_ruling(reply: Reply, field: Str) -> List<Int> {
-  List.filled_by(reply.int_at("items.size"), at => reply.int_at("items.{at}.{field}"))
-}
-
 fn confirmed_by(reply: Reply) -> List<Int> {
   expect reply.status() == 201
-  each_ruling(reply, "decision_id")
+  item_fields(reply, "decision_id")
 }
 
 fn ruling_ids(desk: Desk) -> List<Int> {
-  each_ruling(desk.caseworker.get("/cases/{desk.case_id}/rulings"), "id")
+  item_fields(desk.caseworker.get("/cases/{desk.case_id}/rulings"), "id")
 }
 
 // `at` is the entry that the refusal has to name, or none if it's about the whole list.
@@ -58,8 +53,8 @@ fn expect_refused_list(reply: Reply, status: Int, code: Str, at: Int? = none) {
 test "a whole queue is confirmed in its own order, with a ruling for each reopened decision" {
   after_the_appeal(desk => {
     reply = desk.confirm_all([e, d, c, b])
-    expect confirmed_by(reply) == [b, c, e] and each_ruling(reply, "id") == [2, 3, 4]
-    for at, id in each_ruling(reply, "id") {
+    expect confirmed_by(reply) == [b, c, e] and item_fields(reply, "id") == [2, 3, 4]
+    for at, id in item_fields(reply, "id") {
       ruling = desk.caseworker.get("/rulings/{id}")
       expect reply.json_at("items.{at}") == ruling.body
       expect ruling.text_at("kind") == "confirmed" and ruling.json_at("follows") == "[{p}]"

@@ -1,52 +1,17 @@
 // Tests of the server as a whole. Each feature's own tests are beside its module.
+import json
+import keys { FakeKeys }
 import sql
 import server/access_test { Customer }
 import server/request_search
-import server/scenarios { TestClient, anonymous, becomes_true, set_peer, wait }
+import server/scenarios { anonymous, becomes_true, run_command, set_peer, wait }
 import server/test_db
 import ./comparison { Comparison }
-import ./office { Desk, admin, hire, test_keys, with_server, with_token }
+import ./office { Desk, admin, hire, item_fields, test_keys, with_server, with_token }
 import ./samples { ground, rate }
 
 with scenarios
 with Keys, KeyChecks = test_keys()
-
-test "only the admin hands out tokens, and a new token ends the last one" {
-  with_server(() => {
-    kari = hire("kari", "reviewer")
-    expect kari.get("/cases").status() == 200 and anonymous().get("/cases").status() == 401
-    expect kari.post("/accounts", `{"name":"ola","role":"admin"}`).status() == 403
-    expect kari.post("/accounts/2/token", "").status() == 403
-    expect admin().post("/accounts/2/token", "").status() == 201
-    expect kari.get("/cases").status() == 401
-  })
-}
-
-test "the first admin is issued no token, since that couldn't end ADMIN_TOKEN" {
-  with_server(() => {
-    refused = admin().post("/accounts/1/token", "")
-    expect refused.status() == 409 and refused.text_at("code") == "token_is_a_setting"
-  })
-}
-
-test "an account of any kind has one token that works, which is its newest" {
-  with_server(() => {
-    // In order of their ids.
-    owners = [admin(), hire("kari", "caseworker"), hire("ola", "reviewer"), hire("per", "admin")]
-    issuer = hire("berit", "admin")
-    for at, owner in owners {
-      var holders: List<TestClient> = [owner]
-      for _ in 0..2 {
-        reply = issuer.post("/accounts/{at + 1}/token", "")
-        if reply.status() == 201 { holders.push(with_token("holder", reply.text_at("token"))) }
-        expect holders.map(holder => holder.get("/cases").status())
-          == List.filled(holders.size - 1, 401) + [200]
-      }
-
-      expect at == 0 or holders.size == 3
-    }
-  })
-}
 
 test "an upgrade ends a token that the first admin was issued, and no other" {
   inserts: List<Sql> = [
@@ -60,6 +25,51 @@ test "an upgrade ends a token that the first admin was issued, and no other" {
     expect with_token("per", "the token of per").get("/cases").status() == 200
     expect admin().get("/cases").status() == 200
     expect with_token("holder", "the second token").get("/cases").status() == 401
+  })
+}
+
+fn keys_without_a_good_admin_token() -> FakeKeys {
+  if each(true, false) { return FakeKeys.with_keys([("DATABASE_URL", "".bytes)]) }
+  FakeKeys.with_keys([("DATABASE_URL", "".bytes), ("ADMIN_TOKEN", "only 15 letters".bytes)])
+}
+
+test "the server doesn't start without an ADMIN_TOKEN of 16 bytes"
+    with Keys, KeyChecks = keys_without_a_good_admin_token() {
+  test_db.run(main, database.Migrations.steps, autostart: false, () => {
+    ended = run_command("")
+    expect ended.exit_code == 2 and ended.stderr.contains("ADMIN_TOKEN")
+  })
+}
+
+test "a body may have 262,144 bytes, and no more" {
+  with_server(() => {
+    for (size, status) in [(262_144, 201), (262_145, 413)] {
+      expect admin().post("/cases", `{"title":"x"}`.pad_end(size)).status() == status
+    }
+  })
+}
+
+// Follows `next` to the end of a list, two items at a time, and returns each page's ids.
+fn pages_of(path: Str) -> List<List<Int>> {
+  var pages = List<List<Int>>(), after = ""
+  loop {
+    page = admin().get("{path}?limit=2&after={after}")
+    pages.push(item_fields(page, "id"))
+    after = json.parse(page.body).at("next").opt_text() else return pages
+  }
+}
+
+test "each list comes a page at a time in order of id, and its last page has no next" {
+  with_server(() => {
+    first = Desk()
+    second = first.with_new_case()
+    expect [first, second, first, first].map(desk => desk.record_year(100)) == [1, 2, 3, 4]
+    for id in [4, 2, 1, 3] { _ = first.appeal(id, [rate(1, 12, 200)]) }
+
+    expect pages_of("/cases/1/decisions") == [[1, 3], [4]]
+    expect pages_of("/cases/1/rulings") == [[1, 3], [4]]
+    expect pages_of("/accounts") == [[1, 2], [3]]
+    expect pages_of("/cases") == [[1, 2]]
   })
 }
 

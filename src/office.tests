@@ -33,6 +33,11 @@ pub fn hire(name: Str, role: Str) -> TestClient {
   with_token(name, admin().post("/accounts/{id}/token", "").text_at("token"))
 }
 
+// Returns one field of each of a reply's `items`.
+pub fn item_fields(reply: Reply, field: Str) -> List<Int> {
+  List.filled_by(reply.int_at("items.size"), at => reply.int_at("items.{at}.{field}"))
+}
+
 // A caseworker and a reviewer, at work on one case.
 pub data Desk { caseworker: TestClient, reviewer: TestClient, case_id: Int }
 
@@ -57,8 +62,7 @@ pub fn Desk.with_key(self, key: Str) -> Desk {
 }
 
 pub fn Desk.cases(self, under_review: Bool) -> List<Int> {
-  listed = @reviewer.get("/cases?under_review={under_review}")
-  List.filled_by(listed.int_at("items.size"), at => listed.int_at("items.{at}.id"))
+  item_fields(@reviewer.get("/cases?under_review={under_review}"), "id")
 }
 
 pub fn decision_body(award: [Rate], relied_on: [NewGround]) -> Text {

@@ -75,6 +75,19 @@ test "an old appeal gets its first answer under its key, and 400 with no version
   })
 }
 
+test "a stale appeal doesn't use up its key" {
+  with_server(() => {
+    desk = Desk()
+    pension = desk.record_year(20_000)
+    _ = desk.appeal(pension, [rate(3, 5, 22_000)])
+
+    (retrying, award) = (desk.with_key("r"), [rate(3, 5, 23_000)])
+    refused = retrying.send_appeal(Appeal(pension, 1, award))
+    expect refused.status() == 409 and refused.text_at("code") == "stale"
+    expect retrying.send_appeal(Appeal(pension, 2, award)).status() == 201
+  })
+}
+
 test "an appeal on any other version is stale, before its amounts are compared with the award" {
   with_server(() => {
     desk = Desk()

@@ -47,3 +47,43 @@ test "an appeal queues the decisions below it, with each lag added" {
     }
   })
 }
+
+test "a decision with two grounds waits for both, and is reopened by each one's amendment" {
+  with_server(() => {
+    desk = Desk()
+    a = desk.record_year(20_000)
+    (b, c) = (desk.record_year(900, [a]), desk.record_year(100, [a]))
+    d = desk.record_year(50, [b, c])
+    _ = desk.appeal(a, [rate(3, 5, 22_000)])
+
+    first = desk.amend(b, [rate(3, 4, 700)]).int_at("id")
+    expect desk.queue().last() == Entry {
+      decision_id: d,
+      title: "Vedtak",
+      version: 2,
+      status: :waiting,
+      reopened: [period(3, 4)],
+      reopened_by: [first],
+      at_risk: [period(5, 5)],
+      waiting_for: [c],
+    }
+
+    second = desk.amend(c, [rate(4, 5, 80)]).int_at("id")
+    expect desk.queue() == [
+      Entry {
+        decision_id: d,
+        title: "Vedtak",
+        version: 3,
+        status: :ready,
+        reopened: [period(3, 5)],
+        reopened_by: [first, second],
+        at_risk: [],
+        waiting_for: [],
+      },
+    ]
+
+    review = desk.confirm(d)
+    expect review.json_at("settled") == json.encode([period(3, 5)])
+    expect review.json_at("follows") == json.encode([first, second])
+  })
+}
