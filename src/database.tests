@@ -1,32 +1,19 @@
-// These go around the routes, to show that the database itself refuses a bad write.
 import keys
 import sql
-import server/row
 import server/scenarios
 import server/test_db
 import ./access
-import ./cases { AwardRow, GroundRow }
-import ./grounds { Ground }
+import ./database/by_hand {
+  ByHand, after_an_appeal, amendment, confirmation, correction, deduction, expect_blocked,
+  expect_statement_blocked, pension, record_by_hand, second_appeal, supplement,
+}
 import ./main
 import ./office { Desk, test_keys, with_server }
-import ./samples { ground, month, period, rate }
+import ./samples { ground, period, rate }
 
 with scenarios
 with Keys, keys.KeyChecks = test_keys()
-
-// The ids that `Desk.record_chain` gives in an empty database.
-const pension = 1
-const supplement = 2
-const deduction = 3
-
-fn expect_refusal(rule: Str, write: fn(edit db.Tx)) {
-  db.transaction(tx => write(edit tx)) catch e {
-    expect e.status == 500 and e.operator_message().contains(rule)
-    return
-  }
-
-  panic("the write was saved")
-}
+with db.Pool = db.new_pool(), db.Db = test_db.of_scene()
 
 test "the database alters no award without a reviewer's ruling, and keeps the record" {
   with_server(() => {
@@ -35,157 +22,47 @@ test "the database alters no award without a reviewer's ruling, and keeps the re
     _ = desk.appeal(pension, [rate(1, 1, 150)])
     _ = desk.appeal(pension, [rate(1, 1, 100)])
 
-    with db.Pool = db.new_pool(), db.Db = test_db.of_scene() {
-      (awards, rulings, changes) = (access.awards(), access.rulings(), access.award_changes())
-      expect_refusal("award_follows_a_ruling", tx => tx.execute("update {awards} set kroner = 7"))
-      expect_refusal("award_follows_a_ruling", tx => {
-        tx.execute("update {awards} set kroner = 150, ruling_id = 1 where month = '2026-01'")
-      })
+    (awards, rulings, changes) = (access.awards(), access.rulings(), access.award_changes())
+    expect_blocked("award_follows_a_ruling", tx => tx.execute("update {awards} set kroner = 7"))
+    expect_blocked("award_follows_a_ruling", tx => {
+      tx.execute("update {awards} set kroner = 150, ruling_id = 1 where month = '2026-01'")
+    })
 
-      expect_refusal("award_follows_a_ruling", tx => {
-        tx.execute("update {awards} set kroner = 150, ruling_id = 1 where month = '2026-02'")
-      })
+    expect_blocked("award_follows_a_ruling", tx => {
+      tx.execute("update {awards} set kroner = 150, ruling_id = 1 where month = '2026-02'")
+    })
 
-      expect_refusal("ruling_is_by_a_reviewer", tx => tx.execute("""
-        insert into {rulings} (decision_id, kind, reason, reviewer_id) values (1, 'amended', 'x', 2)
-        """))
-      expect_refusal(
-        "award_is_kept",
-        tx => tx.execute("delete from {awards} where month = '2026-02'"),
-      )
-      expect_refusal("ruling_is_final", tx => tx.execute("update {rulings} set reason = 'x'"))
-      expect_refusal("award_change_is_final", tx => tx.execute("update {changes} set before = 7"))
-      expect_refusal("award_change_is_kept", tx => tx.execute("delete from {changes}"))
-      expect_refusal("ruling_is_kept", tx => {
-        tx.execute("""
-          insert into {rulings} (decision_id, kind, reason, reviewer_id)
-          values (1, 'confirmed', 'x', 3)
-          """)
-        tx.execute("delete from {rulings} where kind = 'confirmed'")
-      })
-    }
+    expect_blocked("ruling_is_by_a_reviewer", tx => tx.execute("""
+      insert into {rulings} (decision_id, kind, reason, reviewer_id) values (1, 'amended', 'x', 2)
+      """))
+    expect_blocked(
+      "award_is_kept",
+      tx => tx.execute("delete from {awards} where month = '2026-02'"),
+    )
+    expect_blocked("ruling_is_final", tx => tx.execute("update {rulings} set reason = 'x'"))
+    expect_blocked("award_change_is_final", tx => tx.execute("update {changes} set before = 7"))
+    expect_blocked("award_change_is_kept", tx => tx.execute("delete from {changes}"))
+    expect_blocked("ruling_is_kept", tx => {
+      tx.execute("""
+        insert into {rulings} (decision_id, kind, reason, reviewer_id)
+        values (1, 'confirmed', 'x', 3)
+        """)
+      tx.execute("delete from {rulings} where kind = 'confirmed'")
+    })
 
     expect desk.award(pension) == [rate(1, 2, 100)]
   })
 }
 
-fn expect_refusal_of(rule: Str, statement: sql.Statement) {
-  with db.Pool = db.new_pool(), db.Db = test_db.of_scene() {
-    expect_refusal(rule, tx => tx.execute(statement))
-  }
-}
-
-// A test spoils one part of a ruling that's otherwise whole, and then saves the whole one.
-data ByHand {
-  decision_id: Int,
-  kind: Text,
-  changed: List<Int> = [],           // Months, each of which is recorded as rising by a krone.
-  awarded: List<Int> = [],           // The months that do rise.
-  unchanged: List<(Int, Int)> = [],  // Months and kroner.
-  reopened: List<(Int, Int)> = [],   // Decisions and months.
-  settled: List<Int> = [],
-  new_versions: List<Int>,  // Decisions.
-  under_old_ruling: Int? = none,
-  removes_grounds: Bool = false,
-  added_grounds: List<Ground> = [],
-}
-
-// Returns the ruling's id.
-fn ByHand.write(self, edit tx: db.Tx) -> Int {
-  id = @under_old_ruling else row.required(tx.execute_one<Int>("""
-    insert into {access.rulings()} (decision_id, kind, reason, reviewer_id)
-    values ({@decision_id}, {@kind}, 'x', 3) returning id
-    """))
-
-  tx.execute("""
-    insert into {access.award_changes()} (ruling_id, decision_id, month, before, after)
-    select {id}, award.decision_id, award.month, award.kroner, award.kroner + 1 from {access.awards()}
-    where award.decision_id = {@decision_id} and award.month = any({@changed.map(month)})
-    """)
-
-  for (number, kroner) in @unchanged {
-    tx.execute("""
-      insert into {access.unchanged_months()} (ruling_id, decision_id, month, kroner)
-      values ({id}, {@decision_id}, {month(number)}, {kroner})
-      """)
-  }
-
-  if @removes_grounds {
-    tx.execute("""
-      update {access.grounds()} set removed_by = {id}
-      where dependent_id = {@decision_id} and removed_by is null
-      """)
-  }
-
-  for each in @added_grounds {
-    tx.execute("""
-      insert into {access.grounds()} (dependent_id, ground_id, first_month, last_month, lag, added_by)
-      values ({@decision_id}, {each.decision_id}, {each.from}, {each.through}, {each.lag}, {id})
-      """)
-  }
-
-  for (later_id, number) in @reopened {
-    tx.execute("""
-      insert into {access.reopenings()} (ruling_id, decision_id, month)
-      values ({id}, {later_id}, {month(number)})
-      """)
-  }
-
-  tx.execute("""
-    update {access.awards()} set kroner = kroner + 1, ruling_id = {id}
-    where decision_id = {@decision_id} and month = any({@awarded.map(month)})
-    """)
-  tx.execute("""
-    update {access.reopenings()} set settled_by = {id}
-    where decision_id = {@decision_id} and month = any({@settled.map(month)}) and settled_by is null
-    """)
-  tx.execute(
-    "update {access.decisions()} set version = version + 1 where id = any({@new_versions})"
-  )
-  id
-}
-
-fn ByHand.expect_refusal(self, rule: Str) {
-  with db.Pool = db.new_pool(), db.Db = test_db.of_scene() {
-    expect_refusal(rule, tx => _ = @write(edit tx))
-  }
-}
-
-fn ByHand.save(self) -> ignorable Int {
-  with db.Pool = db.new_pool(), db.Db = test_db.of_scene() { db.transaction(tx => @write(edit tx)) }
-}
-
-// Ruling 1 changes the pension's months 3 and 4, which reopens the supplement's months 4 and 5.
-fn after_an_appeal(scene: fn(Desk)) {
-  with_server(() => {
-    desk = Desk()
-    expect desk.record_chain() == (pension, supplement, deduction)
-    expect desk.appeal(pension, [rate(3, 4, 22_000)]).int_at("id") == 1
-    scene(desk)
-  })
-}
-
-// It reopens months on both sides of a new year.
-fn second_appeal() -> ByHand {
-  ByHand {
-    decision_id: pension,
-    kind: "overturned",
-    changed: [11, 12],
-    awarded: [11, 12],
-    reopened: [(supplement, 12), (supplement, 13)],
-    new_versions: [pension, supplement],
-  }
-}
-
 test "the database adds no month to an old decision" {
   after_an_appeal(desk => {
-    expect_refusal_of(
+    expect_statement_blocked(
       "award_comes_with_its_decision",
       """
         insert into {access.awards()} (decision_id, month, kroner) values ({pension}, '2027-01', 5)
         """,
     )
-    expect_refusal_of(
+    expect_statement_blocked(
       "decision_stays_as_recorded",
       "update {access.decisions()} set recorded_at = now()",
     )
@@ -200,9 +77,9 @@ test "the database adds no change to an old ruling, and no change misses its awa
       reopened: [],
       new_versions: [],
       under_old_ruling: 1,
-    }.expect_refusal("change_comes_with_its_ruling")
+    }.expect_blocked("change_comes_with_its_ruling")
 
-    ByHand { ..second_appeal(), awarded: [11] }.expect_refusal("changes_reach_the_award")
+    ByHand { ..second_appeal(), awarded: [11] }.expect_blocked("changes_reach_the_award")
     second_appeal().save()
     expect desk.award(pension).last() == rate(11, 12, 20_001)
   })
@@ -211,25 +88,25 @@ test "the database adds no change to an old ruling, and no change misses its awa
 test "the database takes an unchanged month only with a new appeal, at its own amount, and keeps it" {
   after_an_appeal(desk => {
     rule = "unchanged_month_comes_with_its_appeal"
-    ByHand { ..amendment(), unchanged: [(5, 900)] }.expect_refusal(rule)
-    expect_refusal_of(rule, """
+    ByHand { ..amendment(), unchanged: [(5, 900)] }.expect_blocked(rule)
+    expect_statement_blocked(rule, """
       insert into {access.unchanged_months()} (ruling_id, decision_id, month, kroner)
       values (1, {pension}, '2026-10', 20000)
       """)
 
     // Another amount, a month that isn't in the award, and one that the appeal changes.
     for wrong in [(10, 20_001), (13, 20_000), (11, 20_000), (11, 20_001)] {
-      ByHand { ..second_appeal(), unchanged: [wrong] }.expect_refusal(
+      ByHand { ..second_appeal(), unchanged: [wrong] }.expect_blocked(
         "unchanged_month_keeps_its_amount"
       )
     }
 
     id = ByHand { ..second_appeal(), unchanged: [(10, 20_000)] }.save()
-    expect_refusal_of(
+    expect_statement_blocked(
       "unchanged_month_is_final",
       "update {access.unchanged_months()} set kroner = 7",
     )
-    expect_refusal_of("unchanged_month_is_kept", "delete from {access.unchanged_months()}")
+    expect_statement_blocked("unchanged_month_is_kept", "delete from {access.unchanged_months()}")
     expect desk.set_by_appeal(pension) == [(1, [period(3, 4)]), (id, [period(10, 12)])]
   })
 }
@@ -237,14 +114,17 @@ test "the database takes an unchanged month only with a new appeal, at its own a
 test "the database keeps a decision's grounds, and its case, as they were recorded" {
   after_an_appeal(desk => {
     other_case = desk.with_new_case().case_id
-    expect_refusal_of("case_is_kept", "delete from {access.cases()} where id = {other_case}")
-    expect_refusal_of("ground_is_kept", "delete from {access.grounds()}")
-    expect_refusal_of("only_a_new_correction_removes", "update {access.grounds()} set lag = 0")
-    expect_refusal_of(
+    expect_statement_blocked("case_is_kept", "delete from {access.cases()} where id = {other_case}")
+    expect_statement_blocked("ground_is_kept", "delete from {access.grounds()}")
+    expect_statement_blocked(
+      "only_a_new_correction_removes",
+      "update {access.grounds()} set lag = 0",
+    )
+    expect_statement_blocked(
       "decision_stays_as_recorded",
       "update {access.decisions()} set case_id = {other_case} where id = {deduction}",
     )
-    expect_refusal_of(
+    expect_statement_blocked(
       "ground_comes_with_its_decision",
       """
         insert into {access.grounds()} (dependent_id, ground_id, first_month, last_month, lag)
@@ -254,75 +134,47 @@ test "the database keeps a decision's grounds, and its case, as they were record
   })
 }
 
-// Adds a decision for months 12 to 14 to the first case, and returns its id.
-fn record_by_hand(edit tx: db.Tx, ground: Ground) -> Int {
-  id = row.required(tx.execute_one<Int>("""
-    insert into {access.decisions()} (case_id, title, recorded_by) values (1, 'x', 2) returning id
-    """))
-  award = [12, 13, 14].map(number => AwardRow { decision_id: id, month: month(number), kroner: 5 })
-  _ = tx.insert_all(access.awards(), award)
-  tx.insert(access.grounds(), GroundRow { dependent_id: id, ground })
-  id
-}
-
 test "the database takes a ground only if it links months that exist, within one case" {
   with_server(() => {
     desk = Desk()
     with_gap = desk.record([rate(1, 3, 100), rate(5, 6, 100)])
     elsewhere = desk.with_new_case().record([rate(1, 3, 100)])
-    with db.Pool = db.new_pool(), db.Db = test_db.of_scene() {
-      for bad in [
-        ground(elsewhere, 1, 3, lag: 11),
-        ground(with_gap, 3, 5, lag: 9),
-        ground(with_gap, 3, 2, lag: 10),
-        ground(with_gap, 1, 3, lag: 10),
-        ground(with_gap, 1, 3, lag: 12),
-      ] {
-        expect_refusal("ground_links_months_in_its_case", tx => _ = record_by_hand(edit tx, bad))
-      }
-
-      db.transaction(tx => _ = record_by_hand(edit tx, ground(with_gap, 1, 3, lag: 11)))
+    for bad in [
+      ground(elsewhere, 1, 3, lag: 11),
+      ground(with_gap, 3, 5, lag: 9),
+      ground(with_gap, 3, 2, lag: 10),
+      ground(with_gap, 1, 3, lag: 10),
+      ground(with_gap, 1, 3, lag: 12),
+    ] {
+      expect_blocked("ground_links_months_in_its_case", tx => _ = record_by_hand(edit tx, bad))
     }
+
+    db.transaction(tx => _ = record_by_hand(edit tx, ground(with_gap, 1, 3, lag: 11)))
 
     expect desk.reviewer.get("/cases/1/decisions").int_at("items.size") == 2
   })
 }
 
-fn confirmation() -> ByHand {
-  ByHand { decision_id: supplement, kind: "confirmed", settled: [4, 5], new_versions: [supplement] }
-}
-
-fn amendment() -> ByHand {
-  ByHand {
-    ..confirmation(),
-    kind: "amended",
-    changed: [4],
-    awarded: [4],
-    reopened: [(deduction, 6)],
-    new_versions: [supplement, deduction],
-  }
-}
-
 test "the database keeps a reopened month until a new review settles it" {
   after_an_appeal(desk => {
     before = desk.queue()
-    expect_refusal_of(
+    expect_statement_blocked(
       "reopening_is_kept",
       "delete from {access.reopenings()} where month = '2026-05'",
     )
-    ByHand { ..amendment(), kind: "overturned" }.expect_refusal("only_a_new_review_settles")
+    ByHand { ..amendment(), kind: "overturned" }.expect_blocked("only_a_new_review_settles")
     expect desk.queue() == before
 
     confirmation().save()
-    expect_refusal_of(
+    expect_statement_blocked(
       "only_a_new_review_settles",
       "update {access.reopenings()} set settled_by = null",
     )
     old_review = desk.reviewer.get("/cases/1/rulings").int_at("items.1.id")
     _ = desk.appeal(pension, [rate(3, 4, 0)])
     earlier = ByHand { ..confirmation(), new_versions: [], under_old_ruling: old_review }
-    earlier.expect_refusal("only_a_new_review_settles")
-    ByHand { ..earlier, settled: [], reopened: [(deduction, 6)] }.expect_refusal(
+    earlier.expect_blocked("only_a_new_review_settles")
+    ByHand { ..earlier, settled: [], reopened: [(deduction, 6)] }.expect_blocked(
       "reopening_comes_with_its_ruling"
     )
     expect desk.queue() is [first, _] and first.reopened == [period(4, 5)]
@@ -333,34 +185,32 @@ test "the database lets no review move a reopened month, or take over one that's
   after_an_appeal(desk => {
     _ = desk.confirm(supplement)
     _ = desk.appeal(pension, [rate(3, 4, 0)])
-    with db.Pool = db.new_pool(), db.Db = test_db.of_scene() {
-      expect_refusal("reopening_is_only_settled", tx => {
-        id = ByHand { ..confirmation(), settled: [4] }.write(edit tx)
-        tx.execute("""
-          update {access.reopenings()} set month = '2026-09', settled_by = {id}
-          where settled_by is null
-          """)
-      })
+    expect_blocked("reopening_is_only_settled", tx => {
+      id = ByHand { ..confirmation(), settled: [4] }.write(edit tx)
+      tx.execute("""
+        update {access.reopenings()} set month = '2026-09', settled_by = {id}
+        where settled_by is null
+        """)
+    })
 
-      expect_refusal("reopening_is_only_settled", tx => {
-        id = confirmation().write(edit tx)
-        tx.execute("update {access.reopenings()} set settled_by = {id} where ruling_id = 1")
-      })
-    }
+    expect_blocked("reopening_is_only_settled", tx => {
+      id = confirmation().write(edit tx)
+      tx.execute("update {access.reopenings()} set settled_by = {id} where ruling_id = 1")
+    })
   })
 }
 
 test "the database takes a review only of reopened months, and of all of them" {
   after_an_appeal(desk => {
     rule = "review_is_of_the_reopened_months"
-    ByHand { ..confirmation(), settled: [4] }.expect_refusal(rule)
-    ByHand { ..confirmation(), decision_id: pension, new_versions: [pension] }.expect_refusal(rule)
-    ByHand { ..amendment(), changed: [6], awarded: [6], reopened: [(deduction, 8)] }.expect_refusal(
+    ByHand { ..confirmation(), settled: [4] }.expect_blocked(rule)
+    ByHand { ..confirmation(), decision_id: pension, new_versions: [pension] }.expect_blocked(rule)
+    ByHand { ..amendment(), changed: [6], awarded: [6], reopened: [(deduction, 8)] }.expect_blocked(
       rule
     )
 
     amendment().save()
-    ByHand { ..amendment(), settled: [] }.expect_refusal(rule)  // Its months were settled before.
+    ByHand { ..amendment(), settled: [] }.expect_blocked(rule)  // Its months were settled before.
     expect desk.queue() is [only] and only.reopened == [period(6, 6)]
   })
 }
@@ -368,31 +218,31 @@ test "the database takes a review only of reopened months, and of all of them" {
 test "the database takes no confirmation that changes an amount, and no other ruling that doesn't" {
   after_an_appeal(_ => {
     rule = "only_a_confirmation_changes_nothing"
-    ByHand { ..amendment(), kind: "confirmed" }.expect_refusal(rule)
-    ByHand { ..confirmation(), kind: "amended" }.expect_refusal(rule)
-    ByHand { ..confirmation(), kind: "overturned", settled: [] }.expect_refusal(rule)
+    ByHand { ..amendment(), kind: "confirmed" }.expect_blocked(rule)
+    ByHand { ..confirmation(), kind: "amended" }.expect_blocked(rule)
+    ByHand { ..confirmation(), kind: "overturned", settled: [] }.expect_blocked(rule)
   })
 }
 
 test "the database takes a ruling only if it reopens exactly the linked months" {
   after_an_appeal(desk => {
     rule = "ruling_reopens_the_linked_months"
-    ByHand { ..second_appeal(), reopened: [], new_versions: [pension] }.expect_refusal(rule)
+    ByHand { ..second_appeal(), reopened: [], new_versions: [pension] }.expect_blocked(rule)
     wrong: List<List<Int>> = [[12], [11, 12], [11, 12, 13]]
     for months in wrong {
       ByHand {
         ..second_appeal(),
         reopened: months.map(number => (supplement, number)),
-      }.expect_refusal(rule)
+      }.expect_blocked(rule)
     }
 
     ByHand {
       ..second_appeal(),
       reopened: [(deduction, 12), (deduction, 13)],
       new_versions: [pension, deduction],
-    }.expect_refusal(rule)
+    }.expect_blocked(rule)
 
-    ByHand { ..amendment(), kind: "confirmed", changed: [], awarded: [] }.expect_refusal(rule)
+    ByHand { ..amendment(), kind: "confirmed", changed: [], awarded: [] }.expect_blocked(rule)
     second_appeal().save()
     expect desk.queue() is [first, _] and first.reopened == [period(4, 5), period(12, 13)]
   })
@@ -426,8 +276,8 @@ test "the database takes a review only once the months that it relied on are set
     })
 
     // The deduction's month 6 relied on a reopened month of the supplement, and its month 8 didn't.
-    reviews[0].expect_refusal("review_waits_for_its_grounds")
-    reviews[2].expect_refusal("review_waits_for_its_grounds")
+    reviews[0].expect_blocked("review_waits_for_its_grounds")
+    reviews[2].expect_blocked("review_waits_for_its_grounds")
     reviews[1].save()
     confirmation().save()
     reviews[0].save()
@@ -439,9 +289,9 @@ test "the database takes a review only once the months that it relied on are set
 test "the database has a version rise with each ruling on its decision, and each that reopens it" {
   after_an_appeal(desk => {
     rule = "version_counts_the_rulings"
-    ByHand { ..second_appeal(), new_versions: [pension] }.expect_refusal(rule)
-    ByHand { ..second_appeal(), new_versions: [supplement] }.expect_refusal(rule)
-    ByHand { ..confirmation(), new_versions: [] }.expect_refusal(rule)
+    ByHand { ..second_appeal(), new_versions: [pension] }.expect_blocked(rule)
+    ByHand { ..second_appeal(), new_versions: [supplement] }.expect_blocked(rule)
+    ByHand { ..confirmation(), new_versions: [] }.expect_blocked(rule)
     second_appeal().save()
     expect [pension, supplement, deduction].map(id => desk.version(id)) == [3, 3, 1]
   })
@@ -451,11 +301,9 @@ test "a stale review isn't saved even if its decision's version has been put bac
   after_an_appeal(desk => {
     seen = desk.version(supplement)
     _ = desk.appeal(pension, [rate(3, 3, 0)])
-    with db.Pool = db.new_pool(), db.Db = test_db.of_scene() {
-      db.transaction(tx => {
-        tx.execute("update {access.decisions()} set version = {seen} where id = {supplement}")
-      })
-    }
+    db.transaction(tx => {
+      tx.execute("update {access.decisions()} set version = {seen} where id = {supplement}")
+    })
 
     expect desk.review(supplement, seen, "confirmed").status() == 500
     expect desk.queue() is [first, _] and first.reopened == [period(4, 5)]
@@ -484,72 +332,58 @@ test "a review that was waiting before the triggers were added can still be made
     desk = Desk { ..Desk(), case_id: 1 }
     expect desk.amend(supplement, [rate(2, 2, 75)]).json_at("follows") == "[1]"
     expect desk.queue() is [only] and only.reopened == [period(3, 3)]
-    expect_refusal_of("reopening_is_kept", "delete from {access.reopenings()}")
+    expect_statement_blocked("reopening_is_kept", "delete from {access.reopenings()}")
   })
 }
 
 test "the database takes no new month that an old ruling is said to have settled or set" {
   after_an_appeal(desk => {
     old_review = desk.confirm(supplement).int_at("id")
-    with db.Pool = db.new_pool(), db.Db = test_db.of_scene() {
-      expect_refusal("reopening_comes_with_its_ruling", tx => {
-        id = ByHand { ..second_appeal(), reopened: [(supplement, 13)] }.write(edit tx)
-        tx.execute("""
-          insert into {access.reopenings()} (ruling_id, decision_id, month, settled_by)
-          values ({id}, {supplement}, '2026-12', {old_review})
-          """)
-      })
+    expect_blocked("reopening_comes_with_its_ruling", tx => {
+      id = ByHand { ..second_appeal(), reopened: [(supplement, 13)] }.write(edit tx)
+      tx.execute("""
+        insert into {access.reopenings()} (ruling_id, decision_id, month, settled_by)
+        values ({id}, {supplement}, '2026-12', {old_review})
+        """)
+    })
 
-      expect_refusal("award_comes_with_its_decision", tx => {
-        id = record_by_hand(edit tx, ground(pension, 12, 12))
-        tx.execute("""
-          insert into {access.awards()} (decision_id, month, kroner, ruling_id)
-          values ({id}, '2026-01', 5, {old_review})
-          """)
-      })
-    }
+    expect_blocked("award_comes_with_its_decision", tx => {
+      id = record_by_hand(edit tx, ground(pension, 12, 12))
+      tx.execute("""
+        insert into {access.awards()} (decision_id, month, kroner, ruling_id)
+        values ({id}, '2026-01', 5, {old_review})
+        """)
+    })
   })
 }
 
 test "the database stores no token for the first admin" {
   with_server(() => {
-    with db.Pool = db.new_pool(), db.Db = test_db.of_scene() {
-      db.transaction(tx => tx.execute("update account set token_hash = 'x' where id = 1")) catch e {
-        expect e.operator_message().contains("first_admin_has_no_stored_token")
-        return
-      }
+    db.transaction(tx => tx.execute("update account set token_hash = 'x' where id = 1")) catch e {
+      expect e.operator_message().contains("first_admin_has_no_stored_token")
+      return
     }
 
     panic("the write was saved")
   })
 }
 
-fn correction(decision_id: Int, added_grounds: [Ground]) -> ByHand {
-  ByHand {
-    decision_id,
-    kind: "corrected",
-    new_versions: [decision_id],
-    removes_grounds: true,
-    added_grounds,
-  }
-}
-
 test "the database lets only a new correction remove a ground, or add one to an old decision" {
   after_an_appeal(desk => {
     june = ground(pension, 6, 6)
-    ByHand { ..confirmation(), removes_grounds: true }.expect_refusal(
+    ByHand { ..confirmation(), removes_grounds: true }.expect_blocked(
       "only_a_new_correction_removes"
     )
-    ByHand { ..confirmation(), added_grounds: [june] }.expect_refusal(
+    ByHand { ..confirmation(), added_grounds: [june] }.expect_blocked(
       "ground_comes_with_its_correction"
     )
     correction(supplement, [ground(pension, 1, 1)])
-      .expect_refusal("ground_links_months_in_its_case")
+      .expect_blocked("ground_links_months_in_its_case")
 
     old_id = correction(supplement, [june]).save()
     again = ByHand { ..correction(supplement, [june]), under_old_ruling: old_id }
-    again.expect_refusal("only_a_new_correction_removes")
-    ByHand { ..again, removes_grounds: false }.expect_refusal("ground_comes_with_its_correction")
+    again.expect_blocked("only_a_new_correction_removes")
+    ByHand { ..again, removes_grounds: false }.expect_blocked("ground_comes_with_its_correction")
     expect desk.grounds(supplement) == [june]
   })
 }
@@ -558,42 +392,40 @@ test "the database lets no correction edit a ground, or alter the record of a co
   after_an_appeal(_ => {
     old_id = correction(supplement, [ground(pension, 6, 6)]).save()
     next = correction(supplement, [ground(pension, 7, 7)])
-    with db.Pool = db.new_pool(), db.Db = test_db.of_scene() {
-      expect_refusal("ground_is_only_removed", tx => {
-        id = ByHand { ..next, removes_grounds: false }.write(edit tx)
-        tx.execute(
-          "update {access.grounds()} set lag = 1, removed_by = {id} where added_by = {old_id}"
-        )
-      })
+    expect_blocked("ground_is_only_removed", tx => {
+      id = ByHand { ..next, removes_grounds: false }.write(edit tx)
+      tx.execute(
+        "update {access.grounds()} set lag = 1, removed_by = {id} where added_by = {old_id}"
+      )
+    })
 
-      expect_refusal("ground_is_only_removed", tx => {
-        id = next.write(edit tx)
-        tx.execute("update {access.grounds()} set removed_by = {id} where removed_by = {old_id}")
-      })
+    expect_blocked("ground_is_only_removed", tx => {
+      id = next.write(edit tx)
+      tx.execute("update {access.grounds()} set removed_by = {id} where removed_by = {old_id}")
+    })
 
-      expect_refusal("ground_is_only_removed", tx => {
-        id = next.write(edit tx)
-        tx.execute("update {access.grounds()} set removed_by = {id} where added_by = {id}")
-      })
+    expect_blocked("ground_is_only_removed", tx => {
+      id = next.write(edit tx)
+      tx.execute("update {access.grounds()} set removed_by = {id} where added_by = {id}")
+    })
 
-      expect_refusal("ground_comes_with_its_correction", tx => {
-        id = next.write(edit tx)
-        tx.execute("""
-          insert into {access.grounds()}
-            (dependent_id, ground_id, first_month, last_month, lag, added_by, removed_by)
-          values ({supplement}, {pension}, '2026-08', '2026-08', 0, {id}, {old_id})
-          """)
-      })
-    }
+    expect_blocked("ground_comes_with_its_correction", tx => {
+      id = next.write(edit tx)
+      tx.execute("""
+        insert into {access.grounds()}
+          (dependent_id, ground_id, first_month, last_month, lag, added_by, removed_by)
+        values ({supplement}, {pension}, '2026-08', '2026-08', 0, {id}, {old_id})
+        """)
+    })
   })
 }
 
 test "the database takes no correction that alters an amount, settles a month or keeps a version" {
   after_an_appeal(_ => {
     whole = correction(supplement, [])
-    ByHand { ..whole, changed: [4], awarded: [4] }.expect_refusal("correction_changes_no_amount")
-    ByHand { ..whole, settled: [4, 5] }.expect_refusal("only_a_new_review_settles")
-    ByHand { ..whole, new_versions: [] }.expect_refusal("version_counts_the_rulings")
+    ByHand { ..whole, changed: [4], awarded: [4] }.expect_blocked("correction_changes_no_amount")
+    ByHand { ..whole, settled: [4, 5] }.expect_blocked("only_a_new_review_settles")
+    ByHand { ..whole, new_versions: [] }.expect_blocked("version_counts_the_rulings")
     whole.save()
   })
 }
@@ -606,7 +438,7 @@ test "the database has a ruling neither wait for a removed ground nor reopen alo
     // The deduction still relies on the supplement, but not on its reopened months.
     correction(deduction, [ground(supplement, 9, 9)]).save()
     expect desk.confirm(below).status() == 201
-    amendment().expect_refusal("ruling_reopens_the_linked_months")
+    amendment().expect_blocked("ruling_reopens_the_linked_months")
     expect desk.amend(supplement, [rate(4, 4, 0)]).json_at("reopened") == "[]"
   })
 }
@@ -614,7 +446,7 @@ test "the database has a ruling neither wait for a removed ground nor reopen alo
 test "the database takes a correction only if it replaces the whole list" {
   after_an_appeal(_ => {
     partial = ByHand { ..correction(supplement, [ground(pension, 6, 6)]), removes_grounds: false }
-    partial.expect_refusal("correction_replaces_every_ground")
+    partial.expect_blocked("correction_replaces_every_ground")
   })
 }
 
@@ -629,7 +461,7 @@ test "the database takes a correction only if it reopens exactly its added links
       [(deduction, 4)],
     ]
     for reopened in wrong {
-      ByHand { ..whole, reopened }.expect_refusal("correction_reopens_the_added_links")
+      ByHand { ..whole, reopened }.expect_blocked("correction_reopens_the_added_links")
     }
 
     ByHand { ..whole, reopened: [(supplement, 4)] }.save()
@@ -640,7 +472,7 @@ test "the database takes a correction only if it reopens exactly its added links
 test "the database takes no circle of current grounds, whichever months they link" {
   after_an_appeal(_ => {
     for id in [pension, supplement, deduction] {
-      correction(pension, [ground(id, 8, 8, lag: 1)]).expect_refusal("grounds_form_no_circle")
+      correction(pension, [ground(id, 8, 8, lag: 1)]).expect_blocked("grounds_form_no_circle")
     }
 
     correction(supplement, []).save()
@@ -654,7 +486,7 @@ test "the database has a review wait for a ground that was recorded later" {
     _ = desk.appeal(pension, [rate(3, 3, 0)])
     correction(supplement, [ground(later, 3, 3)]).save()
 
-    confirmation().expect_refusal("review_waits_for_its_grounds")
+    confirmation().expect_blocked("review_waits_for_its_grounds")
     expect desk.confirm(later).status() == 201
     confirmation().save()
   })
@@ -681,12 +513,10 @@ test "the database takes several reviews together only if they leave none of the
     below = desk.record([rate(1, 6, 50)], [ground(pension, 1, 1), ground(deduction, 6, 6)])
     _ = desk.appeal(pension, [rate(1, 1, 0)])
 
-    with db.Pool = db.new_pool(), db.Db = test_db.of_scene() {
-      rule = "review_waits_for_its_grounds"
-      expect_refusal(rule, tx => confirm_by_hand(edit tx, [[ready, below]]))
-      expect_refusal(rule, tx => confirm_by_hand(edit tx, [[below], [supplement]]))
-      db.transaction(tx => confirm_by_hand(edit tx, [[supplement, ready, below]]))
-    }
+    rule = "review_waits_for_its_grounds"
+    expect_blocked(rule, tx => confirm_by_hand(edit tx, [[ready, below]]))
+    expect_blocked(rule, tx => confirm_by_hand(edit tx, [[below], [supplement]]))
+    db.transaction(tx => confirm_by_hand(edit tx, [[supplement, ready, below]]))
 
     expect desk.queue().is_empty()
   })
