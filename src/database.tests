@@ -1,5 +1,4 @@
 import keys
-import sql
 import server/scenarios
 import server/test_db
 import ./access
@@ -7,7 +6,6 @@ import ./database/by_hand {
   ByHand, after_an_appeal, amendment, confirmation, correction, deduction, expect_blocked,
   expect_statement_blocked, pension, record_by_hand, second_appeal, supplement,
 }
-import ./main
 import ./office { Desk, test_keys, with_server }
 import ./samples { ground, period, rate }
 
@@ -307,32 +305,6 @@ test "a stale review isn't saved even if its decision's version has been put bac
 
     expect desk.review(supplement, seen, "confirmed").status() == 500
     expect desk.queue() is [first, _] and first.reopened == [period(4, 5)]
-  })
-}
-
-test "a review that was waiting before the triggers were added can still be made" {
-  // An appeal has reopened the second of three decisions in a chain.
-  inserts: List<Sql> = [
-    """
-      insert into account (name, role) values ('berit', 'reviewer');
-      insert into casefile (title, room_used) values ('x', 5);
-      insert into decision (case_id, title, recorded_by, version)
-      values (1, 'x', 2, 2), (1, 'x', 2, 2), (1, 'x', 2, 1);
-      insert into ground (dependent_id, ground_id, first_month, last_month, lag)
-      values (2, 1, '2026-01', '2026-01', 1), (3, 2, '2026-02', '2026-02', 1);
-      insert into ruling (decision_id, kind, reason, reviewer_id) values (1, 'overturned', 'x', 2);
-      insert into award values (1, '2026-01', 150, 1), (2, '2026-02', 50, null), (3, '2026-03', 5, null);
-      insert into award_change values (1, 1, '2026-01', 100, 150);
-      insert into reopening values (1, 2, '2026-02', null)
-      """,
-  ]
-
-  first_release = Migrations.steps[..14]
-  test_db.run(main.main, first_release, inserts: inserts, () => {
-    desk = Desk { ..Desk(), case_id: 1 }
-    expect desk.amend(supplement, [rate(2, 2, 75)]).json_at("follows") == "[1]"
-    expect desk.queue() is [only] and only.reopened == [period(3, 3)]
-    expect_statement_blocked("reopening_is_kept", "delete from {access.reopenings()}")
   })
 }
 

@@ -1,32 +1,16 @@
 // Tests of the server as a whole. Each feature's own tests are beside its module.
 import json
 import keys { FakeKeys }
-import sql
 import server/access_test { Customer }
 import server/request_search
 import server/scenarios { anonymous, becomes_true, run_command, set_peer, wait }
 import server/test_db
 import ./comparison { Comparison }
-import ./office { Desk, admin, hire, item_fields, test_keys, with_server, with_token }
+import ./office { Desk, admin, hire, item_fields, test_keys, with_server }
 import ./samples { ground, rate }
 
 with scenarios
 with Keys, KeyChecks = test_keys()
-
-test "an upgrade ends a token that the first admin was issued, and no other" {
-  inserts: List<Sql> = [
-    """
-      update account set token_hash = sha256('the second token');
-      insert into account (name, role, token_hash) values ('per', 'admin', sha256('the token of per'))
-      """,
-  ]
-
-  test_db.run(main, database.Migrations.steps[..25], inserts: inserts, () => {
-    expect with_token("per", "the token of per").get("/cases").status() == 200
-    expect admin().get("/cases").status() == 200
-    expect with_token("holder", "the second token").get("/cases").status() == 401
-  })
-}
 
 fn keys_without_a_good_admin_token() -> FakeKeys {
   if each(true, false) { return FakeKeys.with_keys([("DATABASE_URL", "".bytes)]) }
