@@ -5,6 +5,8 @@ import server/idempotency_sql
 import ./appeal_triggers
 import ./confirmation_triggers
 import ./correction_triggers
+import ./database/ground_checks
+import ./database/replaced_checks
 import ./status_triggers
 import ./triggers
 
@@ -125,8 +127,8 @@ pub Migrations is db.Schema {
       "decision",
       "new.id = old.id and new.case_id = old.case_id and new.recorded_at = old.recorded_at",
     ),
-    db_rules.on_update("ground_is_final", "ground", "false"),
-    db_rules.on_delete("ground_is_kept", "ground", "false"),
+    replaced_checks.ground_is_final,
+    ground_checks.ground_is_kept,
     db_rules.on_delete("reopening_is_kept", "reopening", "false"),
     db_rules.on_update(
       "reopening_is_only_settled",
@@ -143,8 +145,8 @@ pub Migrations is db.Schema {
     ),
     db.step("create_trigger_helpers", triggers.helpers),
     db.step("verify_that_parents_are_new", triggers.parents_are_new),
-    db.step("verify_each_ground", triggers.each_ground),
-    db.step("verify_each_ruling", triggers.each_ruling),
+    db.step("verify_each_ground", replaced_checks.first_verify_ground),
+    db.step("verify_each_ruling", replaced_checks.first_verify_ruling),
 
     db.step(
       "index_unsettled_reopenings",
@@ -204,21 +206,12 @@ pub Migrations is db.Schema {
     ),
     db.step("drop_ground_by_dependent", "drop index concurrently if exists ground_by_dependent"),
     db.step("create_correction_helpers", correction_triggers.helpers),
-    db.step("verify_each_removal", correction_triggers.each_removal),
-    db.step("verify_corrected_grounds", correction_triggers.each_ground),
-    db.step("verify_rulings_by_current_grounds", correction_triggers.each_ruling),
-    db_rules.on_update(
-      "ground_is_only_removed",
-      "ground",
-      """
-        new.id = old.id and new.dependent_id = old.dependent_id and new.ground_id = old.ground_id
-        and new.first_month = old.first_month and new.last_month = old.last_month
-        and new.lag = old.lag and new.added_by is not distinct from old.added_by
-        and old.removed_by is null and new.removed_by > coalesce(old.added_by, 0)
-        """,
-    ),
+    db.step("verify_each_removal", ground_checks.verify_removals),
+    db.step("verify_corrected_grounds", ground_checks.verify_ground),
+    db.step("verify_rulings_by_current_grounds", replaced_checks.second_verify_ruling),
+    ground_checks.ground_is_only_removed,
     db_rules.drop("ground_is_final"),
-    db.step("verify_each_correction", correction_triggers.each_correction),
+    db.step("verify_each_correction", ground_checks.verify_correction),
 
     db.step("verify_each_settling", confirmation_triggers.each_settling),
     db.step("leave_waiting_to_verify_settling", confirmation_triggers.each_ruling),
