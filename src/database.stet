@@ -3,10 +3,11 @@ import server/db
 import server/db_rules
 import server/idempotency_sql
 import ./appeal_triggers
-import ./confirmation_triggers
 import ./correction_triggers
 import ./database/ground_checks
+import ./database/reopening_checks
 import ./database/replaced_checks
+import ./database/ruling_checks
 import ./status_triggers
 import ./triggers
 
@@ -94,7 +95,6 @@ pub Migrations is db.Schema {
         """,
     ),
 
-    // No award is altered without a reviewer's ruling, and the record of that stays as it is.
     db_rules.on_update(
       "award_follows_a_ruling",
       "award",
@@ -107,21 +107,15 @@ pub Migrations is db.Schema {
             and before = old.kroner and after = new.kroner)
         """,
     ),
-    db_rules.on_insert(
-      "ruling_is_by_a_reviewer",
-      "ruling",
-      "exists (select 1 from account where id = new.reviewer_id and role = 'reviewer')",
-    ),
+    ruling_checks.ruling_is_by_a_reviewer,
     db_rules.on_delete("award_is_kept", "award", "false"),
-    db_rules.on_update("ruling_is_final", "ruling", "false"),
-    db_rules.on_delete("ruling_is_kept", "ruling", "false"),
-    db_rules.on_update("award_change_is_final", "award_change", "false"),
-    db_rules.on_delete("award_change_is_kept", "award_change", "false"),
+    ruling_checks.ruling_is_final,
+    ruling_checks.ruling_is_kept,
+    ruling_checks.award_change_is_final,
+    ruling_checks.award_change_is_kept,
 
     db.step("add_decision_version", "alter table decision add version bigint not null default 1"),
 
-    // Grounds and reopened months stay as they were recorded, though such a month is settled once.
-    // A later step lets a correction mark a ground as removed.
     db_rules.on_update(
       "decision_stays_as_recorded",
       "decision",
@@ -129,15 +123,8 @@ pub Migrations is db.Schema {
     ),
     replaced_checks.ground_is_final,
     ground_checks.ground_is_kept,
-    db_rules.on_delete("reopening_is_kept", "reopening", "false"),
-    db_rules.on_update(
-      "reopening_is_only_settled",
-      "reopening",
-      """
-        new.ruling_id = old.ruling_id and new.decision_id = old.decision_id and new.month = old.month
-        and old.settled_by is null
-        """,
-    ),
+    reopening_checks.reopening_is_kept,
+    reopening_checks.reopening_is_only_settled,
 
     db.step(
       "index_ground_by_ground",
@@ -213,8 +200,8 @@ pub Migrations is db.Schema {
     db_rules.drop("ground_is_final"),
     db.step("verify_each_correction", ground_checks.verify_correction),
 
-    db.step("verify_each_settling", confirmation_triggers.each_settling),
-    db.step("leave_waiting_to_verify_settling", confirmation_triggers.each_ruling),
+    db.step("verify_each_settling", reopening_checks.verify_settling),
+    db.step("leave_waiting_to_verify_settling", ruling_checks.verify_ruling),
 
     // These are the months that an appeal set without changing them. An older build would let a
     // review alter them with no warning, so it must not start.
@@ -231,10 +218,10 @@ pub Migrations is db.Schema {
         create index unchanged_by_month on unchanged_month (decision_id, month, ruling_id)
         """,
     ).block_rollback(),
-    db_rules.on_update("unchanged_month_is_final", "unchanged_month", "false"),
-    db_rules.on_delete("unchanged_month_is_kept", "unchanged_month", "false"),
+    ruling_checks.unchanged_month_is_final,
+    ruling_checks.unchanged_month_is_kept,
     db.step("verify_that_appeals_are_new", appeal_triggers.parents_are_new),
-    db.step("verify_each_appeal", appeal_triggers.each_appeal),
+    db.step("verify_each_appeal", ruling_checks.verify_appeal),
 
     // As a column of casefile, the status would have rulings conflict with requests that only read
     // their case or its neighbors. A foreign key would have new cases conflict with each other, so
