@@ -187,7 +187,7 @@ these. The numbers are those of the rules in NOTES.md.
 For rule 12, the database itself works out whether a case is under review, whenever its months are
 reopened or settled, and no case is ever deleted.
 
-The checks in src/triggers.stet and src/*_triggers.stet take no locks, so another program that
+The triggers in src/database/ take no locks, so another program that
 writes to the database has to use serializable transactions, as the server does. No check looks back
 over rows that were saved before it was added.
 

@@ -1,20 +1,22 @@
-// The tables, and the rules that the database keeps.
+// The tables with their keys and constraints, and every migration in the order that it came. The
+// other checks in force are in database/, each in a file for what it guards. Those that are no
+// longer in force are in database/replaced_checks.stet.
 import server/db
 import server/db_rules
 import server/idempotency_sql
-import ./appeal_triggers
-import ./correction_triggers
+import ./database/decision_checks
 import ./database/ground_checks
+import ./database/late_row_checks
 import ./database/reopening_checks
 import ./database/replaced_checks
 import ./database/ruling_checks
-import ./status_triggers
-import ./triggers
+import ./database/status_triggers
+import ./database/trigger_helpers
 
 pub type Migrations {}
 
-// At startup the server runs any of these that it hasn't run before. To change a table, add a step
-// at the end, and never edit one that has run.
+// At startup the server runs any of these that it hasn't run before. To change a table or a check,
+// add a step at the end, and never edit or move one that has run.
 pub Migrations is db.Schema {
   steps = [
     // Another app has another id, so neither starts on the other's database.
@@ -35,6 +37,7 @@ pub Migrations is db.Schema {
       "create_casefile",
       "create table casefile (id bigserial primary key, title text not null)",
     ),
+    // add_ground_corrections has since replaced the constraint ground_is_earlier.
     db.step(
       "create_decision",
       """
@@ -95,20 +98,9 @@ pub Migrations is db.Schema {
         """,
     ),
 
-    db_rules.on_update(
-      "award_follows_a_ruling",
-      "award",
-      """
-        new.decision_id = old.decision_id and new.month = old.month
-        and new.ruling_id > coalesce(old.ruling_id, 0)
-        and exists (
-          select 1 from award_change
-          where ruling_id = new.ruling_id and decision_id = new.decision_id and month = new.month
-            and before = old.kroner and after = new.kroner)
-        """,
-    ),
+    decision_checks.award_follows_a_ruling,
     ruling_checks.ruling_is_by_a_reviewer,
-    db_rules.on_delete("award_is_kept", "award", "false"),
+    decision_checks.award_is_kept,
     ruling_checks.ruling_is_final,
     ruling_checks.ruling_is_kept,
     ruling_checks.award_change_is_final,
@@ -116,11 +108,7 @@ pub Migrations is db.Schema {
 
     db.step("add_decision_version", "alter table decision add version bigint not null default 1"),
 
-    db_rules.on_update(
-      "decision_stays_as_recorded",
-      "decision",
-      "new.id = old.id and new.case_id = old.case_id and new.recorded_at = old.recorded_at",
-    ),
+    decision_checks.decision_stays_as_recorded,
     replaced_checks.ground_is_final,
     ground_checks.ground_is_kept,
     reopening_checks.reopening_is_kept,
@@ -130,8 +118,8 @@ pub Migrations is db.Schema {
       "index_ground_by_ground",
       "create index concurrently if not exists ground_by_ground on ground (ground_id)",
     ),
-    db.step("create_trigger_helpers", triggers.helpers),
-    db.step("verify_that_parents_are_new", triggers.parents_are_new),
+    db.step("create_trigger_helpers", trigger_helpers.basic),
+    db.step("verify_that_parents_are_new", late_row_checks.verify_that_parents_are_new),
     db.step("verify_each_ground", replaced_checks.first_verify_ground),
     db.step("verify_each_ruling", replaced_checks.first_verify_ruling),
 
@@ -192,7 +180,7 @@ pub Migrations is db.Schema {
       "create index concurrently if not exists ground_by_removal on ground (dependent_id, removed_by)",
     ),
     db.step("drop_ground_by_dependent", "drop index concurrently if exists ground_by_dependent"),
-    db.step("create_correction_helpers", correction_triggers.helpers),
+    db.step("create_correction_helpers", trigger_helpers.for_corrections),
     db.step("verify_each_removal", ground_checks.verify_removals),
     db.step("verify_corrected_grounds", ground_checks.verify_ground),
     db.step("verify_rulings_by_current_grounds", replaced_checks.second_verify_ruling),
@@ -220,7 +208,7 @@ pub Migrations is db.Schema {
     ).block_rollback(),
     ruling_checks.unchanged_month_is_final,
     ruling_checks.unchanged_month_is_kept,
-    db.step("verify_that_appeals_are_new", appeal_triggers.parents_are_new),
+    db.step("verify_that_appeals_are_new", late_row_checks.verify_that_appeals_are_new),
     db.step("verify_each_appeal", ruling_checks.verify_appeal),
 
     // As a column of casefile, the status would have rulings conflict with requests that only read
@@ -233,7 +221,7 @@ pub Migrations is db.Schema {
         create index case_by_status on case_status (is_under_review, (case_id + 0))
         """,
     ),
-    db_rules.on_delete("case_is_kept", "casefile", "false"),
+    decision_checks.case_is_kept,
     db.step("create_status_helpers", status_triggers.helpers),
     db.step("add_status_with_each_case", status_triggers.each_case),
     db.step("update_status_with_each_reopening", status_triggers.each_reopening),

@@ -87,3 +87,16 @@ test "a decision with two grounds waits for both, and is reopened by each one's 
     expect review.json_at("follows") == json.encode([first, second])
   })
 }
+
+test "the first and the last months of the calendar are linked like any others" {
+  with_server(() => {
+    desk = Desk()
+    (first, last) = (1 - 2026 * 12, (10_000 - 2026) * 12)
+    oldest = desk.record([rate(first, first + 1, 100)])
+    newest =
+      desk.record([rate(last - 1, last, 5)], [ground(oldest, first, first + 1, lag: 119_998)])
+    expect desk.appeal(oldest, [rate(first, first + 1, 0)]).text_at("after.0.from") == "0000-01"
+    expect desk.queue() is [only] and only.reopened == [period(last - 1, last)]
+    expect desk.amend(newest, [rate(last, last, 0)]).text_at("after.0.from") == "9999-12"
+  })
+}

@@ -1,28 +1,12 @@
-// The database's rules that read other rows, as triggers.
+// The checks in force that nothing is added to an old decision or an old ruling: no month of an
+// award, and no month that's changed, left unchanged, reopened or settled. ground_checks.stet does
+// the same for grounds.
 //
-// server/db_rules could state them, but it locks a key for each rule, which doubled the time of a
-// large appeal. For a rule that spans decisions it has no key, so all cases would take turns. These
-// lock nothing, and rely on main's serializable transactions.
-//
-// Each is planned once, and by index, since a plan that's made while the tables are small would go
-// on scanning them. Like any migration, they can't be edited once they've run.
-
+// `now()` is when the transaction began, so a row whose `recorded_at` equals it was added by this
+// one. These run after each statement.
 import sql
 
-// `require` raises the same code as db_rules, so a bug of ours gets 500, where a check's gives 400.
-pub const helpers: Sql = """
-  create function month_number(month text) returns bigint language sql immutable
-  return left(month, 4)::bigint * 12 + right(month, 2)::bigint;
-
-  create function require(rule text, holds boolean) returns void language plpgsql as $$
-  begin
-    if holds is not true then raise sqlstate '23R01' using constraint = rule; end if;
-  end $$
-  """
-
-// Nothing is added to an old decision or an old ruling. `now()` is when the transaction began, so a
-// row whose `recorded_at` equals it was added by this one. These run after each statement.
-pub const parents_are_new: Sql = """
+pub const verify_that_parents_are_new: Sql = """
   create function verify_that_parents_are_new() returns trigger language plpgsql
   set enable_seqscan = off set jit = off set plan_cache_mode = force_generic_plan as $$
   begin
@@ -55,4 +39,18 @@ pub const parents_are_new: Sql = """
   referencing new table as written execute function verify_that_parents_are_new();
   create trigger only_a_new_review_settles after update on reopening
   referencing new table as written execute function verify_that_parents_are_new()
+  """
+
+pub const verify_that_appeals_are_new: Sql = """
+  create function verify_that_appeals_are_new() returns trigger language plpgsql
+  set enable_seqscan = off set jit = off set plan_cache_mode = force_generic_plan as $$
+  begin
+    perform require('unchanged_month_comes_with_its_appeal', (
+      select recorded_at = now() and kind = 'overturned' from ruling where id = ruling_id))
+    from (select distinct ruling_id from written) parents;
+    return null;
+  end $$;
+
+  create trigger unchanged_month_comes_with_its_appeal after insert on unchanged_month
+  referencing new table as written execute function verify_that_appeals_are_new()
   """

@@ -1,6 +1,5 @@
 // The triggers that keep each case's row in case_status, which the lists of cases read. Nothing
-// else writes to it. triggers.stet says how they're written.
-
+// else writes to it.
 import sql
 
 // A case's queue is empty exactly if none of its months is reopened.
