@@ -15,21 +15,22 @@ import ./cases
 import ./database
 import ./decisions
 import ./history
+import ./ruling_specs
 import ./rulings
 import ./worklist
 
 // These claims cover every route, including any that's added later.
 // A ruling is saved only as the rules decided it, in the same request.
 claim before rulings.save(_, ruling, effect) inside db.change {
-  rulings.was_decided(ruling, effect) or rulings.is_next_in_list(ruling, effect)
+  ruling_specs.was_decided(ruling, effect) or ruling_specs.is_next_in_list(ruling, effect)
 }
 
 // No ruling of any kind is saved without the test for a stale version.
-claim before rulings.save(_, ruling, _) inside db.change { rulings.was_up_to_date(ruling) }
+claim before rulings.save(_, ruling, _) inside db.change { ruling_specs.was_up_to_date(ruling) }
 
 // A decision's months are settled only by a review of it that has just been saved.
 claim before rulings.settle(_, reviews) inside db.change {
-  every review in reviews { rulings.was_saved(review) }
+  every review in reviews { ruling_specs.was_saved(review) }
 }
 
 // A review has to settle months, so no route can get around these handlers' claims.
@@ -37,9 +38,10 @@ claim never uses rulings.settle except [rulings.record_review, rulings.record_co
 
 // A decision's grounds are replaced only by a correction of it that has just been saved.
 claim before rulings.replace_grounds(_, decision_id, correction_id, relied_on) inside db.change {
-  rulings.were_accepted(decision_id, relied_on) and any rulings.save(_, ruling, _) returned id {
-    id == correction_id and ruling.decision_id == decision_id and ruling.kind is :corrected
-  }
+  ruling_specs.were_accepted(decision_id, relied_on)
+    and any rulings.save(_, ruling, _) returned id {
+      id == correction_id and ruling.decision_id == decision_id and ruling.kind is :corrected
+    }
 }
 
 // So no route can replace them without meeting record_correction's claims.

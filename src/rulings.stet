@@ -8,14 +8,15 @@ import server/http { Created }
 import server/row
 import server/verbs { Verbs }
 import ./access { Reviewer }
-import ./casefile { Casefile }
 import ./cases
 import ./confirmations { ListRefusal }
 import ./decisions { GroundList, Listed }
-import ./effects { Change, Effect, Refusal, Verdict }
+import ./effects { Change, Effect, Verdict }
 import ./grounds { AwardMonth, Ground }
 import ./history { FullRuling, Kind }
 import ./periods { Rate }
+import ./refusals
+import ./ruling_specs
 
 pub fn add_routes(edit router: http.Router<Text>) {
   router.change("POST /decisions/:id/appeals", record_appeal)
@@ -29,11 +30,6 @@ pub fn add_routes(edit router: http.Router<Text>) {
 type Reason = Text
   where not it.is_blank() and it.char_count() <= 4000, "must have 1 to 4000 characters"
 
-// Whoever quoted this version has read the decision as it now stands.
-spec fn was_found_at(decision_id: Int, version: Int) -> Bool {
-  any decisions.find(_, id) returned found { id == decision_id and found.version == version }
-}
-
 data NewAppeal is Json { version: Int, reason: Reason, award: List<Rate> }
 
 fn record_appeal(reviewer: Reviewer, edit tx: Tx, id: Int, new: NewAppeal) -> Created<FullRuling> {
@@ -41,7 +37,7 @@ fn record_appeal(reviewer: Reviewer, edit tx: Tx, id: Int, new: NewAppeal) -> Cr
     saved.decision_id == id and saved.reviewer_id == reviewer.id and saved.kind is :overturned
   }
 
-  claim before save(_, _, _) { was_found_at(id, new.version) }
+  claim before save(_, _, _) { ruling_specs.was_found_at(id, new.version) }
   claim before effects.of_appeal(_, _, given) { periods.agree(new.award, given) }
   claim if succeeds { save.calls.size == 1 and save never failed }
 
@@ -50,7 +46,7 @@ fn record_appeal(reviewer: Reviewer, edit tx: Tx, id: Int, new: NewAppeal) -> Cr
   decision.check_version(new.version)
 
   case = cases.load(edit tx, decision.case_id)
-  effect = effects.of_appeal(case, id, amounts) catch refusal { fail as_error(refusal) }
+  effect = effects.of_appeal(case, id, amounts) catch refusal { fail refusals.as_error(refusal) }
   ruling = NewRuling {
     decision_id: id,
     kind: :overturned,
@@ -91,9 +87,11 @@ fn record_review(reviewer: Reviewer, edit tx: Tx, id: Int, new: NewReview) -> Cr
       and saved.kind is :confirmed | :amended
   }
 
-  claim before save(_, _, _) { was_found_at(id, new.version) }
+  claim before save(_, _, _) { ruling_specs.was_found_at(id, new.version) }
 
-  // Nobody loses what an appeal gave them unless the reviewer has named that appeal.
+  // Nobody loses what an appeal gave them unless the reviewer has named that appeal. The next
+  // claim implies this one, which is stated apart so that it would catch a slip in
+  // `overrides_exactly`.
   claim before save(_, _, saved) {
     any decisions.load_set_by_appeal(_, loaded_id) returned appeals {
       loaded_id == id and every month, appeal in appeals {
@@ -102,6 +100,7 @@ fn record_review(reviewer: Reviewer, edit tx: Tx, id: Int, new: NewReview) -> Cr
     }
   }
 
+  // The whole rule: a review names those appeals, and no other ruling.
   claim before save(_, _, saved) {
     any decisions.load_set_by_appeal(_, loaded_id) returned appeals {
       loaded_id == id and saved.overrides_exactly(appeals, new.overrides)
@@ -120,14 +119,16 @@ fn record_review(reviewer: Reviewer, edit tx: Tx, id: Int, new: NewReview) -> Cr
   decision.check_version(new.version)
 
   case = cases.load(edit tx, decision.case_id)
-  effect = effects.of_review(case, id, verdict) catch refusal { fail as_error(refusal) }
+  effect = effects.of_review(case, id, verdict) catch refusal { fail refusals.as_error(refusal) }
   set_by_appeal = decisions.load_set_by_appeal(edit tx, id)
-  effect.check_overrides(set_by_appeal, new.overrides) catch refusal { fail as_error(refusal) }
+  effect.check_overrides(set_by_appeal, new.overrides) catch refusal {
+    fail refusals.as_error(refusal)
+  }
 
   kind: Kind = if verdict is :confirmed { :confirmed } else { :amended }
   ruling = NewRuling { decision_id: id, kind, reason: new.reason, reviewer_id: reviewer.id }
   ruling_id = save(edit tx, ruling, effect)
-  settle(edit tx, [Review { decision_id: id, ruling_id }])
+  settle(edit tx, [Settlement { decision_id: id, ruling_id }])
   Created(history.load_ruling(edit tx, ruling_id))
 }
 
@@ -186,12 +187,12 @@ fn record_confirmations(
   listed = new.decisions.map(each => each.decision_id)
   confirmed = confirmations.in_turn(case, listed) catch refusal { fail as_list_error(refusal) }
 
-  var reviews = List<Review>()
+  var reviews = List<Settlement>()
   for turn, decision_id in confirmed {
     invariant save.calls.size == turn and reviews.size == turn
     invariant every at, review in reviews { review.decision_id == confirmed[at] }
-    invariant every review in reviews { was_saved(review) }
-    invariant every earlier in confirmed[..turn] { was_confirmed(earlier) }
+    invariant every review in reviews { ruling_specs.was_saved(review) }
+    invariant every earlier in confirmed[..turn] { ruling_specs.was_confirmed(earlier) }
 
     ruling = NewRuling {
       decision_id,
@@ -202,10 +203,10 @@ fn record_confirmations(
 
     effect = Effect { changes: Map(), reopened: Set() }
     prove confirmed.has(decision_id) and new.lists(decision_id)
-    prove was_up_to_date(ruling)
-    prove is_next_in_list(ruling, effect)
+    prove ruling_specs.was_up_to_date(ruling)
+    prove ruling_specs.is_next_in_list(ruling, effect)
     ruling_id = save(edit tx, ruling, effect)
-    reviews.push(Review { decision_id, ruling_id })
+    reviews.push(Settlement { decision_id, ruling_id })
   }
 
   settle(edit tx, reviews)
@@ -242,7 +243,7 @@ fn record_correction(
   }
 
   claim before save(_, _, _) {
-    was_found_at(id, new.version) and decisions.were_current(new.grounds)
+    ruling_specs.was_found_at(id, new.version) and decisions.were_current(new.grounds)
   }
 
   claim before effects.of_correction(_, _, given, changed) {
@@ -266,7 +267,7 @@ fn record_correction(
   case = cases.load(edit tx, decision.case_id)
   changed = decisions.load_changed_months(edit tx, relied_on.map(ground => ground.decision_id))
   effect = effects.of_correction(case, id, relied_on, changed) catch refusal {
-    fail as_error(refusal)
+    fail refusals.as_error(refusal)
   }
 
   old_link_count = case.links.count(link => link.target.decision_id == id)
@@ -284,99 +285,13 @@ fn record_correction(
   Created(history.load_ruling(edit tx, ruling_id))
 }
 
-fn as_error(refusal: Refusal) -> error.Error {
-  match refusal {
-    :grounds_unsettled =>
-      error.conflict("a ground has to be reviewed first", code: "grounds_unsettled")
-    :not_reopened => error.conflict("the decision has no reopened months", code: "not_reopened")
-    :month_not_reopened =>
-      error.conflict("only reopened months can be amended", code: "month_not_reopened")
-    :unknown_month =>
-      error.bad_request("a month isn't in the decision's award", code: "unknown_month")
-    :nothing_changed =>
-      error.conflict("the award already has those amounts", code: "nothing_changed")
-    :wrong_overrides => error.conflict(
-      "overrides has to name exactly the appeals that set the changed months",
-      code: "wrong_overrides",
-    )
-    :circular_grounds =>
-      error.conflict("the decision would rely on itself", code: "circular_grounds")
-    :same_links =>
-      error.conflict("the decision already relies on just those months", code: "nothing_changed")
-  }
-}
-
 pub data NewRuling { decision_id: Int, kind: Kind, reason: Text, reviewer_id: Int }
 data ChangeRow is Row { ruling_id: Int, decision_id: Int, month: YearMonth, change: Change }
 data UnchangedRow is Row { ruling_id: Int, decision_id: Int, month: YearMonth, kroner: Int }
 data ReopeningRow is Row { ruling_id: Int, reopened: AwardMonth }
 
-// The effect is what the rules gave for this ruling, on its own case as that was loaded.
-pub spec fn was_decided(ruling: NewRuling, effect: Effect) -> Bool {
-  match ruling.kind {
-    :overturned => any effects.of_appeal(case, id, _) returned decided {
-      id == ruling.decision_id and was_loaded_for(id, case) and identical(decided, effect)
-    }
-    :confirmed | :amended => any effects.of_review(case, id, verdict) returned decided {
-      id == ruling.decision_id
-        and was_loaded_for(id, case)
-        and identical(decided, effect)
-        and (verdict is :confirmed) == (ruling.kind is :confirmed)
-    }
-    :corrected => any effects.of_correction(case, id, _, _) returned decided {
-      id == ruling.decision_id and was_loaded_for(id, case) and identical(decided, effect)
-    }
-  }
-}
-
-// The ruling confirms the decision whose turn it is, in a list that the rules took for a case as it
-// was loaded.
-pub spec fn is_next_in_list(ruling: NewRuling, effect: Effect) -> Bool {
-  ruling.kind is :confirmed
-    and effect.changes.is_empty()
-    and effect.reopened.is_empty()
-    and effect.unchanged.is_empty()
-    and any confirmations.in_turn(case, _) returned ids {
-      (any cases.load(_, _) returned loaded { identical(loaded, case) }) and any turn, id in ids {
-        id == ruling.decision_id and every earlier in ids[..turn] { was_confirmed(earlier) }
-      }
-    }
-}
-
-spec fn was_confirmed(decision_id: Int) -> Bool {
-  any save(_, ruling, _) returned _ {
-    ruling.decision_id == decision_id and ruling.kind is :confirmed
-  }
-}
-
-// The rules took these grounds for this decision, on its own case as that was loaded.
-pub spec fn were_accepted(decision_id: Int, relied_on: [Ground]) -> Bool {
-  any effects.of_correction(case, id, given, _) returned _ {
-    id == decision_id and was_loaded_for(id, case) and given == relied_on
-  }
-}
-
-spec fn was_loaded_for(decision_id: Int, case: Casefile) -> Bool {
-  any decisions.find(_, id) returned decision {
-    id == decision_id and any cases.load(_, case_id) returned loaded {
-      case_id == decision.case_id and identical(loaded, case)
-    }
-  }
-}
-
-// A quoted version was checked against the ruling's own decision.
-pub spec fn was_up_to_date(ruling: NewRuling) -> Bool {
-  (any decisions.find(_, id) returned found {
-    id == ruling.decision_id
-      and any decisions.Decision.check_version(checked, _) returned _ { identical(checked, found) }
-  })
-    or any decisions.check_listed(_, _, listed) returned _ {
-      any each in listed { each.decision_id == ruling.decision_id }
-    }
-}
-
 // Saves a ruling together with all that it does, and returns its id.
-fn save(edit tx: Tx, ruling: NewRuling, effect: Effect) -> Int {
+pub fn save(edit tx: Tx, ruling: NewRuling, effect: Effect) -> Int {
   // So a review that was prepared before this ruling is stale, if the ruling bears on it.
   claim if succeeds { raise_versions.calls.size == 1 }
   claim before raise_versions(_, ids) {
@@ -424,18 +339,11 @@ fn raise_versions(edit tx: Tx, ids: Set<Int>) {
   tx.execute("update {access.decisions()} set version = version + 1 where id = any({ids})")
 }
 
-pub data Review { decision_id: Int, ruling_id: Int }
-
-pub spec fn was_saved(review: Review) -> Bool {
-  any save(_, ruling, _) returned id {
-    id == review.ruling_id
-      and ruling.decision_id == review.decision_id
-      and ruling.kind is :confirmed | :amended
-  }
-}
+// A decision whose reopened months are to be settled, and the saved review that settles them.
+pub data Settlement { decision_id: Int, ruling_id: Int }
 
 // This is one statement, since the database follows the decisions' grounds back after each.
-fn settle(edit tx: Tx, reviews: [Review]) {
+fn settle(edit tx: Tx, reviews: [Settlement]) {
   decision_ids = reviews.map(review => review.decision_id)
   ruling_ids = reviews.map(review => review.ruling_id)
   tx.execute("""
