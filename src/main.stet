@@ -11,7 +11,9 @@ import server/db { Db, Tx }
 import server/http
 import ./access { Role }
 import ./accounts
+import ./appeals
 import ./cases
+import ./corrections
 import ./database
 import ./decisions
 import ./history
@@ -24,6 +26,14 @@ import ./worklist
 claim before rulings.save(_, ruling, effect) inside db.change {
   ruling_specs.was_decided(ruling, effect) or ruling_specs.is_next_in_list(ruling, effect)
 }
+
+// Only these handlers save a ruling, so none is saved outside `db.change` or without their claims.
+claim never uses rulings.save except [
+  appeals.record_appeal,
+  corrections.record_correction,
+  rulings.record_confirmations,
+  rulings.record_review,
+]
 
 // No ruling of any kind is saved without the test for a stale version.
 claim before rulings.save(_, ruling, _) inside db.change { ruling_specs.was_up_to_date(ruling) }
@@ -45,9 +55,9 @@ claim before rulings.replace_grounds(_, decision_id, correction_id, relied_on) i
 }
 
 // So no route can replace them without meeting record_correction's claims.
-claim never uses rulings.replace_grounds except [rulings.record_correction]
+claim never uses rulings.replace_grounds except [corrections.record_correction]
 
-claim never uses cases.use_room except [decisions.record_decision, rulings.record_correction]
+claim never uses cases.use_room except [decisions.record_decision, corrections.record_correction]
 
 // Nothing else writes to the database.
 claim never uses Db.write except [
@@ -65,6 +75,8 @@ fn add_routes(edit router: http.Router<Text>) {
   accounts.add_routes(edit router)
   cases.add_routes(edit router)
   decisions.add_routes(edit router)
+  appeals.add_routes(edit router)
+  corrections.add_routes(edit router)
   rulings.add_routes(edit router)
   worklist.add_routes(edit router)
   history.add_routes(edit router)

@@ -10,7 +10,7 @@ import server/verbs { Verbs }
 import ./access { Reviewer }
 import ./cases
 import ./confirmations { ListRefusal }
-import ./decisions { GroundList, Listed }
+import ./decisions { Listed }
 import ./effects { Change, Effect, Verdict }
 import ./grounds { AwardMonth, Ground }
 import ./history { FullRuling, Kind }
@@ -19,43 +19,14 @@ import ./refusals
 import ./ruling_specs
 
 pub fn add_routes(edit router: http.Router<Text>) {
-  router.change("POST /decisions/:id/appeals", record_appeal)
   router.change("POST /decisions/:id/reviews", record_review)
-  router.change("POST /decisions/:id/corrections", record_correction)
 
   // With `change`, a repeat would get 409 if the reply was over 1 MiB, as a long list's can be.
   router.change_then("POST /cases/:case_id/confirmations", record_confirmations, show_confirmations)
 }
 
-type Reason = Text
+pub type Reason = Text
   where not it.is_blank() and it.char_count() <= 4000, "must have 1 to 4000 characters"
-
-data NewAppeal is Json { version: Int, reason: Reason, award: List<Rate> }
-
-fn record_appeal(reviewer: Reviewer, edit tx: Tx, id: Int, new: NewAppeal) -> Created<FullRuling> {
-  claim before save(_, saved, _) {
-    saved.decision_id == id and saved.reviewer_id == reviewer.id and saved.kind is :overturned
-  }
-
-  claim before save(_, _, _) { ruling_specs.was_found_at(id, new.version) }
-  claim before effects.of_appeal(_, _, given) { periods.agree(new.award, given) }
-  claim if succeeds { save.calls.size == 1 and save never failed }
-
-  decision = decisions.find(edit tx, id)
-  amounts = periods.by_month(new.award)
-  decision.check_version(new.version)
-
-  case = cases.load(edit tx, decision.case_id)
-  effect = effects.of_appeal(case, id, amounts) catch refusal { fail refusals.as_error(refusal) }
-  ruling = NewRuling {
-    decision_id: id,
-    kind: :overturned,
-    reason: new.reason,
-    reviewer_id: reviewer.id,
-  }
-
-  Created(history.load_ruling(edit tx, save(edit tx, ruling, effect)))
-}
 
 type Outcome = confirmed | amended
 
@@ -230,61 +201,6 @@ fn show_confirmations(_: Reviewer, edit tx: Tx, ruling_ids: List<Int>) -> Create
   Created(Confirmations { items: ruling_ids.map(id => history.load_ruling(edit tx, id)) })
 }
 
-data NewCorrection is Json { version: Int, reason: Reason, grounds: GroundList }
-
-fn record_correction(
-  reviewer: Reviewer,
-  edit tx: Tx,
-  id: Int,
-  new: NewCorrection,
-) -> Created<FullRuling> {
-  claim before save(_, saved, _) {
-    saved.decision_id == id and saved.reviewer_id == reviewer.id and saved.kind is :corrected
-  }
-
-  claim before save(_, _, _) {
-    ruling_specs.was_found_at(id, new.version) and decisions.were_current(new.grounds)
-  }
-
-  claim before effects.of_correction(_, _, given, changed) {
-    given == new.grounds.map(each => each.ground.value)
-      and any decisions.load_changed_months(_, ids) returned loaded {
-        identical(loaded, changed) and every ground in given { ids.has(ground.decision_id) }
-      }
-  }
-
-  claim if succeeds {
-    save.calls.size == 1 and replace_grounds(decision_id: id) called
-  }
-
-  decision = decisions.find(edit tx, id)
-  relied_on = new.grounds.map(each => each.ground.value)
-  award = decisions.load_award(edit tx, id)
-  link_count = decisions.check_grounds(edit tx, decision.case_id, id, award, relied_on)
-  decision.check_version(new.version)
-  decisions.check_ground_versions(edit tx, new.grounds)
-
-  case = cases.load(edit tx, decision.case_id)
-  changed = decisions.load_changed_months(edit tx, relied_on.map(ground => ground.decision_id))
-  effect = effects.of_correction(case, id, relied_on, changed) catch refusal {
-    fail refusals.as_error(refusal)
-  }
-
-  old_link_count = case.links.count(link => link.target.decision_id == id)
-  cases.use_room(edit tx, decision.case_id, link_count - old_link_count)
-
-  ruling = NewRuling {
-    decision_id: id,
-    kind: :corrected,
-    reason: new.reason,
-    reviewer_id: reviewer.id,
-  }
-
-  ruling_id = save(edit tx, ruling, effect)
-  replace_grounds(edit tx, id, ruling_id, relied_on)
-  Created(history.load_ruling(edit tx, ruling_id))
-}
-
 pub data NewRuling { decision_id: Int, kind: Kind, reason: Text, reviewer_id: Int }
 data ChangeRow is Row { ruling_id: Int, decision_id: Int, month: YearMonth, change: Change }
 data UnchangedRow is Row { ruling_id: Int, decision_id: Int, month: YearMonth, kroner: Int }
@@ -343,7 +259,7 @@ fn raise_versions(edit tx: Tx, ids: Set<Int>) {
 pub data Settlement { decision_id: Int, ruling_id: Int }
 
 // This is one statement, since the database follows the decisions' grounds back after each.
-fn settle(edit tx: Tx, reviews: [Settlement]) {
+pub fn settle(edit tx: Tx, reviews: [Settlement]) {
   decision_ids = reviews.map(review => review.decision_id)
   ruling_ids = reviews.map(review => review.ruling_id)
   tx.execute("""
@@ -355,7 +271,7 @@ fn settle(edit tx: Tx, reviews: [Settlement]) {
 
 data AddedGroundRow is Row { dependent_id: Int, ground: Ground, added_by: Int }
 
-fn replace_grounds(edit tx: Tx, decision_id: Int, correction_id: Int, relied_on: [Ground]) {
+pub fn replace_grounds(edit tx: Tx, decision_id: Int, correction_id: Int, relied_on: [Ground]) {
   tx.execute("""
     update {access.grounds()} set removed_by = {correction_id}
     where dependent_id = {decision_id} and removed_by is null
