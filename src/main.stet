@@ -17,6 +17,7 @@ import ./corrections
 import ./database
 import ./decisions
 import ./history
+import ./reviews
 import ./ruling_specs
 import ./rulings
 import ./worklist
@@ -32,19 +33,19 @@ claim never uses rulings.save except [
   appeals.record_appeal,
   corrections.record_correction,
   rulings.record_confirmations,
-  rulings.record_review,
+  reviews.record_review,
 ]
 
 // No ruling of any kind is saved without the test for a stale version.
 claim before rulings.save(_, ruling, _) inside db.change { ruling_specs.was_up_to_date(ruling) }
 
 // A decision's months are settled only by a review of it that has just been saved.
-claim before rulings.settle(_, reviews) inside db.change {
-  every review in reviews { ruling_specs.was_saved(review) }
+claim before rulings.settle(_, settled) inside db.change {
+  every review in settled { ruling_specs.was_saved(review) }
 }
 
 // A review has to settle months, so no route can get around these handlers' claims.
-claim never uses rulings.settle except [rulings.record_review, rulings.record_confirmations]
+claim never uses rulings.settle except [reviews.record_review, rulings.record_confirmations]
 
 // A decision's grounds are replaced only by a correction of it that has just been saved.
 claim before rulings.replace_grounds(_, decision_id, correction_id, relied_on) inside db.change {
@@ -77,6 +78,7 @@ fn add_routes(edit router: http.Router<Text>) {
   decisions.add_routes(edit router)
   appeals.add_routes(edit router)
   corrections.add_routes(edit router)
+  reviews.add_routes(edit router)
   rulings.add_routes(edit router)
   worklist.add_routes(edit router)
   history.add_routes(edit router)
