@@ -100,7 +100,9 @@ pub type GroundList = List<NewGround> where it.size <= 200
 
 pub spec fn were_current(quoted: [NewGround]) -> Bool {
   any load_versions(_, _) returned current {
-    every each in quoted { current.get(each.ground.value.decision_id) == each.version }
+    every each in quoted {
+      current.get(each.ground.value.decision_id)?.version == each.version
+    }
   }
 }
 
@@ -184,26 +186,32 @@ fn outside_award(index: Int) -> error.Error {
 pub fn check_ground_versions(edit tx: Tx, quoted: [NewGround]) {
   current = load_versions(edit tx, quoted.map(each => each.ground.value.decision_id))
   for index, each in quoted {
-    if current.get(each.ground.value.decision_id) != each.version {
+    if current.get(each.ground.value.decision_id)?.version != each.version {
       fail error.conflict("grounds[{index}] has to quote the current version", code: "stale")
     }
   }
 }
 
-data CurrentVersion is Row { id: Int, version: Int }
+pub data CurrentVersion is Row { id: Int, case_id: Int, version: Int }
 
-fn load_versions(edit tx: Tx, ids: [Int]) -> Map<Int, Int> {
-  found =
-    tx.all<CurrentVersion>("select id, version from {access.decisions()} where id = any({ids})")
-  Map.of(found, each => (each.id, each.version))
+// Leaves out an id that no decision has.
+pub fn load_versions(edit tx: Tx, ids: [Int]) -> Map<Int, CurrentVersion> {
+  found = tx.all<CurrentVersion>(
+    "select id, case_id, version from {access.decisions()} where id = any({ids})"
+  )
+  Map.of(found, each => (each.id, each))
 }
 
 // `version` is the decision's, as the sender read it.
 pub data Listed is Json { decision_id: Int, version: Int }
 
 pub spec fn were_listed_at_current(case_id: Int, listed: [Listed]) -> Bool {
-  any load_versions_in_case(_, id, _) returned current {
-    id == case_id and every each in listed { current.get(each.decision_id) == each.version }
+  any load_versions(_, _) returned current {
+    every each in listed {
+      current.get(each.decision_id) is some(found)
+        and found.case_id == case_id
+        and found.version == each.version
+    }
   }
 }
 
@@ -213,8 +221,8 @@ pub fn check_listed(edit tx: Tx, case_id: Int, listed: [Listed]) {
   claim if succeeds { were_listed_at_current(case_id, listed) }
 
   ids = listed.map(each => each.decision_id)
-  current = load_versions_in_case(edit tx, case_id, ids)
-  if ids.find_where(id => not current.has(id)) is some(at) {
+  current = load_versions(edit tx, ids)
+  if ids.find_where(id => current.get(id)?.case_id != case_id) is some(at) {
     fail error.bad_request("decisions[{at}] isn't in this case", code: "unknown_decision")
   }
 
@@ -226,16 +234,9 @@ pub fn check_listed(edit tx: Tx, case_id: Int, listed: [Listed]) {
     )
   }
 
-  if listed.find_where(each => current[each.decision_id] != each.version) is some(at) {
+  if listed.find_where(each => current[each.decision_id].version != each.version) is some(at) {
     fail error.conflict("decisions[{at}] has to quote the current version", code: "stale")
   }
-}
-
-fn load_versions_in_case(edit tx: Tx, case_id: Int, ids: [Int]) -> Map<Int, Int> {
-  found = tx.all<CurrentVersion>(
-    "select id, version from {access.decisions()} where case_id = {case_id} and id = any({ids})"
-  )
-  Map.of(found, each => (each.id, each.version))
 }
 
 fn list_decisions(_: SignedIn<Text>, edit tx: Tx, case_id: Int, paging: Paging) -> Page<Decision> {
