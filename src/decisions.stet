@@ -202,43 +202,6 @@ pub fn load_versions(edit tx: Tx, ids: [Int]) -> Map<Int, CurrentVersion> {
   Map.of(found, each => (each.id, each))
 }
 
-// `version` is the decision's, as the sender read it.
-pub data Listed is Json { decision_id: Int, version: Int }
-
-pub spec fn were_listed_at_current(case_id: Int, listed: [Listed]) -> Bool {
-  any load_versions(_, _) returned current {
-    every each in listed {
-      current.get(each.decision_id) is some(found)
-        and found.case_id == case_id
-        and found.version == each.version
-    }
-  }
-}
-
-// Fails with 400 unless each entry names a different decision in the case, and then with 409 unless
-// each quotes its current version.
-pub fn check_listed(edit tx: Tx, case_id: Int, listed: [Listed]) {
-  claim if succeeds { were_listed_at_current(case_id, listed) }
-
-  ids = listed.map(each => each.decision_id)
-  current = load_versions(edit tx, ids)
-  if ids.find_where(id => current.get(id)?.case_id != case_id) is some(at) {
-    fail error.bad_request("decisions[{at}] isn't in this case", code: "unknown_decision")
-  }
-
-  for at, id in ids {
-    error.check(
-      not ids[..at].has(id),
-      "decisions[{at}] repeats an earlier entry's decision",
-      code: "repeated_decision",
-    )
-  }
-
-  if listed.find_where(each => current[each.decision_id].version != each.version) is some(at) {
-    fail error.conflict("decisions[{at}] has to quote the current version", code: "stale")
-  }
-}
-
 fn list_decisions(_: SignedIn<Text>, edit tx: Tx, case_id: Int, paging: Paging) -> Page<Decision> {
   cases.check_exists(edit tx, case_id)
   tx.page<Decision>(access.decisions().where("case_id = {case_id}"), "id", paging.page())

@@ -13,6 +13,7 @@ import ./access { Role }
 import ./accounts
 import ./appeals
 import ./cases
+import ./confirmations
 import ./corrections
 import ./database
 import ./decisions
@@ -31,8 +32,8 @@ claim before rulings.save(_, ruling, effect) inside db.change {
 // Only these handlers save a ruling, so none is saved outside `db.change` or without their claims.
 claim never uses rulings.save except [
   appeals.record_appeal,
+  confirmations.record_confirmations,
   corrections.record_correction,
-  rulings.record_confirmations,
   reviews.record_review,
 ]
 
@@ -45,7 +46,7 @@ claim before rulings.settle(_, settled) inside db.change {
 }
 
 // A review has to settle months, so no route can get around these handlers' claims.
-claim never uses rulings.settle except [reviews.record_review, rulings.record_confirmations]
+claim never uses rulings.settle except [reviews.record_review, confirmations.record_confirmations]
 
 // A decision's grounds are replaced only by a correction of it that has just been saved.
 claim before rulings.replace_grounds(_, decision_id, correction_id, relied_on) inside db.change {
@@ -77,9 +78,9 @@ fn add_routes(edit router: http.Router<Text>) {
   cases.add_routes(edit router)
   decisions.add_routes(edit router)
   appeals.add_routes(edit router)
-  corrections.add_routes(edit router)
   reviews.add_routes(edit router)
-  rulings.add_routes(edit router)
+  corrections.add_routes(edit router)
+  confirmations.add_routes(edit router)
   worklist.add_routes(edit router)
   history.add_routes(edit router)
   router.health("/healthz", can_reach_database)

@@ -4,8 +4,9 @@ import keys { FakeKeys }
 import server/db { Schema }
 import server/scenarios { Reply, TestClient, as_user }
 import server/test_db
+import ./confirmations { Listed }
 import ./database
-import ./decisions { Listed, NewGround, SetByAppeal }
+import ./decisions { NewGround, SetByAppeal }
 import ./grounds { Ground }
 import ./main
 import ./periods { Period, Rate }

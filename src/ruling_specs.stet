@@ -72,7 +72,7 @@ pub spec fn was_up_to_date(ruling: NewRuling) -> Bool {
     id == ruling.decision_id
       and any decisions.Decision.check_version(checked, _) returned _ { identical(checked, found) }
   })
-    or any decisions.check_listed(_, _, listed) returned _ {
+    or any confirmations.check_listed(_, _, listed) returned _ {
       any each in listed { each.decision_id == ruling.decision_id }
     }
 }

@@ -1,128 +1,19 @@
 // A ruling is a reviewer's recorded decision. Nothing else alters an award or a decision's grounds.
-import error
-import json { Json }
+// This is the SQL that saves one. main.stet says which handlers may call it, and after what.
 import sql { Row }
 import time { YearMonth }
 import server/db { Tx }
-import server/http { Created }
 import server/row
-import server/verbs { Verbs }
-import ./access { Reviewer }
-import ./cases
-import ./confirmations { ListRefusal }
-import ./decisions { Listed }
+import ./access
 import ./effects { Change, Effect }
 import ./grounds { AwardMonth, Ground }
-import ./history { FullRuling, Kind }
-import ./ruling_specs
-
-pub fn add_routes(edit router: http.Router<Text>) {
-  // With `change`, a repeat would get 409 if the reply was over 1 MiB, as a long list's can be.
-  router.change_then("POST /cases/:case_id/confirmations", record_confirmations, show_confirmations)
-}
+import ./history { Kind }
 
 pub type Reason = Text
   where not it.is_blank() and it.char_count() <= 4000, "must have 1 to 4000 characters"
 
-type DecisionList = List<Listed> where 1 <= it.size <= 200
-
-data NewConfirmations is Json { reason: Reason, decisions: DecisionList }
-
-spec fn NewConfirmations.lists(self, decision_id: Int) -> Bool {
-  any each in @decisions { each.decision_id == decision_id }
-}
-
-// Returns the new rulings' ids.
-fn record_confirmations(
-  reviewer: Reviewer,
-  edit tx: Tx,
-  case_id: Int,
-  new: NewConfirmations,
-) -> http.Noted<db.NoNote, List<Int>> {
-  claim before save(_, saved, effect) {
-    saved.reviewer_id == reviewer.id
-      and saved.reason == new.reason
-      and saved.kind is :confirmed
-      and effect.changes.is_empty()
-      and effect.reopened.is_empty()
-  }
-
-  claim before save(_, saved, _) {
-    decisions.were_listed_at_current(case_id, new.decisions) and new.lists(saved.decision_id)
-  }
-
-  claim before settle(_, settled) {
-    every review in settled { new.lists(review.decision_id) }
-  }
-
-  claim before confirmations.in_turn(given, ids) {
-    ids == new.decisions.map(each => each.decision_id)
-      and any cases.load(_, id) returned loaded { id == case_id and identical(loaded, given) }
-  }
-
-  // They're saved in turn, and none is left out.
-  claim before save(_, saved, _) {
-    any confirmations.in_turn(_, _) returned ids { ids.get(save.calls.size) == saved.decision_id }
-  }
-
-  claim if succeeds {
-    any confirmations.in_turn(_, _) returned ids {
-      save.calls.size == ids.size
-        and any settle(_, settled) returned _ { settled.map(review => review.decision_id) == ids }
-    }
-  }
-
-  cases.check_exists(edit tx, case_id)
-  decisions.check_listed(edit tx, case_id, new.decisions)
-
-  case = cases.load(edit tx, case_id)
-  listed = new.decisions.map(each => each.decision_id)
-  confirmed = confirmations.in_turn(case, listed) catch refusal { fail as_list_error(refusal) }
-
-  var reviews = List<Settlement>()
-  for turn, decision_id in confirmed {
-    invariant save.calls.size == turn and reviews.size == turn
-    invariant every at, review in reviews { review.decision_id == confirmed[at] }
-    invariant every review in reviews { ruling_specs.was_saved(review) }
-    invariant every earlier in confirmed[..turn] { ruling_specs.was_confirmed(earlier) }
-
-    ruling = NewRuling {
-      decision_id,
-      kind: :confirmed,
-      reason: new.reason,
-      reviewer_id: reviewer.id,
-    }
-
-    effect = Effect { changes: Map(), reopened: Set() }
-    prove confirmed.has(decision_id) and new.lists(decision_id)
-    prove ruling_specs.was_up_to_date(ruling)
-    prove ruling_specs.is_next_in_list(ruling, effect)
-    ruling_id = save(edit tx, ruling, effect)
-    reviews.push(Settlement { decision_id, ruling_id })
-  }
-
-  settle(edit tx, reviews)
-  http.Noted { note: (), reply: reviews.map(review => review.ruling_id) }
-}
-
-fn as_list_error(refusal: ListRefusal) -> error.Error {
-  match refusal {
-    :not_queued(at) => error.conflict("decisions[{at}] isn't in the queue", code: "not_reopened")
-    :none_reopened => error.conflict("no listed decision has reopened months", code: "not_reopened")
-    :still_waiting(at) => error.conflict(
-      "decisions[{at}] waits for a reopened decision that isn't listed",
-      code: "grounds_unsettled",
-    )
-  }
-}
-
-data Confirmations is Json { items: List<FullRuling> }
-
-fn show_confirmations(_: Reviewer, edit tx: Tx, ruling_ids: List<Int>) -> Created<Confirmations>? {
-  Created(Confirmations { items: ruling_ids.map(id => history.load_ruling(edit tx, id)) })
-}
-
 pub data NewRuling { decision_id: Int, kind: Kind, reason: Text, reviewer_id: Int }
+
 data ChangeRow is Row { ruling_id: Int, decision_id: Int, month: YearMonth, change: Change }
 data UnchangedRow is Row { ruling_id: Int, decision_id: Int, month: YearMonth, kroner: Int }
 data ReopeningRow is Row { ruling_id: Int, reopened: AwardMonth }

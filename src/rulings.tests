@@ -1,3 +1,4 @@
+import json
 import keys
 import tasks
 import server/scenarios
