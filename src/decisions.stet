@@ -10,6 +10,7 @@ import server/row
 import server/row_ids { Id }
 import server/verbs { Verbs }
 import ./access { Decisions }
+import ./appealed_months
 import ./cases { AwardRow, GroundRow, Paging, Title }
 import ./grounds { AwardMonth, Ground }
 import ./periods { Period, Rate }
@@ -54,27 +55,6 @@ pub fn load_changed_months(edit tx: Tx, ids: [Int]) -> Set<AwardMonth> {
     select decision_id, month from {access.awards()}
     where decision_id = any({ids}) and ruling_id is not null
     """))
-}
-
-data AppealedMonth is Row { month: YearMonth, ruling_id: Int }
-
-// Returns each month that an appeal has named and no review has changed since, with the last such
-// appeal's id.
-pub fn load_set_by_appeal(edit tx: Tx, id: Int) -> Map<YearMonth, Int> {
-  // With a join, Postgres might compare each month with each of the decision's rulings. `offset 0`
-  // has it find each month's ruling just once.
-  appealed = tx.all<AppealedMonth>("""
-    select month, ruling_id from (
-      select award.month, greatest(award.ruling_id, (
-        select max(unchanged.ruling_id) from {access.unchanged_months()} unchanged
-        where unchanged.decision_id = award.decision_id and unchanged.month = award.month
-      )) as ruling_id
-      from {access.awards()} where award.decision_id = {id} offset 0) latest
-    where ruling_id is not null
-      and (select ruling.kind from {access.rulings()} where ruling.id = latest.ruling_id) = 'overturned'
-    """)
-
-  Map.of(appealed, each => (each.month, each.ruling_id))
 }
 
 pub data SetByAppeal is Json { ruling_id: Int, months: List<Period> }
@@ -212,7 +192,7 @@ fn show_decision(_: SignedIn<Text>, edit tx: Tx, id: Int) -> FullDecision {
   FullDecision {
     decision: format.Flat(decision),
     award: periods.as_rates(load_award(edit tx, id)),
-    set_by_appeal: group_by_appeal(load_set_by_appeal(edit tx, id)),
+    set_by_appeal: group_by_appeal(appealed_months.load_set_by_appeal(edit tx, id)),
     grounds: tx.all<Ground>(
       "select * from {access.grounds()} where dependent_id = {id} and removed_by is null order by id"
     ),

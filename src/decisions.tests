@@ -35,25 +35,6 @@ test "a decision is shown as it was recorded" {
   })
 }
 
-test "a month is set by the last appeal that named it, and the oldest appeal is shown first" {
-  with_server(() => {
-    desk = Desk()
-    pension = desk.record([rate(1, 12, 20_000)])
-    first = desk.appeal(pension, [rate(4, 8, 22_000)]).int_at("id")
-    _ = desk.appeal(pension, [rate(6, 6, 23_000)])
-    expect desk.reviewer.get("/decisions/{pension}").json_at("set_by_appeal.1")
-      == `{"ruling_id":2,"months":[{"from":"2026-06","through":"2026-06"}]}`
-
-    // This repeats April's amount, and takes the second appeal's only month.
-    third =
-      desk.appeal(pension, [rate(1, 1, 0), rate(4, 4, 22_000), rate(6, 6, 20_000)]).int_at("id")
-    expect desk.set_by_appeal(pension) == [
-      (first, [period(5, 5), period(7, 8)]),
-      (third, [period(1, 1), period(4, 4), period(6, 6)]),
-    ]
-  })
-}
-
 test "a ground links months that exist, within one case" {
   with_server(() => {
     desk = Desk()

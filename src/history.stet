@@ -9,6 +9,7 @@ import server/http { SignedIn }
 import server/row_ids { Id }
 import server/verbs { Verbs }
 import ./access { Rulings }
+import ./appealed_months
 import ./cases { AwardRow, Paging }
 import ./grounds { AwardMonth, Ground }
 import ./periods { Period, Rate }
@@ -67,7 +68,11 @@ pub fn load_ruling(edit tx: Tx, id: Int) -> FullRuling {
     ruling: format.Flat(ruling),
     settled: periods.covering(settled.map(each => each.month)),
     follows: Set.of(settled.map(each => each.ruling_id)).keys().sorted(),
-    overrides: if ruling.kind is :amended { load_overrides(edit tx, id) } else { [] },
+    overrides: if ruling.kind is :amended {
+      appealed_months.load_overrides(edit tx, id)
+    } else {
+      []
+    },
     before: periods.as_rates(Map.of(changes, change => (change.month, change.before))),
     after: periods.as_rates(Map.of(changes, change => (change.month, change.after))),
     unchanged: if ruling.kind is :overturned { load_unchanged(edit tx, id) } else { [] },
@@ -115,24 +120,6 @@ fn load_earlier_changes(edit tx: Tx, correction_id: Int, months: [AwardMonth]) -
       where award_change.decision_id = linked.decision_id and award_change.month = linked.month
         and award_change.ruling_id < {correction_id} offset 0) earlier
     order by 1
-    """)
-}
-
-// These aren't stored, but follow from which ruling had last changed or set each month, since a
-// month's rulings have rising ids.
-fn load_overrides(edit tx: Tx, review_id: Int) -> List<Int> {
-  tx.all<Int>("""
-    select id from {access.rulings()} where kind = 'overturned' and id = any(array(
-      select greatest((
-        select max(earlier.ruling_id) from {access.award_changes()} earlier
-        where earlier.decision_id = own.decision_id and earlier.month = own.month
-          and earlier.ruling_id < own.ruling_id
-      ), (
-        select max(earlier.ruling_id) from {access.unchanged_months()} earlier
-        where earlier.decision_id = own.decision_id and earlier.month = own.month
-          and earlier.ruling_id < own.ruling_id))
-      from {access.award_changes()} own where own.ruling_id = {review_id}))
-    order by id
     """)
 }
 

@@ -5,6 +5,7 @@ import server/db { Tx }
 import server/http { Created }
 import server/verbs { Verbs }
 import ./access { Reviewer }
+import ./appealed_months
 import ./cases
 import ./decisions
 import ./effects { Verdict }
@@ -54,7 +55,7 @@ fn record_review(reviewer: Reviewer, edit tx: Tx, id: Int, new: NewReview) -> Cr
   // claim implies this one, which is stated apart so that it would catch a slip in
   // `overrides_exactly`.
   claim before rulings.save(_, _, saved) {
-    any decisions.load_set_by_appeal(_, loaded_id) returned appeals {
+    any appealed_months.load_set_by_appeal(_, loaded_id) returned appeals {
       loaded_id == id and every month, appeal in appeals {
         new.overrides.has(appeal) or not saved.changes.has(month)
       }
@@ -63,7 +64,7 @@ fn record_review(reviewer: Reviewer, edit tx: Tx, id: Int, new: NewReview) -> Cr
 
   // The whole rule: a review names those appeals, and no other ruling.
   claim before rulings.save(_, _, saved) {
-    any decisions.load_set_by_appeal(_, loaded_id) returned appeals {
+    any appealed_months.load_set_by_appeal(_, loaded_id) returned appeals {
       loaded_id == id and saved.overrides_exactly(appeals, new.overrides)
     }
   }
@@ -81,7 +82,7 @@ fn record_review(reviewer: Reviewer, edit tx: Tx, id: Int, new: NewReview) -> Cr
 
   case = cases.load(edit tx, decision.case_id)
   effect = effects.of_review(case, id, verdict) catch refusal { fail refusals.as_error(refusal) }
-  set_by_appeal = decisions.load_set_by_appeal(edit tx, id)
+  set_by_appeal = appealed_months.load_set_by_appeal(edit tx, id)
   effect.check_overrides(set_by_appeal, new.overrides) catch refusal {
     fail refusals.as_error(refusal)
   }
