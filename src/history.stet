@@ -34,63 +34,54 @@ pub data Ruling is Json, Row {
 
 pub data Reopened is Json { decision_id: Int, months: List<Period> }
 
-// `before` and `after` have only the months that changed.
+// `before` and `after` have only the months that changed. A field with a default belongs to some
+// kinds of ruling, and is shown empty for the others.
 pub data FullRuling is Json {
   ruling: format.Flat<Ruling>,
-  settled: List<Period>,
+  settled: List<Period> = [],
   // The rulings that had reopened the settled months, or changed those that a correction linked to.
-  follows: List<Int>,
-  overrides: List<Int>,  // The appeals that had set the months which a review changed.
+  follows: List<Int> = [],
+  overrides: List<Int> = [],  // The appeals that had set the months which a review changed.
   before: List<Rate>,
   after: List<Rate>,
-  unchanged: List<Rate>,  // The months that an appeal named and that already had their amount.
+  unchanged: List<Rate> = [],  // The months that an appeal named and that already had their amount.
   reopened: List<Reopened>,
   grounds_before: List<Ground> = [],
   grounds_after: List<Ground> = [],
 }
 
-data ChangedMonth is Row { month: YearMonth, before: Int, after: Int }
-data SettledMonth is Row { month: YearMonth, ruling_id: Int }
-
 // Fails with 404 if there's no such ruling.
 pub fn load_ruling(edit tx: Tx, id: Int) -> FullRuling {
   ruling = error.found(tx.find<Ruling>(access.rulings(), id))
+  var full = load_common_fields(edit tx, id, ruling)
+  match ruling.kind {
+    :overturned => full.unchanged = load_unchanged(edit tx, id)
+    :confirmed => full.add_settled_months(edit tx, id, ruling.decision_id)
+    :amended => {
+      full.add_settled_months(edit tx, id, ruling.decision_id)
+      full.overrides = appealed_months.load_overrides(edit tx, id)
+    }
+    :corrected => full.add_replaced_grounds(edit tx, id, ruling.decision_id)
+  }
+
+  full
+}
+
+data ChangedMonth is Row { month: YearMonth, before: Int, after: Int }
+
+fn load_common_fields(edit tx: Tx, id: Int, ruling: Ruling) -> FullRuling {
   changes = tx.all<ChangedMonth>("select * from {access.award_changes()} where ruling_id = {id}")
-  settled = tx.all<SettledMonth>("""
-    select * from {access.reopenings()}
-    where decision_id = {ruling.decision_id} and settled_by = {id}
-    """)
   reopened = tx.all<AwardMonth>(
     "select * from {access.reopenings()} where ruling_id = {id} order by decision_id"
   )
 
-  full = FullRuling {
+  FullRuling {
     ruling: format.Flat(ruling),
-    settled: periods.covering(settled.map(each => each.month)),
-    follows: Set.of(settled.map(each => each.ruling_id)).keys().sorted(),
-    overrides: if ruling.kind is :amended {
-      appealed_months.load_overrides(edit tx, id)
-    } else {
-      []
-    },
     before: periods.as_rates(Map.of(changes, change => (change.month, change.before))),
     after: periods.as_rates(Map.of(changes, change => (change.month, change.after))),
-    unchanged: if ruling.kind is :overturned { load_unchanged(edit tx, id) } else { [] },
     reopened: reopened.group_by(each => each.decision_id).map((decision_id, group) => {
       Reopened { decision_id, months: periods.covering(group.map(each => each.month)) }
     }),
-  }
-
-  if ruling.kind is not :corrected { return full }
-  own = access.grounds().where("dependent_id = {ruling.decision_id}")
-  grounds_before = tx.all<Ground>("select * from {own} where removed_by = {id} order by id")
-  grounds_after = tx.all<Ground>("select * from {own} where added_by = {id} order by id")
-  linked = newly_linked(ruling.decision_id, grounds_before, grounds_after)
-  FullRuling {
-    ..full,
-    follows: load_earlier_changes(edit tx, id, linked),
-    grounds_before,
-    grounds_after,
   }
 }
 
@@ -98,6 +89,31 @@ fn load_unchanged(edit tx: Tx, appeal_id: Int) -> List<Rate> {
   months =
     tx.all<AwardRow>("select * from {access.unchanged_months()} where ruling_id = {appeal_id}")
   periods.as_rates(Map.of(months, each => (each.month, each.kroner)))
+}
+
+data SettledMonth is Row { month: YearMonth, ruling_id: Int }
+
+// A review follows the rulings that had reopened the months which it settled.
+fn FullRuling.add_settled_months(edit self, edit tx: Tx, review_id: Int, decision_id: Int) {
+  settled = tx.all<SettledMonth>("""
+    select * from {access.reopenings()}
+    where decision_id = {decision_id} and settled_by = {review_id}
+    """)
+
+  @settled = periods.covering(settled.map(each => each.month))
+  @follows = Set.of(settled.map(each => each.ruling_id)).keys().sorted()
+}
+
+// A correction follows the rulings that had changed the months which it newly linked to.
+fn FullRuling.add_replaced_grounds(edit self, edit tx: Tx, correction_id: Int, decision_id: Int) {
+  own = access.grounds().where("dependent_id = {decision_id}")
+  @grounds_before =
+    tx.all<Ground>("select * from {own} where removed_by = {correction_id} order by id")
+  @grounds_after =
+    tx.all<Ground>("select * from {own} where added_by = {correction_id} order by id")
+
+  linked = newly_linked(decision_id, @grounds_before, @grounds_after)
+  @follows = load_earlier_changes(edit tx, correction_id, linked)
 }
 
 // Returns the months that a correction's added links rely on.
