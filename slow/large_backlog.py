@@ -12,8 +12,10 @@ from concurrent.futures import ThreadPoolExecutor
 from pathlib import Path
 
 sys.path.insert(0, str(Path(__file__).resolve().parent.parent / "test"))
-from full_size import ADMIN, award, call, send
-from large_archive import all_tables, running_server, sql, without_triggers
+from support.casework import award
+from support.client import ADMIN, call, pages, send
+from support.postgres import all_tables, sql, without_triggers
+from support.servers import running_server
 
 CASES = range(1, 50_001)
 WAVE = 4_000
@@ -62,15 +64,16 @@ def check_time(what, seconds, limit):
 
 
 def check_list(name, path, expected):
-    listed, times, after = [], [], ""
-    while after is not None and sum(times) < 15:
-        page, seconds = timed(lambda: call(ADMIN, f"{path}&after={after}"))
-        listed += [case["id"] for case in page["items"]]
-        times.append(seconds)
-        after = page.get("next")
+    listed, times, began = [], [], time.monotonic()
+    for ids in pages(path):
+        listed += ids
+        times.append(time.monotonic() - began - sum(times))
+        if sum(times) >= 15:  # That's a fault already, so the rest isn't fetched.
+            expected = expected[: len(listed)]
+            break
     check_time(f"{name}: the slowest page of {path}", max(times), 1)
     check_time(f"{name}: {len(times)} pages of {path}", sum(times), 15)
-    assert listed == (expected if after is None else expected[: len(listed)]), (name, path)
+    assert listed == expected, (name, path)
 
 
 def check_crowd(name, path):

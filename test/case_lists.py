@@ -6,9 +6,10 @@ the tables. As in large_archive.py, it's the rows that are counted, and not the 
 """
 import random
 
-from full_size import ADMIN, call
-from large_archive import ARCHIVE, FINISHED_CASES
-from large_archive import all_tables, reads_so_far, running_server, sql, without_triggers
+from support.client import pages
+from support.postgres import ARCHIVE, FINISHED_CASES
+from support.postgres import all_tables, reads_so_far, sql, without_triggers
+from support.servers import running_server
 
 CASES = range(1, FINISHED_CASES + 1)
 MOST_READS_PER_PAGE = 1_000
@@ -37,14 +38,6 @@ def remove_dead_rows(tables):
         sql(f"vacuum (index_cleanup) {tables}")
         if sql("select sum(n_dead_tup) from pg_stat_user_tables") == "0":
             return
-
-
-def pages(path):
-    after = ""
-    while after is not None:
-        page = call(ADMIN, f"{path}&after={after}")
-        yield [case["id"] for case in page["items"]]
-        after = page.get("next")
 
 
 def check_lists(under_review, statistics):

@@ -1,8 +1,9 @@
 #!/usr/bin/env python3
 """Races rulings that empty or fill a queue on two copies of the server, and checks both lists."""
-from corrections import send_at_once
-from full_size import Case, award, call, two_servers
-from large_archive import sql
+from support.casework import Case, award
+from support.client import call, send_at_once
+from support.postgres import sql
+from support.servers import two_servers
 
 
 def draft_appeal(case, id, kroner):

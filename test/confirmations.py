@@ -1,7 +1,8 @@
 #!/usr/bin/env python3
 """Confirms lists of decisions on two copies of the built server: in full cases, and in races."""
-from corrections import send_at_once
-from full_size import Case, award, call, period, record_below_a_reopened_decision, send, two_servers
+from support.casework import Case, award, period, record_below_a_reopened_decision
+from support.client import call, send, send_at_once
+from support.servers import two_servers
 
 LONGEST_REASON = "📝" * 4000
 

@@ -1,8 +1,8 @@
 #!/usr/bin/env python3
 """Corrects grounds on two copies of the built server: in full cases, and in races."""
-from concurrent.futures import ThreadPoolExecutor
-
-from full_size import Case, award, call, period, send, two_servers
+from support.casework import Case, award, period
+from support.client import call, send_at_once
+from support.servers import two_servers
 
 
 def check_largest_correction(token):
@@ -33,11 +33,6 @@ def check_longest_circle(token, months, length):
     assert case.correct(chain[0], [chain[-1]])[0] == 201
     case.appeal(newest, 100)
     assert [entry["decision_id"] for entry in case.queue()] == [chain[-1], *chain[:-1]]
-
-
-def send_at_once(token, requests):
-    with ThreadPoolExecutor(len(requests)) as pool:
-        return list(pool.map(lambda at: send(token, *requests[at], at % 2), range(len(requests))))
 
 
 def check_corrections_that_would_form_a_circle(token):

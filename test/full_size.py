@@ -1,96 +1,10 @@
 #!/usr/bin/env python3
 """Runs two copies of the built server on one database: full cases, and reviewers who race."""
-import json
-import os
-import subprocess
-import time
-import urllib.error
-import urllib.request
 from concurrent.futures import ThreadPoolExecutor
-from contextlib import contextmanager
 
-ADMIN = "an-admin-token-for-this-script"
-PORTS = [int(os.environ["PORT"]), int(os.environ["PORT"]) + 1]
-slowest = {}
-
-
-def send(token, path, body=None, copy=0, key=None):
-    request = urllib.request.Request(
-        f"http://127.0.0.1:{PORTS[copy]}{path}",
-        data=None if body is None else json.dumps(body).encode(),
-        headers={"Authorization": f"Bearer {token}", "Content-Type": "application/json"},
-    )
-    if key is not None:
-        request.add_header("Idempotency-Key", key)
-    began = time.monotonic()
-    try:
-        response = urllib.request.urlopen(request, timeout=60)
-    except urllib.error.HTTPError as refusal:
-        response = refusal
-    with response:
-        reply = json.load(response)
-    route = "/".join("N" if part.isdigit() else part for part in path.split("/"))
-    slowest[route] = max(slowest.get(route, 0), time.monotonic() - began)
-    return response.status, reply
-
-
-def call(token, path, body=None, copy=0):
-    status, reply = send(token, path, body, copy)
-    assert status == (200 if body is None else 201), (path, status, reply)
-    return reply
-
-
-def period(first, last):
-    return {
-        name: f"{2000 + number // 12}-{number % 12 + 1:02}"
-        for name, number in [("from", first), ("through", last)]
-    }
-
-
-def award(months, kroner):
-    """No two neighboring months are equal, which makes the longest requests and replies."""
-    return [{**period(month, month), "kroner": kroner + month % 2} for month in range(months)]
-
-
-class Case:
-    def __init__(self, token, months):
-        self.token, self.months = token, months
-        self.path = f"/cases/{call(token, '/cases', {'title': 'Sak'})['id']}"
-
-    def grounds(self, ground_ids, pieces):
-        """Relies on every month of each of those decisions, in `pieces` grounds of equal length."""
-        length = self.months // pieces
-        periods = [period(first, first + length - 1) for first in range(0, self.months, length)]
-        quoted = [{"decision_id": id, "version": self.version(id)} for id in ground_ids]
-        return [{**ground, **each} for ground in quoted for each in periods]
-
-    def record(self, ground_ids, pieces=1):
-        grounds = self.grounds(ground_ids, pieces)
-        body = {"title": "Ø" * 200, "award": award(self.months, 0), "grounds": grounds}
-        return call(self.token, f"{self.path}/decisions", body)["id"]
-
-    def version(self, id):
-        return call(self.token, f"/decisions/{id}")["version"]
-
-    def appeal(self, id, kroner, copy=0):
-        body = {"version": self.version(id), "reason": "Å" * 4000}
-        body["award"] = award(self.months, kroner)
-        return call(self.token, f"/decisions/{id}/appeals", body, copy)
-
-    def draft_correction(self, id, ground_ids, pieces=1):
-        body = {"version": self.version(id), "reason": "Å" * 4000}
-        return f"/decisions/{id}/corrections", {**body, "grounds": self.grounds(ground_ids, pieces)}
-
-    def correct(self, id, ground_ids, pieces=1):
-        return send(self.token, *self.draft_correction(id, ground_ids, pieces))
-
-    def queue(self):
-        return call(self.token, f"{self.path}/queue")["items"]
-
-    def amend(self, entry, kroner, copy=0, overrides=()):
-        body = {"version": entry["version"], "outcome": "amended", "reason": "Ny vurdering"}
-        body.update(award=award(self.months, kroner), overrides=overrides)
-        return send(self.token, f"/decisions/{entry['decision_id']}/reviews", body, copy)
+from support.casework import Case, award, period, record_below_a_reopened_decision
+from support.client import call, send_at_once
+from support.servers import two_servers
 
 
 def check_full_case(token, months, dependents, is_chain):
@@ -106,19 +20,6 @@ def check_full_case(token, months, dependents, is_chain):
     assert case.amend(queue[0], 100)[0] == 201
     assert call(token, f"/decisions/{ids[1]}")["award"] == award(months, 100)
     assert case.queue()[0]["reopened"] == [period(0, months - 1)]
-
-
-def record_below_a_reopened_decision(case):
-    """It doesn't rely on the reopened month, but the database has to trace each month to see that."""
-    def record(months, grounds):
-        body = {"title": "Vedtak", "award": award(months, 0), "grounds": grounds}
-        return call(case.token, f"{case.path}/decisions", body)["id"]
-
-    root = record(1, [])
-    above = record(2, [{"decision_id": root, "version": 1, **period(0, 0)}])
-    appeal = {"version": 1, "reason": "Medhold", "award": award(1, 100)}
-    call(case.token, f"/decisions/{root}/appeals", appeal)
-    return record(case.months, [{"decision_id": above, "version": 2, **period(1, 1)}])
 
 
 def check_deepest_review(token, months, length, pieces):
@@ -232,43 +133,15 @@ def check_requests_that_quote_one_version(token):
     ground = {"decision_id": id, "version": 1, **period(0, 5)}
     decision = {"title": "Vedtak", "award": award(6, 0), "grounds": [ground]}
     appeals = [{"version": 1, "reason": "Medhold", "award": award(6, n)} for n in [100, 200]]
-    requests = [(f"{case.path}/decisions", decision, copy) for copy in range(2)]
-    requests += [(f"/decisions/{id}/appeals", appeals[copy], copy) for copy in range(2)]
-    with ThreadPoolExecutor(4) as pool:
-        replies = list(pool.map(lambda request: send(token, *request), requests))
+    requests = [(f"{case.path}/decisions", decision)] * 2
+    requests += [(f"/decisions/{id}/appeals", appeal) for appeal in appeals]
+    replies = send_at_once(token, requests)
 
     assert all(status == 201 or reply.get("code") == "stale" for status, reply in replies), replies
     assert sorted(status for status, _ in replies[2:]) == [201, 409], replies
     saved = sorted(reply["id"] for status, reply in replies[:2] if status == 201)
     reopened = [(entry["decision_id"], entry["reopened"]) for entry in case.queue()]
     assert reopened == [(each, [period(0, 5)]) for each in saved], (replies, reopened)
-
-
-def wait_until_up(port):
-    for _ in range(300):
-        try:
-            return urllib.request.urlopen(f"http://127.0.0.1:{port}/healthz", timeout=5).close()
-        except OSError:
-            time.sleep(0.1)
-    raise TimeoutError("the server didn't start")
-
-
-@contextmanager
-def two_servers():
-    """Gives a reviewer's token, and afterward prints how long each route took."""
-    settings = [{**os.environ, "PORT": str(port), "ADMIN_TOKEN": ADMIN} for port in PORTS]
-    servers = [subprocess.Popen([os.environ["PROGRAM"]], env=env) for env in settings]
-    try:
-        for port in PORTS:
-            wait_until_up(port)
-        account = call(ADMIN, "/accounts", {"name": "ola", "role": "reviewer"})
-        yield call(ADMIN, f"/accounts/{account['id']}/token", {})["token"]
-        for route, seconds in slowest.items():
-            print(f"{seconds:6.3f} s at most for {route}")
-    finally:
-        for server in servers:
-            server.terminate()
-            server.wait()
 
 
 def main():
