@@ -12,7 +12,7 @@ from concurrent.futures import ThreadPoolExecutor
 from pathlib import Path
 
 sys.path.insert(0, str(Path(__file__).resolve().parent.parent / "test"))
-from support.casework import award
+from support.casework import award, draft_appeal, draft_confirmations
 from support.client import ADMIN, call, pages, send
 from support.postgres import all_tables, sql, without_triggers
 from support.servers import running_server
@@ -93,15 +93,13 @@ def check_lists(name, under_review):
 
 
 def appeal(token, case_id, kroner):
-    path = f"/decisions/{3 * case_id - 2}"
-    body = {"version": call(token, path)["version"], "reason": "Medhold", "award": award(24, kroner)}
-    call(token, f"{path}/appeals", body)
+    id = 3 * case_id - 2
+    call(token, *draft_appeal(id, call(token, f"/decisions/{id}")["version"], award(24, kroner)))
 
 
 def confirm(token, case_id):
     queue = call(token, f"/cases/{case_id}/queue")["items"]
-    listed = [{name: entry[name] for name in ["decision_id", "version"]} for entry in queue]
-    call(token, f"/cases/{case_id}/confirmations", {"reason": "Grunn", "decisions": listed})
+    call(token, *draft_confirmations(f"/cases/{case_id}", queue))
 
 
 def check_wave(name, token, case_ids, kroner):

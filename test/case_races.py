@@ -1,14 +1,9 @@
 #!/usr/bin/env python3
 """Races rulings that empty or fill a queue on two copies of the server, and checks both lists."""
-from support.casework import Case, award
+from support.casework import Case
 from support.client import call, send_at_once
 from support.postgres import sql
 from support.servers import two_servers
-
-
-def draft_appeal(case, id, kroner):
-    body = {"version": case.version(id), "reason": "Medhold", "award": award(case.months, kroner)}
-    return f"/decisions/{id}/appeals", body
 
 
 def draft_review(case, id):
@@ -24,14 +19,14 @@ def last_two_reviews(case, root, id):
 
 def last_review_and_an_appeal_above_it(case, root, id):
     case.appeal(root, 100)
-    return [draft_review(case, id), draft_appeal(case, root, 200)]
+    return [draft_review(case, id), case.draft_appeal(root, 200)]
 
 
 def last_review_and_an_appeal_beside_it(case, root, id):
     other_root = case.record([])
     case.record([other_root])
     case.appeal(root, 100)
-    return [draft_review(case, id), draft_appeal(case, other_root, 100)]
+    return [draft_review(case, id), case.draft_appeal(other_root, 100)]
 
 
 def last_review_and_a_correction(case, root, id):

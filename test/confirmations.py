@@ -1,6 +1,7 @@
 #!/usr/bin/env python3
 """Confirms lists of decisions on two copies of the built server: in full cases, and in races."""
-from support.casework import Case, award, period, record_below_a_reopened_decision
+from support.casework import Case, award, draft_appeal, draft_confirmations, period
+from support.casework import record_below_a_reopened_decision
 from support.client import call, send, send_at_once
 from support.servers import two_servers
 
@@ -8,8 +9,7 @@ LONGEST_REASON = "📝" * 4000
 
 
 def draft(case, entries):
-    listed = [{"decision_id": each["decision_id"], "version": each["version"]} for each in entries]
-    return f"{case.path}/confirmations", {"reason": LONGEST_REASON, "decisions": listed}
+    return draft_confirmations(case.path, entries, LONGEST_REASON)
 
 
 def confirmed_by(reply):
@@ -53,14 +53,13 @@ def after_an_appeal(token):
     root = case.record([])
     ids = [case.record([root])]
     ids += [case.record([root, ids[0]]) for _ in range(2)]
-    call(token, f"/decisions/{root}/appeals", {"version": 1, "reason": "Medhold", "award": award(3, 50)})
+    call(token, *draft_appeal(root, 1, award(3, 50)))
     return case, root, ids
 
 
 def check_list_during_an_appeal(token):
     case, root, ids = after_an_appeal(token)
-    appeal = {"version": 2, "reason": "Medhold", "award": [{**period(3, 3), "kroner": 50}]}
-    requests = [draft(case, case.queue()), (f"/decisions/{root}/appeals", appeal)]
+    requests = [draft(case, case.queue()), draft_appeal(root, 2, [{**period(3, 3), "kroner": 50}])]
     (status, reply), (appeal_status, _) = send_at_once(token, requests)
 
     assert appeal_status == 201 and (status == 201 or reply.get("code") == "stale"), reply

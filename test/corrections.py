@@ -1,6 +1,6 @@
 #!/usr/bin/env python3
 """Corrects grounds on two copies of the built server: in full cases, and in races."""
-from support.casework import Case, award, period
+from support.casework import Case, period
 from support.client import call, send_at_once
 from support.servers import two_servers
 
@@ -48,8 +48,7 @@ def check_corrections_that_would_form_a_circle(token):
 def check_correction_during_an_appeal(token):
     case = Case(token, 6)
     ground_id, id = case.record([]), case.record([])
-    appeal = {"version": 1, "reason": "Medhold", "award": award(6, 100)}
-    requests = [case.draft_correction(id, [ground_id]), (f"/decisions/{ground_id}/appeals", appeal)]
+    requests = [case.draft_correction(id, [ground_id]), case.draft_appeal(ground_id, 100)]
     (status, reply), (appeal_status, _) = send_at_once(token, requests)
 
     assert appeal_status == 201 and (status == 201 or reply.get("code") == "stale"), reply

@@ -2,7 +2,7 @@
 """Runs two copies of the built server on one database: full cases, and reviewers who race."""
 from concurrent.futures import ThreadPoolExecutor
 
-from support.casework import Case, award, period, record_below_a_reopened_decision
+from support.casework import Case, award, draft_appeal, period, record_below_a_reopened_decision
 from support.client import call, send_at_once
 from support.servers import two_servers
 
@@ -44,9 +44,8 @@ def check_many_overrides(token, months, appeals):
     set_by_appeal = []
     for first in range(appeals):
         own = [period(month, month) for month in range(first, months, appeals)]
-        body = {"version": first + 1, "reason": "Medhold"}
-        body["award"] = [{**each, "kroner": 50} for each in own]
-        ruling_id = call(token, f"/decisions/{id}/appeals", body)["id"]
+        rates = [{**each, "kroner": 50} for each in own]
+        ruling_id = call(token, *draft_appeal(id, first + 1, rates))["id"]
         set_by_appeal.append({"ruling_id": ruling_id, "months": own})
     case.appeal(root, 100)
     assert call(token, f"/decisions/{id}")["set_by_appeal"] == set_by_appeal
@@ -65,8 +64,7 @@ def check_most_unchanged_months(token, months, appeals):
     root = case.record([])
     id, repeated = case.record([root]), award(months, 0)[1:]
     for version in range(1, appeals + 1):
-        body = {"version": version, "reason": "Medhold", "award": award(1, version) + repeated}
-        last = call(token, f"/decisions/{id}/appeals", body)
+        last = call(token, *draft_appeal(id, version, award(1, version) + repeated))
         assert last["unchanged"] == repeated
     case.appeal(root, 100)
     set_by_appeal = [{"ruling_id": last["id"], "months": [period(0, months - 1)]}]
@@ -132,10 +130,8 @@ def check_requests_that_quote_one_version(token):
     id = case.record([])
     ground = {"decision_id": id, "version": 1, **period(0, 5)}
     decision = {"title": "Vedtak", "award": award(6, 0), "grounds": [ground]}
-    appeals = [{"version": 1, "reason": "Medhold", "award": award(6, n)} for n in [100, 200]]
-    requests = [(f"{case.path}/decisions", decision)] * 2
-    requests += [(f"/decisions/{id}/appeals", appeal) for appeal in appeals]
-    replies = send_at_once(token, requests)
+    appeals = [draft_appeal(id, 1, award(6, kroner)) for kroner in [100, 200]]
+    replies = send_at_once(token, [(f"{case.path}/decisions", decision)] * 2 + appeals)
 
     assert all(status == 201 or reply.get("code") == "stale" for status, reply in replies), replies
     assert sorted(status for status, _ in replies[2:]) == [201, 409], replies

@@ -3,7 +3,7 @@
 
 It counts the rows that Postgres reads, since that's the same on a slow machine as on a fast one.
 """
-from support.casework import award, period
+from support.casework import award, draft_appeal, draft_confirmations, period
 from support.client import ADMIN, call
 from support.postgres import ARCHIVE, FINISHED_CASES, TABLES, reads_so_far, sql, without_triggers
 from support.servers import running_server
@@ -37,8 +37,7 @@ def main():
     pension = measure(token, f"{in_case}/decisions", decision)["id"]
     grounds = [{"decision_id": pension, "version": 1, **period(0, 5)}]
     supplement = measure(token, f"{in_case}/decisions", {**decision, "grounds": grounds})["id"]
-    ruling = {"version": 1, "reason": "Grunn", "award": award(6, 100)}
-    appeal = measure(token, f"/decisions/{pension}/appeals", ruling)
+    appeal = measure(token, *draft_appeal(pension, 1, award(6, 100)))
 
     assert measure(token, "/cases?under_review=true")["items"] == [case]
     for path in ["/accounts", "/cases", f"/decisions/{supplement}", f"/rulings/{appeal['id']}"]:
@@ -48,26 +47,24 @@ def main():
     first_page = measure(token, "/cases?under_review=false")
     measure(token, f"/cases?under_review=false&after={first_page['next']}")
 
-    own_appeal = {**ruling, "version": 2, "award": award(3, 50)}
-    overrides = [measure(token, f"/decisions/{supplement}/appeals", own_appeal)["id"]]
+    own_appeal = measure(token, *draft_appeal(supplement, 2, award(3, 50)))
     measure(token, f"/decisions/{supplement}")
-    review = {**ruling, "version": 3, "outcome": "amended", "overrides": overrides}
-    measure(token, f"/decisions/{supplement}/reviews", review)
+    review = {"version": 3, "reason": "Grunn", "outcome": "amended", "award": award(6, 100)}
+    measure(token, f"/decisions/{supplement}/reviews", {**review, "overrides": [own_appeal["id"]]})
     assert measure(token, "/cases?under_review=true")["items"] == []
 
     corrections = f"/decisions/{supplement}/corrections"
     lagged = [{"decision_id": pension, "version": 2, "lag": 1, **period(0, 4)}]
     correction = measure(token, corrections, {"version": 4, "reason": "Grunn", "grounds": lagged})
     assert measure(token, f"/rulings/{correction['id']}")["follows"] == [appeal["id"]]
-    listed = {"reason": "Grunn", "decisions": [{"decision_id": supplement, "version": 5}]}
-    measure(token, f"{in_case}/confirmations", listed)
+    measure(token, *draft_confirmations(in_case, [{"decision_id": supplement, "version": 5}]))
 
     # Nor is other cases' open work read, even before Postgres has noticed how much there is.
     sql(without_triggers(f"update reopening set settled_by = null where ruling_id < {appeal['id']}"))
-    measure(token, f"/decisions/{pension}/appeals", {**ruling, "version": 2, "award": award(6, 200)})
+    measure(token, *draft_appeal(pension, 2, award(6, 200)))
     [entry] = measure(token, f"{in_case}/queue")["items"]
-    listed["decisions"][0]["version"] = entry["version"]
-    measure(token, f"{in_case}/confirmations", listed)
+    assert entry["decision_id"] == supplement
+    measure(token, *draft_confirmations(in_case, [entry]))
     assert not too_costly, too_costly
 
 

@@ -14,6 +14,16 @@ def award(months, kroner):
     return [{**period(month, month), "kroner": kroner + month % 2} for month in range(months)]
 
 
+def draft_appeal(id, version, rates, reason="Medhold"):
+    return f"/decisions/{id}/appeals", {"version": version, "reason": reason, "award": rates}
+
+
+def draft_confirmations(case_path, entries, reason="Ingen virkning"):
+    """Each entry has a `decision_id` and a `version`, as those of a queue do."""
+    listed = [{"decision_id": each["decision_id"], "version": each["version"]} for each in entries]
+    return f"{case_path}/confirmations", {"reason": reason, "decisions": listed}
+
+
 class Case:
     def __init__(self, token, months):
         self.token, self.months = token, months
@@ -34,10 +44,11 @@ class Case:
     def version(self, id):
         return call(self.token, f"/decisions/{id}")["version"]
 
+    def draft_appeal(self, id, kroner):
+        return draft_appeal(id, self.version(id), award(self.months, kroner), reason="Å" * 4000)
+
     def appeal(self, id, kroner, copy=0):
-        body = {"version": self.version(id), "reason": "Å" * 4000}
-        body["award"] = award(self.months, kroner)
-        return call(self.token, f"/decisions/{id}/appeals", body, copy)
+        return call(self.token, *self.draft_appeal(id, kroner), copy)
 
     def draft_correction(self, id, ground_ids, pieces=1):
         body = {"version": self.version(id), "reason": "Å" * 4000}
@@ -63,6 +74,5 @@ def record_below_a_reopened_decision(case):
 
     root = record(1, [])
     above = record(2, [{"decision_id": root, "version": 1, **period(0, 0)}])
-    appeal = {"version": 1, "reason": "Medhold", "award": award(1, 100)}
-    call(case.token, f"/decisions/{root}/appeals", appeal)
+    call(case.token, *draft_appeal(root, 1, award(1, 100)))
     return record(case.months, [{"decision_id": above, "version": 2, **period(1, 1)}])
