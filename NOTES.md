@@ -32,13 +32,11 @@
 - Grounds stay within one case. Keep people whose benefits depend on each other, such as a
   household, in one case.
 - A lag can't be negative, and each linked month has to be in its decision's award, at both ends.
-- A decision waits only for the months that it relied on, and not for a ground's other months.
 - After a correction, only the new grounds decide what's at risk, what waits and what's reopened.
 
 ### Rulings
 - An appeal or a correction takes effect at once, without waiting for the queue. An appeal doesn't
   settle months that were reopened for another reason.
-- A review settles all of its decision's reopened months. Those that it doesn't amend are confirmed.
 - A month that's given the amount it already has isn't changed, so it reopens nothing, then or
   through a later correction. An appeal or an amendment that changes no month is refused, so a lost
   appeal isn't recorded, and sets nothing.
